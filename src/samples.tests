@@ -1,0 +1,46 @@
+// Small schedules for tests to generate. The numbers are small so that beacons and windows often
+// meet, and so that a model can step through every tick.
+import ./schedule { Beacon, Listening, Sending, Window }
+
+pub type Small = Int where 0 <= it <= 7
+pub type SmallChannel = u8 where it <= 1
+
+// Something that a radio does after sleeping for `gap` ticks. A window lasts `extra` + 1 ticks.
+pub data Step { gap: Small, extra: Small, channel: SmallChannel }
+pub type Steps = List<Step> where it.size <= 4
+
+// A period's steps, and the ticks of sleep that follow them.
+pub data Sketch { steps: Steps, rest: Small }
+
+pub fn Sketch.sending(self, length: Int) -> Sending {
+  var beacons = List<Beacon>(), now = 0
+  for step in @steps {
+    beacons.push(Beacon { start: now + step.gap, channel: step.channel })
+    now += step.gap + length
+  }
+
+  Sending { period: max(now + @rest, 1), length, beacons }
+}
+
+pub fn Sketch.listening(self) -> Listening {
+  var windows = List<Window>(), now = 0
+  for step in @steps {
+    windows.push(Window { start: now + step.gap, length: step.extra + 1, channel: step.channel })
+    now += step.gap + step.extra + 1
+  }
+
+  Listening { period: max(now + @rest, 1), windows }
+}
+
+// Beacons on channel 0, by their starts.
+pub fn sends(period: Int, length: Int, starts: [Int]) -> Sending {
+  Sending { period, length, beacons: starts.map(start => Beacon { start, channel: 0 }) }
+}
+
+// Windows on channel 0, each as its start and its length.
+pub fn listens(period: Int, windows: [(Int, Int)]) -> Listening {
+  Listening {
+    period,
+    windows: windows.map(((start, length)) => Window { start, length, channel: 0 }),
+  }
+}
