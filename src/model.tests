@@ -1,5 +1,5 @@
 // The spec's rules, a tick at a time. Nothing here calls the code that it's compared with.
-import ./schedule { Schedule }
+import ./schedule { Listening, Schedule, Sending }
 
 // How many things the radio is asked to do in each tick of its listening period.
 pub fn jobs_by_tick(schedule: Schedule) -> List<Int> {
@@ -12,4 +12,25 @@ pub fn jobs_by_tick(schedule: Schedule) -> List<Int> {
         window => window.start <= tick < window.start + window.length
       )
   })
+}
+
+// Which window is open at this reading of the listener's clock.
+fn window_at(listening: Listening, clock: Int) -> Int? {
+  tick = clock.floor_mod(listening.period)
+  listening.windows.find_where(window => window.start <= tick < window.start + window.length)
+}
+
+// Whether a beacon starts when the sender's clock reads `time`, and one window on its channel is
+// open for every tick of it.
+pub fn is_heard(sending: Sending, listening: Listening, offset: Int, time: Int) -> Bool {
+  beacon = sending.beacons.first_where(beacon => beacon.start == time.floor_mod(sending.period))
+    else return false
+  opened = window_at(listening, time + offset) else return false
+  for tick in time + offset + 1..time + offset + sending.length {
+    if tick.floor_mod(listening.period) == 0 or window_at(listening, tick) != opened {
+      return false
+    }
+  }
+
+  listening.windows[opened].channel == beacon.channel
 }
