@@ -34,3 +34,28 @@ pub fn is_heard(sending: Sending, listening: Listening, offset: Int, time: Int) 
 
   listening.windows[opened].channel == beacon.channel
 }
+
+// The ticks from a dropout to the end of the first beacon that's heard, or none if none ever is.
+pub fn wait_from(sending: Sending, listening: Listening, offset: Int, dropout: Int) -> Int? {
+  for time in dropout..dropout + sending.period * listening.period {
+    if is_heard(sending, listening, offset, time) { return time + sending.length - dropout }
+  }
+
+  none
+}
+
+// The longest wait over every pair of clock readings, or none if some pair never ends its wait.
+pub fn worst_wait(sending: Sending, listening: Listening) -> Int? {
+  // Going back through two repeats of both periods, each dropout in the first sees its next beacon.
+  var repeat: Int = sending.period, worst = 0
+  while repeat % listening.period != 0 { repeat += sending.period }
+  for offset in 0..listening.period {
+    var next_end: Int? = none
+    for time in reverse 0..2 * repeat {
+      if is_heard(sending, listening, offset, time) { next_end = time + sending.length }
+      if time < repeat { worst = max(worst, (try next_end) - time) }
+    }
+  }
+
+  worst
+}
