@@ -1,6 +1,7 @@
 // Small schedules for tests to generate. The numbers are small so that beacons and windows often
 // meet, and so that a model can step through every tick.
-import ./schedule { Beacon, Listening, Sending, Window }
+import ./radio { Radio }
+import ./schedule { Beacon, Budget, Listening, Sending, Window }
 
 pub type Small = Int where 0 <= it <= 7
 pub type SmallChannel = u8 where it <= 1
@@ -43,4 +44,15 @@ pub fn listens(period: Int, windows: [(Int, Int)]) -> Listening {
     period,
     windows: windows.map(((start, length)) => Window { start, length, channel: 0 }),
   }
+}
+
+// A radio whose schedules are quick to sweep.
+pub data SmallRadio {
+  budget: Budget where it >= 3,
+  beacon_length: Int where 1 <= it <= 200,
+  channels: Int where 1 <= it <= 6,
+}
+
+pub fn SmallRadio.radio(self) -> Radio {
+  Radio { budget: @budget, beacon_length: @beacon_length, channels: @channels }
 }

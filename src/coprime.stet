@@ -1,0 +1,78 @@
+// Schedules made from coprime periods.
+//
+// The left aid sends a burst every p slots and the right every q. Each listens for one slot after
+// every k-th burst of its own, on each channel in turn. As p has no factor in common with k * q,
+// the left's bursts step through every slot of the right's period, and one is heard in every p *
+// q * k slots. The same goes for the right's. With p and q both coprime to the number of channels,
+// the meetings visit every channel.
+import ./radio { Pair, Radio }
+import ./schedule { Listening, Schedule, Sending, whole_budget }
+
+pub data Recipe { left_slots: Int, right_slots: Int, bursts_per_window: Int, slot: Int }
+
+pub fn Recipe.least_wait(self, radio: Radio) -> i128 {
+  radio.least_wait(@left_slots * @right_slots * @bursts_per_window, @slot)
+}
+
+pub fn Recipe.build(self, radio: Radio) -> Pair {
+  Pair { left: @schedule(radio, @left_slots), right: @schedule(radio, @right_slots) }
+}
+
+fn Recipe.schedule(self, radio: Radio, slots: Int) -> Schedule {
+  between_bursts = slots * @slot
+  between_windows = @bursts_per_window * between_bursts
+  windows = List.filled_by(
+    radio.channels,
+    channel => radio.window(channel * between_windows + radio.burst_length(), @slot, u8(channel)),
+  )
+  Schedule {
+    sending: Sending {
+      period: between_bursts,
+      length: radio.beacon_length,
+      beacons: radio.burst(0),
+    },
+    listening: Listening { period: radio.channels * between_windows, windows },
+  }
+}
+
+// Completes a recipe, or returns none if these numbers can't meet or can't fit the budget. The left
+// aid has the shorter period, so it's the one that limits the slot.
+fn recipe_for(radio: Radio, left_slots: Int, bursts_per_window: Int) -> Recipe? {
+  shared = bursts_per_window * radio.channels
+  if left_slots.gcd(shared) != 1 { return none }
+  fixed_ticks = bursts_per_window * radio.burst_length() + radio.beacon_length
+  affordable = try radio.shortest_slot(left_slots * bursts_per_window, 1, fixed_ticks)
+
+  // The last channel's window has to close before the next burst.
+  roomy = (2 * radio.burst_length()).ceil_div(left_slots - 1)
+
+  var right_slots = left_slots + 1
+  while right_slots.gcd(left_slots * shared) != 1 { right_slots += 1 }
+  Recipe { left_slots, right_slots, bursts_per_window, slot: max(affordable, roomy) }
+}
+
+// Returns the recipe with the lowest `least_wait`.
+pub fn best_recipe(radio: Radio) -> Recipe {
+  // The budget keeps bursts at least this far apart, so a wait is more than p * k times this. That
+  // ends both loops soon after the first good recipe.
+  burst_spacing = radio.burst_length() * whole_budget / radio.budget.units
+
+  var best: Recipe? = none, best_wait = i128.max_value(), left_slots = 2
+  while left_slots * burst_spacing < best_wait {
+    var bursts = 1
+    while left_slots.gcd(radio.channels) == 1
+        and i128(left_slots * bursts) * burst_spacing < best_wait {
+      if recipe_for(radio, left_slots, bursts) is some(recipe)
+          and recipe.least_wait(radio) < best_wait {
+        best = recipe
+        best_wait = recipe.least_wait(radio)
+      }
+
+      bursts += 1
+    }
+
+    left_slots += 1
+  }
+
+  best else panic("the search only ends once it has a recipe")
+}

@@ -1,0 +1,47 @@
+import ./samples { SmallRadio, listens, sends }
+import ./sweep
+
+test "periods of 2 and 3 slots, on one channel" {
+  radio = Radio { budget: 100, beacon_length: 2, channels: 1 }
+  recipe = best_recipe(radio)
+  expect recipe == Recipe { left_slots: 2, right_slots: 3, bursts_per_window: 1, slot: 4 }
+  expect recipe.build(radio) == Pair {
+    left: Schedule { sending: sends(8, 2, [0]), listening: listens(8, [(2, 6)]) },
+    right: Schedule { sending: sends(12, 2, [0]), listening: listens(12, [(2, 6)]) },
+  }
+}
+
+test "the best recipe can be played, fits its budget and waits as long as designed" (
+  small: SmallRadio,
+) {
+  radio = small.radio()
+  recipe = best_recipe(radio)
+  pair = recipe.build(radio)
+  for (sender, listener) in [(pair.left, pair.right), (pair.right, pair.left)] {
+    expect sender.is_playable() and sender.fits(radio.budget)
+
+    // A meeting on a later channel comes later in its burst.
+    extra = sweep.worst_wait(sender.sending, listener.listening).wait - recipe.least_wait(radio)
+    expect 0 <= extra < radio.burst_length()
+  }
+}
+
+test "the search doesn't stop before a better recipe" {
+  radio = Radio { budget: each(5, 12.5, 60), beacon_length: each(1, 40), channels: each(1, 2, 6) }
+  best = best_recipe(radio).least_wait(radio)
+  for left_slots in 2..120 {
+    for bursts in 1..60 {
+      if recipe_for(radio, left_slots, bursts) is some(other) {
+        expect best <= other.least_wait(radio)
+      }
+    }
+  }
+}
+
+// A radio that spends half of a budget b on each job, evenly over c channels, can't be sure to hear
+// a beacon of length l in less than 4 * c * l / b^2.
+test "at 1%, the wait is within a quarter of the theoretical least" {
+  radio = Radio { budget: 1, beacon_length: 100, channels: each(1, 3, 40) }
+  least = 4 * radio.burst_length() * 100 * 100
+  expect least < best_recipe(radio).least_wait(radio) < least * 5 / 4
+}

@@ -1,0 +1,47 @@
+// What the user asks for, and the two building blocks that every design is made of.
+//
+// A design divides time into slots. A burst is one beacon on each channel, back to back, and a
+// window catches its own channel's beacon from any burst that starts within one slot.
+import ./schedule { Beacon, Budget, Length, Schedule, Tick, Window }
+
+// With these limits, the slowest design still repeats within schedule.max_ticks.
+pub type BeaconLength = Int where 1 <= it <= 100_000
+pub type ChannelCount = Int where 1 <= it <= 100
+
+// A window's spare tick would make up a whole slot of one tick, and the designs' arithmetic assumes
+// that it doesn't.
+pub const min_slot = 2
+
+pub data Radio { budget: Budget, beacon_length: BeaconLength, channels: ChannelCount }
+
+pub data Pair { left: Schedule, right: Schedule }
+
+pub fn Radio.burst_length(self) -> Int { @channels * @beacon_length }
+
+pub fn Radio.burst(self, start: Tick) -> List<Beacon> {
+  List.filled_by(@channels, channel => Beacon {
+    start: start + channel * @beacon_length,
+    channel: u8(channel),
+  })
+}
+
+// Returns the window for bursts that start in the `span` ticks from `start`. It's one tick longer
+// than whole-tick offsets need. Real clocks differ by fractions of a tick, and without that tick a
+// beacon could straddle the edge of every window.
+pub fn Radio.window(self, start: Tick, span: Length, channel: u8) -> Window {
+  Window { start: start + channel * @beacon_length, length: span + @beacon_length, channel }
+}
+
+// Returns the shortest slot with which a radio stays within its budget, if every `slots` slots it's
+// on for `open_slots` slots and `fixed_ticks` ticks. Returns none if no slot is long enough.
+pub fn Radio.shortest_slot(self, slots: Int, open_slots: Int, fixed_ticks: Int) -> Int? {
+  spare = @budget.units * slots - schedule.whole_budget * open_slots
+  if spare <= 0 { return none }
+  max((schedule.whole_budget * fixed_ticks).ceil_div(spare), min_slot)
+}
+
+// The least that the worst wait can be, if at some offset one beacon is heard in every `slots`
+// slots. A poor design's may not fit in an Int.
+pub fn Radio.least_wait(self, slots: Int, slot: Int) -> i128 {
+  i128(slots) * slot + @beacon_length - 1
+}
