@@ -25,6 +25,15 @@ pub data Listening { period: Length, windows: List<Window> }
 // Beacons may repeat more often than windows do, so each has its own period.
 pub data Schedule { sending: Sending, listening: Listening }
 
+// The beacons that get through if every other channel is jammed.
+pub fn Sending.only(self, channel: Channel) -> Sending {
+  Sending {
+    period: @period,
+    length: @length,
+    beacons: @beacons.filter(beacon => beacon.channel == channel),
+  }
+}
+
 // Whether the beacons are in order, don't overlap and end within their period.
 pub fn Sending.is_orderly(self) -> Bool {
   var free_from = 0

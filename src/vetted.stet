@@ -1,0 +1,47 @@
+// The one gate between a design and a recommendation. It trusts nothing about how a pair of
+// schedules was made.
+import ./radio { Pair, Radio }
+import ./schedule { Listening, Schedule, Sending }
+import ./sweep { WorstCase }
+
+pub type Rejection = wrong_beacon_length | unplayable | over_budget | misses_forever
+
+// A pair of schedules that may be recommended. Only `vet` makes one.
+pub type Vetted {
+  pub readonly radio: Radio,
+  pub readonly pair: Pair,
+  pub readonly left_to_right: WorstCase,
+  pub readonly right_to_left: WorstCase,
+  pub readonly one_channel_wait: Int,  // the worst wait if all channels but one are jammed
+}
+
+// The longest that it can take for each aid to have heard the other.
+pub fn Vetted.worst_wait(self) -> Int { max(@left_to_right.wait, @right_to_left.wait) }
+
+pub fn vet(take pair: Pair, radio: Radio) -> Vetted {
+  vet_schedule(pair.left, radio)
+  vet_schedule(pair.right, radio)
+  left_to_right = worst_case(pair.left.sending, pair.right.listening)
+  right_to_left = worst_case(pair.right.sending, pair.left.listening)
+
+  var one_channel_wait = 0
+  for channel in 0..radio.channels {
+    to_right = worst_case(pair.left.sending.only(u8(channel)), pair.right.listening)
+    to_left = worst_case(pair.right.sending.only(u8(channel)), pair.left.listening)
+    one_channel_wait = max(one_channel_wait, max(to_right.wait, to_left.wait))
+  }
+
+  Vetted { radio, pair, left_to_right, right_to_left, one_channel_wait }
+}
+
+fn vet_schedule(schedule: Schedule, radio: Radio) {
+  if schedule.sending.length != radio.beacon_length { fail Rejection.wrong_beacon_length }
+  if not schedule.is_playable() { fail Rejection.unplayable }
+  if not schedule.fits(radio.budget) { fail Rejection.over_budget }
+}
+
+fn worst_case(sending: Sending, listening: Listening) -> WorstCase {
+  sweep.worst_wait(sending, listening) catch sweep.MissesForever(_) {
+    fail Rejection.misses_forever
+  }
+}

@@ -1,0 +1,58 @@
+import ./coprime
+import ./samples { listens, sends }
+
+const one_channel = Radio { budget: 100, beacon_length: 2, channels: 1 }
+const three_channels = Radio { budget: 50, beacon_length: 2, channels: 3 }
+
+fn good_pair(radio: Radio) -> Pair { coprime.best_recipe(radio).build(radio) }
+
+test "the worst wait is that of the slower direction" {
+  pair = Pair {
+    left: Schedule { sending: sends(8, 2, [0]), listening: listens(16, [(2, 6)]) },
+    right: Schedule { sending: sends(12, 2, [0]), listening: listens(12, [(2, 6)]) },
+  }
+
+  vetted = vet(pair, one_channel)
+  expect (vetted.left_to_right.wait, vetted.right_to_left.wait) == (25, 49)
+  expect vetted.worst_wait() == 49 and vetted.one_channel_wait == 49
+  expect vet(Pair { left: pair.right, right: pair.left }, one_channel).worst_wait() == 49
+}
+
+test "two radios on the same schedule can miss forever" {
+  same = good_pair(one_channel).left
+  expect vet(Pair { left: same, right: same }, one_channel) fails :misses_forever
+}
+
+test "a pair that can't meet on one of the channels is refused" {
+  var pair = good_pair(three_channels)
+  expect vet(pair, three_channels) succeeds
+  edit side = if each(true, false) { pair.left } else { pair.right }
+  side.listening.windows[each(0..3)].length = 1
+  expect vet(pair, three_channels) fails :misses_forever
+}
+
+test "either aid going over the budget is refused" {
+  pair = Pair {
+    left: Schedule { sending: sends(12, 2, [0]), listening: listens(12, [(2, 6)]) },
+    right: Schedule { sending: sends(20, 2, [0]), listening: listens(20, [(2, 6)]) },
+  }
+
+  tight = Radio { ..one_channel, budget: 66.66 }
+  expect vet(pair, Radio { ..one_channel, budget: 66.67 }) succeeds
+  expect vet(pair, tight) fails :over_budget
+  expect vet(Pair { left: pair.right, right: pair.left }, tight) fails :over_budget
+}
+
+test "listening while sending is refused" {
+  var pair = good_pair(one_channel)
+  edit side = if each(true, false) { pair.left } else { pair.right }
+  side.listening.windows[0].start = 1
+  expect vet(pair, one_channel) fails :unplayable
+}
+
+test "beacons of another length are refused" {
+  expect vet(good_pair(one_channel), Radio {
+    ..one_channel,
+    beacon_length: 3,
+  }) fails :wrong_beacon_length
+}
