@@ -1,0 +1,83 @@
+// Schedules made from a perfect difference set.
+//
+// Time is divided into frames of n^2 + n + 1 slots. One aid sends bursts in the slots of the set,
+// and the other listens in the slots of the same set, so they meet in every frame whatever the
+// shift between them. The listener moves to the next channel with each frame.
+//
+// The set also overlaps every shift of itself within one radio, which can't send while it listens.
+// So the other direction uses the set's mirror image, and some shifts of that do stay clear of it.
+import ./radio { Pair, Radio }
+import ./schedule { Beacon, Listening, Schedule, Sending, Window, whole_budget }
+import ./singer { Order }
+
+pub data Recipe { order: Order, slot: Int }
+
+pub fn Recipe.frame_slots(self) -> Int { singer.modulus(@order) }
+
+pub fn Recipe.least_wait(self, radio: Radio) -> i128 { radio.least_wait(@frame_slots(), @slot) }
+
+// Returns none if a radio's bursts can't be kept out of its windows, as in the smallest sets.
+pub fn Recipe.build(self, radio: Radio) -> Pair? {
+  // Both have slots 0 and 1. No other two are neighbors, so neither has a frame's last slot, and a
+  // window that runs over its slot still ends within its frame.
+  set = singer.difference_set(@order)
+  mirrored = set.map(slot => (1 - slot).floor_mod(@frame_slots())).sorted()
+  Pair { left: try @schedule(radio, set, mirrored), right: try @schedule(radio, mirrored, set) }
+}
+
+fn Recipe.schedule(self, radio: Radio, burst_slots: [Int], window_slots: [Int]) -> Schedule? {
+  frame = @frame_slots() * @slot
+  var beacons = List<Beacon>(), windows = List<Window>()
+  for slot in try shift_clear_of(burst_slots, window_slots, @frame_slots()) {
+    beacons.append(radio.burst(slot * @slot))
+  }
+
+  for channel in 0..radio.channels {
+    // Windows for slots 0 and 1 would overlap, so they're one window.
+    windows.push(radio.window(channel * frame, 2 * @slot, u8(channel)))
+    for slot in window_slots[2..] {
+      windows.push(radio.window(channel * frame + slot * @slot, @slot, u8(channel)))
+    }
+  }
+
+  Schedule {
+    sending: Sending { period: frame, length: radio.beacon_length, beacons },
+    listening: Listening { period: radio.channels * frame, windows },
+  }
+}
+
+// Shifts the bursts' slots around the frame until none is a window's slot or the one after it,
+// which the window runs into.
+fn shift_clear_of(burst_slots: [Int], window_slots: [Int], frame_slots: Int) -> List<Int>? {
+  taken = Set.of(window_slots + window_slots.map(slot => slot + 1))
+  for shift in 0..frame_slots {
+    shifted = burst_slots.map(slot => (slot + shift) % frame_slots)
+    if not shifted.any(slot => taken.has(slot)) { return shifted.sorted() }
+  }
+
+  none
+}
+
+// Returns none if the order isn't prime, or its windows alone would use up the budget.
+fn recipe_for(radio: Radio, order: Order) -> Recipe? {
+  if not singer.is_prime(order) { return none }
+
+  // There are order + 1 bursts in a frame, and one window fewer.
+  fixed_ticks = (order + 1) * radio.burst_length() + order * radio.beacon_length
+  affordable = try radio.shortest_slot(singer.modulus(order), order + 1, fixed_ticks)
+  Recipe { order, slot: max(affordable, radio.burst_length()) }
+}
+
+// Returns the recipes that are worth trying, lowest `least_wait` first.
+pub fn recipes(radio: Radio) -> List<Recipe> {
+  // The best order is near 2 / budget, where sending and listening get half each. Twice that is
+  // well past it, and the first few primes cover budgets so high that the best can't be built.
+  highest = 4 * whole_budget / radio.budget.units + 20
+
+  var found = List<Recipe>()
+  for order in 2..=highest {
+    if recipe_for(radio, order) is some(recipe) { found.push(recipe) }
+  }
+
+  found.sorted_by(recipe => recipe.least_wait(radio))
+}

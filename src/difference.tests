@@ -1,0 +1,43 @@
+import ./samples { SmallRadio }
+import ./vetted
+
+fn can_build(order: Order) -> Bool {
+  radio = Radio { budget: 100, beacon_length: 1, channels: 1 }
+  Recipe { order, slot: 2 }.build(radio) is not none
+}
+
+test "only the smallest sets leave no room for the bursts" {
+  expect List.filled_by(100, i => i + 2).filter(n => singer.is_prime(n) and not can_build(n)) == [2]
+}
+
+test "the best recipe passes its vetting, and waits as long as designed" (small: SmallRadio) {
+  radio = small.radio()
+  recipe = recipes(radio).first_where(recipe => can_build(recipe.order)) else panic("no recipe")
+  pair = recipe.build(radio) else panic("the same order was just built")
+
+  // A meeting on the next channel comes one beacon later in its burst.
+  extra = if radio.channels > 1 { radio.beacon_length } else { 0 }
+  expect vetted.vet(pair, radio).worst_wait() == recipe.least_wait(radio) + extra
+}
+
+test "no order beyond those that are tried is better" {
+  radio = Radio {
+    budget: each(1, 7.5, 40, 100),
+    beacon_length: each(1, 500),
+    channels: each(1, 40),
+  }
+
+  best = recipes(radio).first_where(recipe => recipe.order > 2) else panic("no recipe")
+  for order in 3..2000 {
+    if recipe_for(radio, order) is some(other) {
+      expect best.least_wait(radio) <= other.least_wait(radio)
+    }
+  }
+}
+
+test "a slot that's one tick shorter would exceed the budget" {
+  radio = Radio { budget: 10, beacon_length: 50, channels: 2 }
+  best = recipes(radio)[0]
+  pair = Recipe { ..best, slot: best.slot - 1 }.build(radio) else panic("it has room")
+  expect vetted.vet(pair, radio) fails :over_budget
+}
