@@ -1,0 +1,71 @@
+import ./model
+import ./samples { SmallRadio }
+import ./schedule { Schedule }
+
+test "the winner is as good as the best of each family" (small: SmallRadio) {
+  radio = small.radio()
+  chosen = plan(radio, none)
+  waits = Family.all.map(family => plan(radio, family).winner.worst_wait())
+  expect waits.min() == chosen.winner.worst_wait()
+
+  runner_up = chosen.runner_up else panic("there are two families")
+  expect chosen.winner.worst_wait() <= runner_up.wait <= waits[Int(runner_up.design.family())]
+}
+
+test "each family wins somewhere" {
+  expect plan(Radio { budget: 2, beacon_length: 80, channels: 1 }, none).design is :coprime(_)
+  expect plan(Radio { budget: 10, beacon_length: 80, channels: 6 }, none).design
+    is :difference_set(_)
+}
+
+test "asking for one family leaves out the other" {
+  family = each(Family.all)
+  chosen = plan(Radio { budget: 10, beacon_length: 8, channels: 2 }, family)
+  expect chosen.design.family() == family and chosen.runner_up is none
+}
+
+test "a recommendation keeps every rule when it's stepped through tick by tick" {
+  set_time_limit(120s)
+  radio = Radio { budget: each(60, 100), beacon_length: each(1, 2), channels: each(1, 2) }
+  winner = plan(radio, each(Family.all)).winner
+  Pair { left, right } = winner.pair
+  var waits = List<Int>(), jammed_waits = List<Int>()
+  for (sender, listener) in [(left, right), (right, left)] {
+    jobs = model.jobs_by_tick(sender)
+    expect jobs.all(count => count <= 1)
+    expect jobs.sum() * 10_000 <= radio.budget.units * jobs.size
+    waits.push(model.worst_wait(sender.sending, listener.listening) else panic("it misses"))
+    for channel in 0..radio.channels {
+      var jammed = copy listener.listening
+      jammed.windows.retain(window => window.channel == channel)
+      jammed_waits.push(model.worst_wait(sender.sending, jammed) else panic("it misses"))
+    }
+  }
+
+  expect waits.max() == winner.worst_wait()
+  expect jammed_waits.max() == winner.one_channel_wait
+}
+
+fn in_half_ticks(take schedule: Schedule) -> Schedule {
+  schedule.sending.period *= 2
+  schedule.sending.length *= 2
+  schedule.listening.period *= 2
+  for edit beacon in schedule.sending.beacons { beacon.start *= 2 }
+  for edit window in schedule.listening.windows {
+    window.start *= 2
+    window.length *= 2
+  }
+
+  schedule
+}
+
+test "clocks that are half a tick apart meet too, in less than a tick more" (
+  small: SmallRadio,
+  family: Family,
+) {
+  radio = small.radio()
+  winner = plan(radio, family).winner
+  finer = Pair { left: in_half_ticks(winner.pair.left), right: in_half_ticks(winner.pair.right) }
+  wait = vet(finer, Radio { ..radio, beacon_length: 2 * radio.beacon_length }).worst_wait()
+  expect wait == 2 * winner.worst_wait() + 1
+}
