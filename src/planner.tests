@@ -42,6 +42,10 @@ test "a recommendation keeps every rule when it's stepped through tick by tick" 
     }
   }
 
+  (left_at, right_at) = winner.worst_dropout()
+  to_right = model.wait_from(left.sending, right.listening, right_at - left_at, left_at)
+  to_left = model.wait_from(right.sending, left.listening, left_at - right_at, right_at)
+  expect to_right == winner.worst_wait() or to_left == winner.worst_wait()
   expect waits.max() == winner.worst_wait()
   expect jammed_waits.max() == winner.one_channel_wait
 }

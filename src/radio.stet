@@ -5,8 +5,8 @@
 import ./schedule { Beacon, Budget, Length, Schedule, Tick, Window }
 
 // With these limits, the slowest design still repeats within schedule.max_ticks.
-pub type BeaconLength = Int where 1 <= it <= 100_000
-pub type ChannelCount = Int where 1 <= it <= 100
+pub type BeaconLength = Int where 1 <= it <= 100_000, "has to be from 1 to 100,000 ticks"
+pub type ChannelCount = Int where 1 <= it <= 100, "has to be from 1 to 100"
 
 // A window's spare tick would make up a whole slot of one tick, and the designs' arithmetic assumes
 // that it doesn't.

@@ -18,6 +18,17 @@ pub type Vetted {
 // The longest that it can take for each aid to have heard the other.
 pub fn Vetted.worst_wait(self) -> Int { max(@left_to_right.wait, @right_to_left.wait) }
 
+// Where the left and the right are in their cycles at a dropout that leads to the worst wait.
+pub fn Vetted.worst_dropout(self) -> (Int, Int) {
+  (left, right) = if @left_to_right.wait >= @right_to_left.wait {
+    (@left_to_right.dropout, @left_to_right.dropout + @left_to_right.offset)
+  } else {
+    (@right_to_left.dropout + @right_to_left.offset, @right_to_left.dropout)
+  }
+
+  (left % @pair.left.cycle(), right % @pair.right.cycle())
+}
+
 pub fn vet(take pair: Pair, radio: Radio) -> Vetted {
   vet_schedule(pair.left, radio)
   vet_schedule(pair.right, radio)

@@ -1,0 +1,64 @@
+// These tests run the real main on a simulated machine.
+import server/scenarios { CommandResult, run_command }
+
+fn with_tool(scene: fn()) { scenarios.run(main, autostart: false, scene) }
+
+fn expect_refusal(arguments: Str, message: Str) {
+  expect run_command(arguments)
+    == CommandResult { exit_code: 2, stderr: "rendezvous: {message} (see --help)\n" }
+}
+
+test "the report for three channels" with scenarios {
+  expected = """
+    Recommended: coprime periods of 22 and 23 slots of 1,067 ticks
+      left   on for 2.000%  3 beacons every 23,474 ticks  3 windows every 352,110 ticks
+      right  on for 1.913%  3 beacons every 24,541 ticks  3 windows every 368,115 ticks
+
+    Worst wait: 2,699,749 ticks (2.700 s)
+      It follows a dropout at tick 1,068 of the left's cycle and 49,083 of the right's.
+      right hears left                   2,699,669 ticks  2.700 s
+      left hears right                   2,699,749 ticks  2.700 s
+      both, with only one channel clear  8,098,609 ticks  8.099 s
+
+    Runner-up: a difference set of 102 in 10,303 slots of 313 ticks
+      Its worst wait is at least 3,224,918 ticks (3.225 s).
+
+    """
+  with_tool(() => {
+    expect run_command("--budget 2 --beacon 80 --channels 3") == CommandResult { stdout: expected }
+  })
+}
+
+test "one family, one channel and a slow clock" with scenarios {
+  with_tool(() => {
+    report = run_command("--budget 20 --beacon 3 --family difference-set --tick-rate 32768").stdout
+    expect report.starts_with("Recommended: a difference set of 12 in 133 slots of 5 ticks\n")
+    expect report.contains("Worst wait: 667 ticks (0.021 s)\n")
+    expect not report.contains("Runner-up") and not report.contains("one channel")
+  })
+}
+
+test "numbers out of range are refused" with scenarios {
+  with_tool(() => {
+    for budget in ["0", "-1", "100.01"] {
+      expect_refusal(
+        "--budget {budget} --beacon 8",
+        "--budget: has to be a percentage from 0.01 to 100",
+      )
+    }
+
+    for beacon in [0, 100_001] {
+      expect_refusal("--budget 5 --beacon {beacon}", "--beacon: has to be from 1 to 100,000 ticks")
+    }
+
+    for channels in [0, 101] {
+      expect_refusal(
+        "--budget 5 --beacon 8 --channels {channels}",
+        "--channels: has to be from 1 to 100",
+      )
+    }
+
+    expect_refusal("--budget 5 --beacon 8 --tick-rate 0", "--tick-rate must be at least 1")
+    expect_refusal("--beacon 8", "--budget is needed")
+  })
+}

@@ -1,0 +1,79 @@
+// Words a plan for a person. Waits and energy are rounded up, so that neither looks better than it
+// is.
+import unicode
+import ./planner { Candidate, Design, Plan }
+import ./schedule { Schedule }
+import ./vetted { Vetted }
+
+// Ticks in a second.
+pub type TickRate = Int where it >= 1
+
+// Returns the ratio with three decimal places.
+fn ratio_text(numerator: i128, denominator: Int) -> Text {
+  thousandths = (numerator * 1000 + denominator - 1) / denominator
+  "{thousandths / 1000}.{Int(thousandths % 1000).zero_pad(3)}"
+}
+
+fn ticks_text(ticks: Int) -> Text {
+  "{ticks.with_commas()} {if ticks == 1 { "tick" } else { "ticks" }}"
+}
+
+fn wait_text(ticks: Int, rate: TickRate) -> Text {
+  "{ticks_text(ticks)} ({ratio_text(ticks, rate)} s)"
+}
+
+fn wait_row(label: Str, ticks: Int, rate: TickRate) -> List<Text> {
+  [label, ticks_text(ticks), "{ratio_text(ticks, rate)} s"]
+}
+
+fn indented_table(rows: [List<Text>], alignments: [unicode.Align]) -> Text {
+  unicode.format_table(rows, alignments).lines().map(line => "  {line}\n").join("")
+}
+
+fn design_text(design: Design) -> Text {
+  match design {
+    :coprime(recipe) => "coprime periods of {recipe.left_slots} and {recipe.right_slots} slots of {ticks_text(recipe.slot)}"
+    :difference_set(recipe) => "a difference set of {(recipe.order + 1).with_commas()} in {recipe.frame_slots().with_commas()} slots of {ticks_text(recipe.slot)}"
+  }
+}
+
+fn schedule_row(side: Str, schedule: Schedule) -> List<Text> {
+  Schedule { sending, listening } = schedule
+  [
+    side,
+    "on for {ratio_text(i128(schedule.awake_ticks()) * 100, schedule.cycle())}%",
+    "{sending.beacons.size.with_noun("beacon", "beacons")} every {ticks_text(sending.period)}",
+    "{listening.windows.size.with_noun("window", "windows")} every {ticks_text(listening.period)}",
+  ]
+}
+
+fn runner_up_text(other: Candidate, rate: TickRate) -> Text {
+  qualifier = if other.was_swept { "" } else { "at least " }
+  "Runner-up: {design_text(other.design)}\n  Its worst wait is {qualifier}{wait_text(Int(other.wait), rate)}.\n"
+}
+
+fn waits_text(winner: Vetted, rate: TickRate) -> Text {
+  var rows: List<List<Text>> = [
+    wait_row("right hears left", winner.left_to_right.wait, rate),
+    wait_row("left hears right", winner.right_to_left.wait, rate),
+  ]
+  if winner.radio.channels > 1 {
+    rows.push(wait_row("both, with only one channel clear", winner.one_channel_wait, rate))
+  }
+
+  (left, right) = winner.worst_dropout()
+  "Worst wait: {wait_text(winner.worst_wait(), rate)}\n"
+    + "  It follows a dropout at tick {left.with_commas()} of the left's cycle and {right.with_commas()} of the right's.\n"
+    + indented_table(rows, [:left, :right, :right])
+}
+
+pub fn plan_text(plan: Plan, rate: TickRate) -> Text {
+  pair = plan.winner.pair
+  var sections: List<Text> = [
+    "Recommended: {design_text(plan.design)}\n"
+      + indented_table([schedule_row("left", pair.left), schedule_row("right", pair.right)], []),
+    waits_text(plan.winner, rate),
+  ]
+  if plan.runner_up is some(other) { sections.push(runner_up_text(other, rate)) }
+  sections.join("\n")
+}
