@@ -50,17 +50,11 @@ test "a recommendation keeps every rule when it's stepped through tick by tick" 
   expect jammed_waits.max() == winner.one_channel_wait
 }
 
-fn in_half_ticks(take schedule: Schedule) -> Schedule {
-  schedule.sending.period *= 2
-  schedule.sending.length *= 2
-  schedule.listening.period *= 2
-  for edit beacon in schedule.sending.beacons { beacon.start *= 2 }
-  for edit window in schedule.listening.windows {
-    window.start *= 2
-    window.length *= 2
+fn in_half_ticks(schedule: Schedule) -> Schedule {
+  Schedule {
+    sending: samples.stretch_sending(schedule.sending, 2),
+    listening: samples.stretch_listening(schedule.listening, 2),
   }
-
-  schedule
 }
 
 test "clocks that are half a tick apart meet too, in less than a tick more" (

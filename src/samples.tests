@@ -56,3 +56,21 @@ pub data SmallRadio {
 pub fn SmallRadio.radio(self) -> Radio {
   Radio { budget: @budget, beacon_length: @beacon_length, channels: @channels }
 }
+
+// The same beacons, in ticks that are `factor` times as short.
+pub fn stretch_sending(take sending: Sending, factor: Int) -> Sending {
+  sending.period *= factor
+  sending.length *= factor
+  for edit beacon in sending.beacons { beacon.start *= factor }
+  sending
+}
+
+pub fn stretch_listening(take listening: Listening, factor: Int) -> Listening {
+  listening.period *= factor
+  for edit window in listening.windows {
+    window.start *= factor
+    window.length *= factor
+  }
+
+  listening
+}
