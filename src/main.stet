@@ -3,35 +3,58 @@ import cli
 import io
 import ./planner { Family }
 import ./radio { BeaconLength, ChannelCount, Radio }
+import ./replay { Conditions, Drift, Loss, TrialCount }
 import ./report { TickRate }
 import ./schedule { Budget }
 
 // Designs beacon and listening schedules with which two mostly sleeping radios find each other, and
-// prints the worst wait over every offset between their clocks.
+// prints the worst wait over every offset between their clocks. Then replays the best with drift
+// and loss.
 data Options {
   budget: Budget,                   // how much of the time each radio may be on
   beacon: BeaconLength,             // how long a beacon lasts
   channels: ChannelCount = 1,       // how many channels the radios have to meet on
   family: Family?,                  // only consider this kind of design
   tick_rate: TickRate = 1_000_000,  // ticks in a second, for showing waits in seconds
+  drift: Drift = 20,                // how far each clock may be fast or slow in the replay
+  loss: Loss = 5,                   // how many beacons are lost in the replay
+  trials: TrialCount = 1000,        // how many dropouts to replay
+  seed: Int = 1,                    // the same seed replays the same dropouts
 }
 
 Options is cli.Cli {
   budget as "--budget PERCENT",
   beacon as "--beacon TICKS",
   family as "--family",
-  tick_rate as "--tick-rate HZ"
+  tick_rate as "--tick-rate HZ",
+  drift as "--drift PPM",
+  loss as "--loss PERCENT"
 }
 
-fn main() -> u8 {
-  options = cli.read<Options>("rendezvous") catch e { return cli.report(e) }
+fn output_for(options: Options) -> Text {
   radio = Radio {
     budget: options.budget,
     beacon_length: options.beacon,
     channels: options.channels,
   }
 
-  output = report.plan_text(planner.plan(radio, options.family), options.tick_rate)
+  plan = planner.plan(radio, options.family)
+  conditions = Conditions {
+    drift: options.drift,
+    loss: options.loss,
+    trials: options.trials,
+    seed: options.seed,
+  }
+
+  summary = replay.replay(plan.winner.pair, plan.winner.worst_wait(), conditions)
+  report.plan_text(plan, options.tick_rate)
+    + "\n"
+    + report.replay_text(summary, conditions, options.tick_rate)
+}
+
+fn main() -> u8 {
+  options = cli.read<Options>("rendezvous") catch e { return cli.report(e) }
+  output = output_for(options)
   io.with_stdout(add => add(output)) catch e {
     return io.report(1, "rendezvous: output was lost: {e}")
   }

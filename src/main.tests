@@ -23,6 +23,12 @@ test "the report for three channels" with scenarios {
     Runner-up: a difference set of 102 in 10,303 slots of 313 ticks
       Its worst wait is at least 3,224,918 ticks (3.225 s).
 
+    Replay: 1,000 dropouts, each clock within 20 ppm, 5% of beacons lost
+      median           1,979,356 ticks  1.980 s
+      99th percentile  5,134,782 ticks  5.135 s
+      longest          9,155,008 ticks  9.156 s
+      105 took longer than the worst wait.
+
     """
   with_tool(() => {
     expect run_command("--budget 2 --beacon 80 --channels 3") == CommandResult { stdout: expected }
@@ -35,6 +41,30 @@ test "one family, one channel and a slow clock" with scenarios {
     expect report.starts_with("Recommended: a difference set of 12 in 133 slots of 5 ticks\n")
     expect report.contains("Worst wait: 667 ticks (0.021 s)\n")
     expect not report.contains("Runner-up") and not report.contains("one channel")
+  })
+}
+
+test "a replay that never ends says so" with scenarios {
+  ending = """
+    Replay: 3 dropouts, each clock within 0 ppm, 100% of beacons lost
+      median           gave up
+      99th percentile  gave up
+      longest          gave up
+      3 took longer than the worst wait.
+      3 gave up after 100 times the worst wait.
+
+    """
+  with_tool(() => {
+    expect run_command("--budget 50 --beacon 3 --drift 0 --loss 100 --trials 3").stdout
+      .ends_with(ending)
+  })
+}
+
+test "the seed chooses the dropouts" with scenarios {
+  with_tool(() => {
+    reports =
+      [7, 7, 8].map(seed => run_command("--budget 20 --beacon 50 --trials 20 --seed {seed}").stdout)
+    expect reports[0] == reports[1] and reports[0] != reports[2]
   })
 }
 
@@ -59,6 +89,15 @@ test "numbers out of range are refused" with scenarios {
     }
 
     expect_refusal("--budget 5 --beacon 8 --tick-rate 0", "--tick-rate must be at least 1")
+    expect_refusal(
+      "--budget 5 --beacon 8 --drift -1",
+      "--drift: has to be from 0 to 100,000 parts per million",
+    )
+    expect_refusal(
+      "--budget 5 --beacon 8 --loss 101",
+      "--loss: has to be a percentage from 0 to 100",
+    )
+    expect_refusal("--budget 5 --beacon 8 --trials 0", "--trials: has to be from 1 to 10,000,000")
     expect_refusal("--beacon 8", "--budget is needed")
   })
 }

@@ -2,6 +2,7 @@
 // is.
 import unicode
 import ./planner { Candidate, Design, Plan }
+import ./replay { Conditions, Summary }
 import ./schedule { Schedule }
 import ./vetted { Vetted }
 
@@ -76,4 +77,26 @@ pub fn plan_text(plan: Plan, rate: TickRate) -> Text {
   ]
   if plan.runner_up is some(other) { sections.push(runner_up_text(other, rate)) }
   sections.join("\n")
+}
+
+pub fn replay_text(summary: Summary, conditions: Conditions, rate: TickRate) -> Text {
+  rows = [
+    ("median", summary.median),
+    ("99th percentile", summary.percentile_99),
+    ("longest", summary.longest),
+  ].map(((label, wait)) => if wait is some(ticks) {
+    wait_row(label, ticks, rate)
+  } else {
+    [label, "gave up"]
+  })
+
+  loss = conditions.loss.text().without_trailing_zeros()
+  var text = "Replay: {conditions.trials.with_noun("dropout", "dropouts")}, each clock within {conditions.drift.with_commas()} ppm, {loss}% of beacons lost\n"
+  text += indented_table(rows, [:left, :right, :right])
+  text += "  {summary.late.with_commas()} took longer than the worst wait.\n"
+  if summary.gave_up > 0 {
+    text += "  {summary.gave_up.with_commas()} gave up after {replay.patience} times the worst wait.\n"
+  }
+
+  text
 }
