@@ -11,15 +11,16 @@ import ./schedule { Budget }
 // prints the worst wait over every offset between their clocks. Then replays the best with drift
 // and loss.
 data Options {
-  budget: Budget,                   // how much of the time each radio may be on
-  beacon: BeaconLength,             // how long a beacon lasts
-  channels: ChannelCount = 1,       // how many channels the radios have to meet on
-  family: Family?,                  // only consider this kind of design
+  budget: Budget,  // how much of the time each radio may be on
+  beacon: BeaconLength,  // how long a beacon lasts
+  channels: ChannelCount = 1,  // how many channels the radios have to meet on
+  family: Family?,  // only consider this kind of design
   tick_rate: TickRate = 1_000_000,  // ticks in a second, for showing waits in seconds
-  drift: Drift = 20,                // how far each clock may be fast or slow in the replay
-  loss: Loss = 5,                   // how many beacons are lost in the replay
-  trials: TrialCount = 1000,        // how many dropouts to replay
-  seed: Int = 1,                    // the same seed replays the same dropouts
+  drift: Drift = 20,  // how far each clock may be fast or slow in the replay
+  loss: Loss = 5,  // how many beacons are lost in the replay
+  trials: TrialCount = 1000,  // how many dropouts to replay
+  seed: Int = 1,  // the same seed replays the same dropouts
+  csv: Bool,  // print the recommended schedules in full, in place of the report
 }
 
 Options is cli.Cli {
@@ -39,6 +40,8 @@ fn output_for(options: Options) -> Text {
   }
 
   plan = planner.plan(radio, options.family)
+  if options.csv { return report.schedules_csv(plan.winner.pair) }
+
   conditions = Conditions {
     drift: options.drift,
     loss: options.loss,

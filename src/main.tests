@@ -44,6 +44,29 @@ test "one family, one channel and a slow clock" with scenarios {
   })
 }
 
+test "the schedules as CSV" with scenarios {
+  expected = """
+    aid,action,period,start,length,channel
+    left,send,23474,0,80,0
+    left,send,23474,80,80,1
+    left,send,23474,160,80,2
+    left,listen,352110,240,1147,0
+    left,listen,352110,117690,1147,1
+    left,listen,352110,235140,1147,2
+    right,send,24541,0,80,0
+    right,send,24541,80,80,1
+    right,send,24541,160,80,2
+    right,listen,368115,240,1147,0
+    right,listen,368115,123025,1147,1
+    right,listen,368115,245810,1147,2
+
+    """
+  with_tool(() => {
+    expect run_command("--budget 2 --beacon 80 --channels 3 --csv")
+      == CommandResult { stdout: expected }
+  })
+}
+
 test "a replay that never ends says so" with scenarios {
   ending = """
     Replay: 3 dropouts, each clock within 0 ppm, 100% of beacons lost

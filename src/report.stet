@@ -2,6 +2,7 @@
 // is.
 import unicode
 import ./planner { Candidate, Design, Plan }
+import ./radio { Pair }
 import ./replay { Conditions, Summary }
 import ./schedule { Schedule }
 import ./vetted { Vetted }
@@ -99,4 +100,20 @@ pub fn replay_text(summary: Summary, conditions: Conditions, rate: TickRate) -> 
   }
 
   text
+}
+
+// Lists every beacon and window of both aids. Each starts again after its period.
+pub fn schedules_csv(pair: Pair) -> Text {
+  var csv = "aid,action,period,start,length,channel\n"
+  for (aid, Schedule { sending, listening }) in [("left", pair.left), ("right", pair.right)] {
+    for beacon in sending.beacons {
+      csv.add("{aid},send,{sending.period},{beacon.start},{sending.length},{beacon.channel}\n")
+    }
+
+    for window in listening.windows {
+      csv.add("{aid},listen,{listening.period},{window.start},{window.length},{window.channel}\n")
+    }
+  }
+
+  csv
 }
