@@ -1,0 +1,30 @@
+#!/bin/sh
+# Runs the built program, $PROGRAM, at the ends of its ranges, where its numbers are largest.
+set -eu
+
+expect_line() {
+  grep -qF -- "$1" out || { echo "expected '$1', but got: $(cat out)"; exit 1; }
+}
+
+"$PROGRAM" --budget 0.01 --beacon 100000 --channels 100 --drift 100000 --loss 100 --trials 20 > out
+expect_line 'Worst wait: 4,008,003,000,399,999 ticks'
+expect_line '20 gave up'
+
+for budget in 0.01 100; do
+  for beacon in 1 100000; do
+    for channels in 1 100; do
+      "$PROGRAM" --budget $budget --beacon $beacon --channels $channels --drift 0 --loss 0 > out
+      expect_line '  0 took longer than the worst wait'
+    done
+  done
+done
+
+# This sweeps about 50 million intervals, in many blocks.
+"$PROGRAM" --budget 0.1 --beacon 80 --channels 3 --family difference-set > out
+expect_line 'Worst wait: 1,280,792,406 ticks'
+
+# Lost output isn't a success.
+if [ -w /dev/full ] && "$PROGRAM" --budget 2 --beacon 80 > /dev/full 2> err; then
+  echo "writing to a full disk succeeded"
+  exit 1
+fi
