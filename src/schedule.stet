@@ -1,4 +1,5 @@
 // What one radio does with its time. All times are whole ticks of that radio's own clock.
+import ./rules
 
 // This leaves room to add a few times together in an Int.
 pub const max_ticks = 1 << 60
@@ -36,8 +37,16 @@ pub fn Sending.only(self, channel: Channel) -> Sending {
 
 // Whether the beacons are in order, don't overlap and end within their period.
 pub fn Sending.is_orderly(self) -> Bool {
+  claim result == rules.beacons_are_apart(self)
+
   var free_from = 0
-  for beacon in @beacons {
+  for i, beacon in @beacons {
+    invariant free_from == if i == 0 { 0 } else { @beacons[i - 1].start + @length }
+    invariant every j in 0..i {
+      @beacons[j].start + @length <= free_from
+        and every k in 0..j { @beacons[k].start + @length <= @beacons[j].start }
+    }
+
     if beacon.start < free_from { return false }
     free_from = beacon.start + @length
   }
@@ -47,8 +56,16 @@ pub fn Sending.is_orderly(self) -> Bool {
 
 // Whether the windows are in order, don't overlap and end within their period.
 pub fn Listening.is_orderly(self) -> Bool {
+  claim result == rules.windows_are_apart(self)
+
   var free_from = 0
-  for window in @windows {
+  for i, window in @windows {
+    invariant free_from == if i == 0 { 0 } else { @windows[i - 1].start + @windows[i - 1].length }
+    invariant every j in 0..i {
+      @windows[j].start + @windows[j].length <= free_from
+        and every k in 0..j { @windows[k].start + @windows[k].length <= @windows[j].start }
+    }
+
     if window.start < free_from { return false }
     free_from = window.start + window.length
   }
@@ -56,8 +73,11 @@ pub fn Listening.is_orderly(self) -> Bool {
   free_from <= @period
 }
 
-// Whether no beacon is on the air during this window. The beacons have to be orderly.
+// Whether no beacon is on the air during this window.
 fn Sending.is_silent_during(self, window: Window) -> Bool {
+  proved require rules.beacons_are_apart(self)
+  claim if result { rules.is_silent_during(self, window) }
+
   first = @beacons.first() else return true
   start = window.start % @period
   ended = @beacons.partition_point(beacon => beacon.start + @length <= start)
@@ -70,6 +90,8 @@ pub fn Schedule.cycle(self) -> Length { @listening.period }
 
 // Whether one radio can do all of this, given that it can only do one thing at a time.
 pub fn Schedule.is_playable(self) -> Bool {
+  claim if result { rules.does_one_thing_at_a_time(self) }
+
   @cycle() % @sending.period == 0
     and @sending.is_orderly()
     and @listening.is_orderly()
@@ -83,5 +105,7 @@ pub fn Schedule.awake_ticks(self) -> Int {
 }
 
 pub fn Schedule.fits(self, budget: Budget) -> Bool {
+  claim if @cycle() % @sending.period == 0 { result == rules.is_within_budget(self, budget) }
+
   i128(@awake_ticks()) * whole_budget <= i128(budget.units) * @cycle()
 }

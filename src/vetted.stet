@@ -1,6 +1,7 @@
 // The one gate between a design and a recommendation. It trusts nothing about how a pair of
 // schedules was made.
 import ./radio { Pair, Radio }
+import ./rules
 import ./schedule { Listening, Schedule, Sending }
 import ./sweep { WorstCase }
 
@@ -14,6 +15,10 @@ pub type Vetted {
   pub readonly right_to_left: WorstCase,
   pub readonly one_channel_wait: Int,  // the worst wait if all channels but one are jammed
 }
+  claim rules.is_within_budget(@pair.left, @radio.budget)
+  claim rules.is_within_budget(@pair.right, @radio.budget)
+  claim rules.does_one_thing_at_a_time(@pair.left) and rules.does_one_thing_at_a_time(@pair.right)
+  claim @pair.left.sending.length == @radio.beacon_length == @pair.right.sending.length
 
 // The longest that it can take for each aid to have heard the other.
 pub fn Vetted.worst_wait(self) -> Int { max(@left_to_right.wait, @right_to_left.wait) }

@@ -1,0 +1,47 @@
+// The spec's rules, in the terms that the claims use. None of this runs, and it calls none of the
+// code that it judges.
+import ./schedule { Budget, Listening, Schedule, Sending, Window }
+
+// The share of the time that's spent sending, plus the share that's spent listening, is at most
+// the budget, which is in hundredths of a percent. Both sides are multiplied by the two periods.
+pub spec fn is_within_budget(schedule: Schedule, budget: Budget) -> Bool {
+  Schedule { sending, listening } = schedule
+  sent = sending.beacons.size * sending.length
+  listened = listening.windows.sum(window => window.length)
+  10_000 * (sent * listening.period + listened * sending.period)
+    <= budget.units * sending.period * listening.period
+}
+
+pub spec fn beacons_are_apart(sending: Sending) -> Bool {
+  every i, beacon in sending.beacons {
+    beacon.start + sending.length <= sending.period
+      and every earlier in sending.beacons[..i] { earlier.start + sending.length <= beacon.start }
+  }
+}
+
+pub spec fn windows_are_apart(listening: Listening) -> Bool {
+  every i, window in listening.windows {
+    window.start + window.length <= listening.period
+      and every earlier in listening.windows[..i] { earlier.start + earlier.length <= window.start }
+  }
+}
+
+pub spec fn is_on_air(sending: Sending, tick: Int) -> Bool {
+  any beacon in sending.beacons {
+    beacon.start <= tick % sending.period < beacon.start + sending.length
+  }
+}
+
+pub spec fn is_silent_during(sending: Sending, window: Window) -> Bool {
+  every tick in window.start..window.start + window.length { not is_on_air(sending, tick) }
+}
+
+// No beacon or window overlaps another. The beacons fall in the same places in each of the windows'
+// periods, so it's enough to look at the first.
+pub spec fn does_one_thing_at_a_time(schedule: Schedule) -> Bool {
+  Schedule { sending, listening } = schedule
+  listening.period % sending.period == 0
+    and beacons_are_apart(sending)
+    and windows_are_apart(listening)
+    and every window in listening.windows { is_silent_during(sending, window) }
+}
