@@ -1,6 +1,26 @@
 // The spec's rules, in the terms that the claims use. None of this runs, and it calls none of the
 // code that it judges.
-import ./schedule { Budget, Listening, Schedule, Sending, Window }
+import ./schedule { Beacon, Budget, Listening, Schedule, Sending, Window }
+
+pub spec fn starts_at(beacon: Beacon, period: Int, clock: Int) -> Bool {
+  (clock - beacon.start) % period == 0
+}
+
+// A beacon of this length that starts at `clock` falls wholly inside the window.
+pub spec fn is_inside(window: Window, period: Int, length: Int, clock: Int) -> Bool {
+  (clock - window.start).floor_mod(period) + length <= window.length
+}
+
+// A beacon starts when the sender's clock reads `time` and the listener's reads `offset` more, and
+// it falls wholly inside a window on its channel.
+pub spec fn is_heard(sending: Sending, listening: Listening, offset: Int, time: Int) -> Bool {
+  any beacon in sending.beacons {
+    starts_at(beacon, sending.period, time) and any window in listening.windows {
+      window.channel == beacon.channel
+        and is_inside(window, listening.period, sending.length, time + offset)
+    }
+  }
+}
 
 // The share of the time that's spent sending, plus the share that's spent listening, is at most
 // the budget, which is in hundredths of a percent. Both sides are multiplied by the two periods.

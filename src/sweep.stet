@@ -21,6 +21,17 @@ pub data MissesForever { offset: Tick }
 // A stretch from the start of one beacon that's heard to the start of the next.
 data Silence { length: Length, offset: Tick, since: Tick }
 
+// The ticks from `since` to the next later tick that's at `time` in a repeat.
+spec fn distance(since: Int, time: Int, repeat: Int) -> Int {
+  if time > since { time - since } else { time + repeat - since }
+}
+
+spec fn has_hit_soon(hits: [Hit], offset: Int, since: Int, length: Int, repeat: Int) -> Bool {
+  any hit in hits {
+    hit.includes(offset) and distance(since, hit.time, repeat) <= length
+  }
+}
+
 // The result is the same on any number of cores.
 pub fn worst_wait(sending: Sending, listening: Listening) -> WorstCase {
   link = Link.new(sending, listening)
@@ -52,12 +63,49 @@ fn sweep_in_blocks(link: Link, blocks: Length) -> Silence {
 // so this jumps from each end to the next.
 fn sweep(take hits: List<Hit>, from: Tick, to: Tick, repeat: Length) -> Silence {
   require from < to
+  proved require every hit in hits { hit.time < repeat }
+  claim if succeeds {
+    every offset in from..to {
+      every since in 0..repeat { has_hit_soon(old hits, offset, since, result.length, repeat) }
+    }
+  }
+
+  claim if succeeds {
+    from <= result.offset < to
+      and result.since < repeat
+      and not has_hit_soon(old hits, result.offset, result.since, result.length - 1, repeat)
+  }
+
+  claim if fails MissesForever(missed) {
+    from <= missed.offset < to and every hit in old hits { not hit.includes(missed.offset) }
+  }
 
   hits.sort_by_int(hit => hit.first)
   var worst: Silence? = none, heard = List<Hit>(), next = 0, offset: Int = from
   while offset < to {
+    invariant 0 <= next <= hits.size and from <= offset
+    invariant every hit in heard { hits.has(hit) and hit.first <= offset }
+    invariant every hit in hits[..next] { hit.end <= offset or heard.has(hit) }
+    invariant if worst is some(known) {
+      from <= known.offset < to
+        and known.since < repeat
+        and not has_hit_soon(hits, known.offset, known.since, known.length - 1, repeat)
+    } else {
+      offset == from
+    }
+
+    invariant if worst is some(known) {
+      every done in from..offset {
+        every since in 0..repeat { has_hit_soon(hits, done, since, known.length, repeat) }
+      }
+    }
+
     heard.retain(hit => hit.end > offset)
     while next < hits.size and hits[next].first <= offset {
+      invariant 0 <= next <= hits.size
+      invariant every hit in heard { hits.has(hit) and hit.includes(offset) }
+      invariant every hit in hits[..next] { hit.end <= offset or heard.has(hit) }
+
       if hits[next].end > offset { heard.push(hits[next]) }
       next += 1
     }
@@ -75,10 +123,25 @@ fn sweep(take hits: List<Hit>, from: Tick, to: Tick, repeat: Length) -> Silence 
 // The hits have to be in order of time. The silence after the last lasts until the first repeats.
 fn longest_silence(heard: [Hit], offset: Tick, repeat: Length) -> Silence {
   require heard.size > 0
+  proved require every i in 1..heard.size { heard[i - 1].time <= heard[i].time }
+  proved require every hit in heard { hit.time < repeat }
+  claim result.offset == offset and result.since < repeat
+  claim every hit in heard { distance(result.since, hit.time, repeat) >= result.length }
+  claim every since in 0..repeat {
+    any hit in heard { distance(since, hit.time, repeat) <= result.length }
+  }
 
   last = heard[heard.size - 1].time
   var longest = Silence { length: heard[0].time + repeat - last, offset, since: last }
   for i in 1..heard.size {
+    invariant longest.offset == offset
+      and longest.since < repeat
+      and longest.length >= heard[0].time + repeat - last
+    invariant every hit in heard { distance(longest.since, hit.time, repeat) >= longest.length }
+    invariant every since in heard[0].time..heard[i - 1].time {
+      any hit in heard { distance(since, hit.time, repeat) <= longest.length }
+    }
+
     length = heard[i].time - heard[i - 1].time
     if length > longest.length {
       longest = Silence { length, offset, since: heard[i - 1].time }
@@ -90,6 +153,8 @@ fn longest_silence(heard: [Hit], offset: Tick, repeat: Length) -> Silence {
 
 fn first_end(heard: [Hit]) -> Int {
   require heard.size > 0
+  claim every hit in heard { result <= hit.end }
+  claim any hit in heard { result == hit.end }
 
   var first = heard[0].end
   for hit in heard { first = min(first, hit.end) }
