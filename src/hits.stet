@@ -77,6 +77,14 @@ pub spec fn Link.hears(self, offset: Int, time: Int) -> Bool {
   }
 }
 
+pub spec fn Link.is_folded_from(self, sending: Sending, listening: Listening) -> Bool {
+  @cycle.joins(sending.period, listening.period) and every offset in 0..@cycle.offsets {
+    every time in 0..@cycle.repeat {
+      @hears(offset, time) == rules.is_heard(sending, listening, offset, time)
+    }
+  }
+}
+
 pub spec fn Link.is_true(self, hit: Hit) -> Bool {
   hit.time < @cycle.repeat and every offset in hit.first..hit.end { @hears(offset, hit.time) }
 }
@@ -175,14 +183,7 @@ fn fold_channel(cycle: Cycle, windows: [Window], channel: Channel, length: Lengt
 }
 
 pub fn Link.new(sending: Sending, listening: Listening) -> Link {
-  claim result.cycle.joins(sending.period, listening.period)
-  claim every offset in 0..result.cycle.offsets {
-    every time in 0..result.cycle.repeat {
-      result.hears(offset, time) == rules.is_heard(sending, listening, offset, time)
-    }
-  } by {
-    folding_is_exact(result, sending, listening, offset, time)
-  }
+  claim result.is_folded_from(sending, listening)
 
   cycle = Cycle.new(sending.period, listening.period)
   beacons = sending.beacons.map(beacon => fold_beacon(cycle, beacon))
@@ -192,7 +193,16 @@ pub fn Link.new(sending: Sending, listening: Listening) -> Link {
     channels,
     channel => fold_channel(cycle, listening.windows, u8(channel), sending.length),
   )
-  Link { cycle, beacons, by_channel }
+  link = Link { cycle, beacons, by_channel }
+  prove every offset in 0..cycle.offsets {
+    every time in 0..cycle.repeat {
+      link.hears(offset, time) == rules.is_heard(sending, listening, offset, time)
+    }
+  } by {
+    folding_is_exact(link, sending, listening, offset, time)
+  }
+
+  link
 }
 
 pub fn Link.beacon_count(self) -> Size { @beacons.size }

@@ -22,6 +22,25 @@ pub spec fn is_heard(sending: Sending, listening: Listening, offset: Int, time: 
   }
 }
 
+// A beacon that starts no earlier than the dropout is heard, and ends within `wait` ticks of it.
+pub spec fn hears_within(
+  sending: Sending,
+  listening: Listening,
+  offset: Int,
+  dropout: Int,
+  wait: Int,
+) -> Bool {
+  any time in dropout..dropout + wait - sending.length + 1 {
+    is_heard(sending, listening, offset, time)
+  }
+}
+
+pub spec fn always_hears_within(sending: Sending, listening: Listening, wait: Int) -> Bool {
+  every offset: Int {
+    every dropout: Int { hears_within(sending, listening, offset, dropout, wait) }
+  }
+}
+
 // The share of the time that's spent sending, plus the share that's spent listening, is at most
 // the budget, which is in hundredths of a percent. Both sides are multiplied by the two periods.
 pub spec fn is_within_budget(schedule: Schedule, budget: Budget) -> Bool {

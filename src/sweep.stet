@@ -1,8 +1,11 @@
 // Finds the longest that one radio can wait to hear another, over every offset between their clocks
 // and every moment for the dropout. Its time depends on the number of beacons and windows, and not
 // on the number of ticks.
+part proofs/sweep
+
 import parallel
 import ./hits { Hit, Link }
+import ./rules
 import ./schedule { Length, Listening, Sending, Tick }
 
 // A block of about this many hits stays in a core's cache while it's sorted and swept.
@@ -15,28 +18,37 @@ const hits_per_beacon = 8
 // the first beacon that's heard ends `wait` ticks later.
 pub data WorstCase { wait: Int, offset: Tick, dropout: Tick }
 
+// No wait is longer than this one, and this one isn't a tick shorter.
+pub spec fn WorstCase.is_exact(self, sending: Sending, listening: Listening) -> Bool {
+  rules.always_hears_within(sending, listening, @wait)
+    and not rules.hears_within(sending, listening, @offset, @dropout, @wait - 1)
+}
+
 // At this offset, no beacon is ever heard.
 pub data MissesForever { offset: Tick }
 
 // A stretch from the start of one beacon that's heard to the start of the next.
 data Silence { length: Length, offset: Tick, since: Tick }
 
-// The ticks from `since` to the next later tick that's at `time` in a repeat.
-spec fn distance(since: Int, time: Int, repeat: Int) -> Int {
-  if time > since { time - since } else { time + repeat - since }
-}
-
-spec fn has_hit_soon(hits: [Hit], offset: Int, since: Int, length: Int, repeat: Int) -> Bool {
-  any hit in hits {
-    hit.includes(offset) and distance(since, hit.time, repeat) <= length
-  }
-}
+// A block's longest silence, or an offset in it that misses forever.
+type Finding = longest(Silence) | misses(Tick)
 
 // The result is the same on any number of cores.
 pub fn worst_wait(sending: Sending, listening: Listening) -> WorstCase {
+  claim if succeeds { result.is_exact(sending, listening) }
+
   link = Link.new(sending, listening)
   block_hits = max(hits_per_block, hits_per_beacon * link.beacon_count())
   silence = sweep_in_blocks(link, 1 + link.estimated_hits() / block_hits)
+  prove every offset: Int {
+    every dropout: Int {
+      rules.hears_within(sending, listening, offset, dropout, silence.length - 1 + sending.length)
+    }
+  } by {
+    no_wait_is_longer(link, sending, listening, silence.length, offset, dropout)
+  }
+
+  proof silence_is_real(link, sending, listening, silence)
 
   // The worst moment for a dropout is just after a beacon that would have been heard has begun.
   WorstCase {
@@ -48,15 +60,44 @@ pub fn worst_wait(sending: Sending, listening: Listening) -> WorstCase {
 
 // Divides the offsets into at most this many blocks, and sweeps those on all cores.
 fn sweep_in_blocks(link: Link, blocks: Length) -> Silence {
+  claim if succeeds { is_longest(result, link, 0, link.cycle.offsets) }
+
   offsets = link.cycle.offsets
   width = offsets.ceil_div(blocks)
-  silences = parallel.filled_by(offsets.ceil_div(width), block => {
-    from = block * width
-    to = min(from + width, offsets)
-    sweep(link.hits(from, to), from, to, link.cycle.repeat)
+  findings = parallel.filled_by(offsets.ceil_div(width), block => {
+    sweep_block(link, block * width, min((block + 1) * width, offsets))
   })
 
-  silences.max_by(silence => silence.length) else panic("there's at least one block")
+  var worst: Silence? = none
+  for block, finding in findings {
+    invariant if worst is some(known) {
+      is_longest(known, link, 0, min(block * width, offsets))
+    } else {
+      block == 0
+    }
+
+    match finding {
+      :longest(silence) => {
+        prove is_longest(silence, link, block * width, min((block + 1) * width, offsets))
+        worst = longer(worst, silence)
+      }
+      :misses(offset) => fail MissesForever { offset }
+    }
+  }
+
+  worst else panic("there's at least one block")
+}
+
+fn sweep_block(link: Link, from: Tick, to: Tick) -> Finding {
+  claim if result is :longest(silence) { is_longest(silence, link, from, to) }
+
+  :longest(sweep(link.hits(from, to), from, to, link.cycle.repeat) catch missed {
+    return :misses(missed.offset)
+  })
+}
+
+fn longer(known: Silence?, found: Silence) -> Silence {
+  if known is some(earlier) and earlier.length >= found.length { earlier } else { found }
 }
 
 // Returns the longest silence at any offset in from..to. A silence can only grow where a hit ends,
@@ -112,8 +153,7 @@ fn sweep(take hits: List<Hit>, from: Tick, to: Tick, repeat: Length) -> Silence 
 
     if heard.is_empty() { fail MissesForever { offset } }
     heard.sort_by(hit => hit.time)
-    silence = longest_silence(heard, offset, repeat)
-    if worst is none or (worst is some(known) and silence.length > known.length) { worst = silence }
+    worst = longer(worst, longest_silence(heard, offset, repeat))
     offset = first_end(heard)
   }
 

@@ -19,6 +19,8 @@ pub type Vetted {
   claim rules.is_within_budget(@pair.right, @radio.budget)
   claim rules.does_one_thing_at_a_time(@pair.left) and rules.does_one_thing_at_a_time(@pair.right)
   claim @pair.left.sending.length == @radio.beacon_length == @pair.right.sending.length
+  claim @left_to_right.is_exact(@pair.left.sending, @pair.right.listening)
+  claim @right_to_left.is_exact(@pair.right.sending, @pair.left.listening)
 
 // The longest that it can take for each aid to have heard the other.
 pub fn Vetted.worst_wait(self) -> Int { max(@left_to_right.wait, @right_to_left.wait) }
@@ -57,6 +59,8 @@ fn vet_schedule(schedule: Schedule, radio: Radio) {
 }
 
 fn worst_case(sending: Sending, listening: Listening) -> WorstCase {
+  claim if succeeds { result.is_exact(sending, listening) }
+
   sweep.worst_wait(sending, listening) catch sweep.MissesForever(_) {
     fail Rejection.misses_forever
   }
