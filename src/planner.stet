@@ -45,6 +45,8 @@ fn Family.designs(self, radio: Radio) -> List<Design> {
 
 // Returns the design with the shortest worst wait, from one family or else from all of them.
 pub fn plan(radio: Radio, only: Family?) -> Plan {
+  claim result.winner.radio == radio
+
   designs = Family.all
     .filter(family => only is none or only == family)
     .flat_map(family => family.designs(radio))

@@ -1,5 +1,6 @@
 // The spec's rules, in the terms that the claims use. None of this runs, and it calls none of the
 // code that it judges.
+import ./radio { Pair }
 import ./schedule { Beacon, Budget, Listening, Schedule, Sending, Window }
 
 pub spec fn starts_at(beacon: Beacon, period: Int, clock: Int) -> Bool {
@@ -39,6 +40,12 @@ pub spec fn always_hears_within(sending: Sending, listening: Listening, wait: In
   every offset: Int {
     every dropout: Int { hears_within(sending, listening, offset, dropout, wait) }
   }
+}
+
+// If the link drops when the two clocks read `left` and `right`, each aid hears the other in time.
+pub spec fn meet_within(pair: Pair, left: Int, right: Int, wait: Int) -> Bool {
+  hears_within(pair.left.sending, pair.right.listening, right - left, left, wait)
+    and hears_within(pair.right.sending, pair.left.listening, left - right, right, wait)
 }
 
 // The share of the time that's spent sending, plus the share that's spent listening, is at most

@@ -28,6 +28,9 @@ pub data Schedule { sending: Sending, listening: Listening }
 
 // The beacons that get through if every other channel is jammed.
 pub fn Sending.only(self, channel: Channel) -> Sending {
+  claim result.period == @period and result.length == @length
+  claim every beacon in result.beacons { beacon.channel == channel and @beacons.has(beacon) }
+
   Sending {
     period: @period,
     length: @length,

@@ -1,8 +1,10 @@
 // The one gate between a design and a recommendation. It trusts nothing about how a pair of
 // schedules was made.
+part proofs/vetted
+
 import ./radio { Pair, Radio }
 import ./rules
-import ./schedule { Listening, Schedule, Sending }
+import ./schedule { Listening, Schedule, Sending, Tick }
 import ./sweep { WorstCase }
 
 pub type Rejection = wrong_beacon_length | unplayable | over_budget | misses_forever
@@ -21,22 +23,42 @@ pub type Vetted {
   claim @pair.left.sending.length == @radio.beacon_length == @pair.right.sending.length
   claim @left_to_right.is_exact(@pair.left.sending, @pair.right.listening)
   claim @right_to_left.is_exact(@pair.right.sending, @pair.left.listening)
+  claim every channel in 0..@radio.channels {
+    meet_on_one_channel(@pair, u8(channel), @one_channel_wait)
+  }
+
+spec fn meet_on_one_channel(pair: Pair, channel: u8, wait: Int) -> Bool {
+  rules.always_hears_within(pair.left.sending.only(channel), pair.right.listening, wait)
+    and rules.always_hears_within(pair.right.sending.only(channel), pair.left.listening, wait)
+}
 
 // The longest that it can take for each aid to have heard the other.
-pub fn Vetted.worst_wait(self) -> Int { max(@left_to_right.wait, @right_to_left.wait) }
+pub fn Vetted.worst_wait(self) -> Int {
+  claim every left: Tick {
+    every right: Tick { rules.meet_within(@pair, left, right, result) }
+  }
+
+  max(@left_to_right.wait, @right_to_left.wait)
+}
 
 // Where the left and the right are in their cycles at a dropout that leads to the worst wait.
 pub fn Vetted.worst_dropout(self) -> (Int, Int) {
+  claim not rules.meet_within(@pair, result.0, result.1, @worst_wait() - 1)
+
   (left, right) = if @left_to_right.wait >= @right_to_left.wait {
     (@left_to_right.dropout, @left_to_right.dropout + @left_to_right.offset)
   } else {
     (@right_to_left.dropout + @right_to_left.offset, @right_to_left.dropout)
   }
 
+  proof cycles_repeat(@pair.left, @pair.right, left, right, @worst_wait() - 1)
+  proof cycles_repeat(@pair.right, @pair.left, right, left, @worst_wait() - 1)
   (left % @pair.left.cycle(), right % @pair.right.cycle())
 }
 
 pub fn vet(take pair: Pair, radio: Radio) -> Vetted {
+  claim if succeeds { result.radio == radio }
+
   vet_schedule(pair.left, radio)
   vet_schedule(pair.right, radio)
   left_to_right = worst_case(pair.left.sending, pair.right.listening)
@@ -44,6 +66,8 @@ pub fn vet(take pair: Pair, radio: Radio) -> Vetted {
 
   var one_channel_wait = 0
   for channel in 0..radio.channels {
+    invariant every done in 0..channel { meet_on_one_channel(pair, u8(done), one_channel_wait) }
+
     to_right = worst_case(pair.left.sending.only(u8(channel)), pair.right.listening)
     to_left = worst_case(pair.right.sending.only(u8(channel)), pair.left.listening)
     one_channel_wait = max(one_channel_wait, max(to_right.wait, to_left.wait))

@@ -30,7 +30,7 @@ spec fn is_longest(silence: Silence, link: Link, from: Int, to: Int) -> Bool {
 }
 
 // What's heard depends only on where each radio is in its period.
-proof fn same_places_hear_alike(
+pub proof fn same_places_hear_alike(
   sending: Sending,
   listening: Listening,
   offset: Int,
