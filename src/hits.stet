@@ -154,7 +154,6 @@ fn fold_window(cycle: Cycle, window: Window, length: Length) -> List<Opening> {
     }
   } by {
     lap = (window.start - first) / cycle.offsets
-    prove first_lap <= lap <= last_lap
     prove openings[lap - first_lap].first == first
   }
 
@@ -166,12 +165,10 @@ fn fold_channel(cycle: Cycle, windows: [Window], channel: Channel, length: Lengt
   claim is_fold_of(result.sorted, windows, channel, cycle, length)
 
   var sorted = List<Opening>(), widest = 0
-  for at, window in windows {
+  for window in windows {
     invariant every opening in sorted {
       opening.end - opening.first <= widest and opening.delay < cycle.repeat
     }
-
-    invariant is_fold_of(sorted, windows[..at], channel, cycle, length)
 
     if window.channel != channel { continue }
     widest = max(widest, room_for(window, length))
@@ -224,13 +221,6 @@ pub fn Link.hits(self, from: Tick, to: Tick) -> List<Hit> {
 
   var hits = List<Hit>()
   for at, beacon in @beacons {
-    invariant every hit in hits { @is_true(hit) }
-    invariant every done in @beacons[..at] {
-      every opening in @by_channel[done.channel].sorted {
-        is_listed(hits, done, opening, @cycle.repeat, from, to)
-      }
-    }
-
     openings = @by_channel[beacon.channel]
     low = beacon.place + from
     passed = openings.sorted.partition_point(opening => opening.first <= low - openings.widest)

@@ -43,13 +43,7 @@ pub fn Sending.is_orderly(self) -> Bool {
   claim result == rules.beacons_are_apart(self)
 
   var free_from = 0
-  for i, beacon in @beacons {
-    invariant free_from == if i == 0 { 0 } else { @beacons[i - 1].start + @length }
-    invariant every j in 0..i {
-      @beacons[j].start + @length <= free_from
-        and every k in 0..j { @beacons[k].start + @length <= @beacons[j].start }
-    }
-
+  for beacon in @beacons {
     if beacon.start < free_from { return false }
     free_from = beacon.start + @length
   }
@@ -62,13 +56,7 @@ pub fn Listening.is_orderly(self) -> Bool {
   claim result == rules.windows_are_apart(self)
 
   var free_from = 0
-  for i, window in @windows {
-    invariant free_from == if i == 0 { 0 } else { @windows[i - 1].start + @windows[i - 1].length }
-    invariant every j in 0..i {
-      @windows[j].start + @windows[j].length <= free_from
-        and every k in 0..j { @windows[k].start + @windows[k].length <= @windows[j].start }
-    }
-
+  for window in @windows {
     if window.start < free_from { return false }
     free_from = window.start + window.length
   }

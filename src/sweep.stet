@@ -124,8 +124,9 @@ fn sweep(take hits: List<Hit>, from: Tick, to: Tick, repeat: Length) -> Silence 
   hits.sort_by_int(hit => hit.first)
   var worst: Silence? = none, heard = List<Hit>(), next = 0, offset: Int = from
   while offset < to {
-    invariant 0 <= next <= hits.size and from <= offset
     invariant every hit in heard { hits.has(hit) and hit.first <= offset }
+
+    // No hit is dropped before its end, so a silence is never overstated.
     invariant every hit in hits[..next] { hit.end <= offset or heard.has(hit) }
     invariant if worst is some(known) {
       from <= known.offset < to
@@ -143,7 +144,6 @@ fn sweep(take hits: List<Hit>, from: Tick, to: Tick, repeat: Length) -> Silence 
 
     heard.retain(hit => hit.end > offset)
     while next < hits.size and hits[next].first <= offset {
-      invariant 0 <= next <= hits.size
       invariant every hit in heard { hits.has(hit) and hit.includes(offset) }
       invariant every hit in hits[..next] { hit.end <= offset or heard.has(hit) }
 
@@ -177,7 +177,6 @@ fn longest_silence(heard: [Hit], offset: Tick, repeat: Length) -> Silence {
     invariant longest.offset == offset
       and longest.since < repeat
       and longest.length >= heard[0].time + repeat - last
-    invariant every hit in heard { distance(longest.since, hit.time, repeat) >= longest.length }
     invariant every since in heard[0].time..heard[i - 1].time {
       any hit in heard { distance(since, hit.time, repeat) <= longest.length }
     }

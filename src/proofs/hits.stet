@@ -72,12 +72,13 @@ spec fn is_listed(
 }
 
 // A delay of some laps leaves the sender where it was, and moves the listener on by those laps.
-pub proof fn delay_moves_listener(cycle: Cycle, p: Int, q: Int, laps: Int) {
+proof fn delay_moves_listener(cycle: Cycle, p: Int, q: Int, laps: Int) {
   require cycle.joins(p, q)
   claim (laps * cycle.step).floor_mod(cycle.repeat) % p == 0
   claim ((laps * cycle.step).floor_mod(cycle.repeat) - laps * cycle.offsets) % q == 0
 }
 
+// At a folded beacon's time, the sender starts that beacon and the listener is at its place.
 proof fn beacon_is_folded(folded: FoldedBeacon, beacon: Beacon, cycle: Cycle, p: Int, q: Int) {
   require cycle.joins(p, q), is_fold_of_beacon(folded, beacon, cycle)
   claim (folded.time - beacon.start) % p == 0 and (folded.time - folded.place) % q == 0
@@ -85,6 +86,7 @@ proof fn beacon_is_folded(folded: FoldedBeacon, beacon: Beacon, cycle: Cycle, p:
   delay_moves_listener(cycle, p, q, -(beacon.start / cycle.offsets))
 }
 
+// An opening's delay changes nothing for the sender, and takes the listener to the real window.
 proof fn window_is_folded(
   opening: Opening,
   window: Window,
@@ -128,6 +130,7 @@ proof fn meeting_is_real(
   require meets(folded, opening, cycle.repeat, offset, time)
   claim rules.starts_at(beacon, p, time) and rules.is_inside(window, q, length, time + offset)
 
+  // The two folds add up, so the beacon is as far into the window as it is into the opening.
   beacon_is_folded(folded, beacon, cycle, p, q)
   window_is_folded(opening, window, cycle, length, p, q)
   prove (time + offset - window.start - (folded.place + offset - opening.first)) % q == 0
@@ -152,22 +155,15 @@ proof fn meeting_is_found(
   require rules.starts_at(beacon, p, time), rules.is_inside(window, q, length, time + offset)
   claim any opening in openings { meets(folded, opening, cycle.repeat, offset, time) }
 
-  beacon_is_folded(folded, beacon, cycle, p, q)
   into = (time + offset - window.start).floor_mod(q)
   first = folded.place + offset - into
-  prove (time - folded.place + first - window.start) % q == 0
-  prove (time - folded.place + first - window.start) % cycle.offsets == 0
-  prove (time - beacon.start) % cycle.offsets == 0
-  prove (window.start - first) % cycle.offsets == 0
   prove has_opening(openings, window, cycle, length, first)
   prove every opening in openings {
     if opening.first == first and is_opening_of(opening, window, cycle, length) {
       meets(folded, opening, cycle.repeat, offset, time)
     }
   } by {
-    window_is_folded(opening, window, cycle, length, p, q)
     common_multiple_repeats(cycle, p, q, folded.time + opening.delay - time)
-    prove 0 <= folded.time < cycle.repeat and 0 <= opening.delay < cycle.repeat
     small_multiple(folded.time + opening.delay - time, cycle.repeat)
   }
 }
@@ -218,7 +214,6 @@ proof fn folding_is_exact(
     )
   }
 
-  prove if link.hears(offset, time) { rules.is_heard(sending, listening, offset, time) }
   prove every i, beacon in sending.beacons {
     every window in listening.windows {
       if window.channel == beacon.channel

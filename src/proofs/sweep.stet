@@ -42,10 +42,6 @@ pub proof fn same_places_hear_alike(
   require (time + offset - other_time - other_offset) % listening.period == 0
   claim rules.is_heard(sending, listening, offset, time)
     == rules.is_heard(sending, listening, other_offset, other_time)
-  prove every beacon in sending.beacons {
-    rules.starts_at(beacon, sending.period, time)
-      == rules.starts_at(beacon, sending.period, other_time)
-  }
 
   prove every window in listening.windows {
     rules.is_inside(window, listening.period, sending.length, time + offset)
@@ -69,19 +65,14 @@ proof fn no_wait_is_longer(
   folded = offset.floor_mod(cycle.offsets)
   laps = offset.floor_div(cycle.offsets)
   delay = (laps * cycle.step).floor_mod(cycle.repeat)
-  hits.delay_moves_listener(cycle, sending.period, listening.period, laps)
   since = (dropout - 1 + delay).floor_mod(cycle.repeat)
   prove is_bounded(link, folded, length)
-  prove hears_soon(link, folded, since, length)
   prove every time in 0..cycle.repeat {
     if link.hears(folded, time) and distance(since, time, cycle.repeat) <= length {
       rules.hears_within(sending, listening, offset, dropout, length - 1 + sending.length)
     }
   } by {
     real = dropout - 1 + distance(since, time, cycle.repeat)
-    prove (real + delay - time) % cycle.repeat == 0
-    prove (real + delay - time) % sending.period == 0
-    prove (real + delay - time) % listening.period == 0
     same_places_hear_alike(sending, listening, offset, real, folded, time)
   }
 }
@@ -92,8 +83,6 @@ proof fn silence_is_real(link: Link, sending: Sending, listening: Listening, sil
     not rules.is_heard(sending, listening, silence.offset, time)
   } by {
     folded = time % link.cycle.repeat
-    prove distance(silence.since, folded, link.cycle.repeat) <= time - silence.since
-    prove not link.hears(silence.offset, folded)
     same_places_hear_alike(sending, listening, silence.offset, time, silence.offset, folded)
   }
 }
