@@ -5,14 +5,22 @@
 - **What is the energy budget measured in?** Here it's the percentage of ticks for which a radio is on, over one cycle of its schedule, for each aid separately. Sending and listening cost the same, and waking up or changing channel costs no time or energy.
 - **What are the channels for?** One channel would be quickest if nothing interfered, so here they're taken as a guard against interference. The aids have to meet on every one of them, and the winner is chosen by its wait when all are clear.
 - **May the two aids have different schedules?** They do. Two radios on one schedule, exactly in step, would send at the same moments and never hear each other.
+- **Should drift help to choose the winner?** It doesn't, since the spec only replays the winner. Below a budget of about 0.5%, 20 ppm of drift makes many dropouts late, and at 0.1% it can all but lock a coprime pair out of step. The replay shows this.
 
 ## Rules that must always hold
 1. Without loss or drift, the aids never wait longer than the printed worst wait, whatever their clocks read when the link drops.
 2. The printed worst wait really happens, for some pair of clock readings.
-3. A schedule that can miss forever is never recommended, even if only one channel is clear.
+3. A schedule that can miss forever without loss or drift is never recommended, even if only one channel is clear.
 4. A schedule that exceeds the energy budget is never recommended.
 5. A beacon counts only when it falls wholly inside a listening window on its own channel.
 6. A radio is never asked to do two things at once.
 
 ## Other rules
 - A wait runs from the dropout to the end of the beacon that's heard. A beacon that began before the dropout doesn't count, but a window that opened before it does.
+- Every window is one tick longer than whole-tick offsets need, so that clocks a fraction of a tick apart can't miss forever.
+- The budget holds over a whole cycle. A shorter stretch, such as one window, can use more.
+- Seconds and the percentage of time that a radio is on are rounded up.
+- A design that can't beat the leader isn't swept, so its wait is shown as "at least".
+- In each replayed dropout, both clocks start at a random whole tick and get a steady error, drawn evenly from within the drift. Each beacon is lost independently, and all channels are clear. Its waits are in true ticks.
+- A replayed dropout gives up after 100 times the worst wait. It then counts as late and as the longest, and the exit code is still 0.
+- The same options always print the same output, on any number of cores.

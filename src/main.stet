@@ -1,4 +1,4 @@
-// rendezvous --budget PERCENT --beacon TICKS [--channels N]
+// rendezvous --budget PERCENT --beacon TICKS [options]
 import cli
 import io
 import ./planner { Family }
