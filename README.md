@@ -40,7 +40,7 @@ A wait lasts until each aid has heard the other. Add `--csv` to get the schedule
 | `--trials` | How many dropouts to replay | 1 to 10,000,000 | 1,000 |
 | `--seed` | Chooses the replay's dropouts | | 1 |
 
-It exits with 2 for a bad option.
+It exits with 2 for a bad option, and with 1 if its output was lost.
 
 **Read the replay before you use a schedule.** The worst wait is for clocks that don't drift, and drift plays no part in choosing the winner. With the beacons above and 20 ppm clocks, drift alone makes about 2% of dropouts late at a 2% budget, and about 40% at 0.1%, where a few also give up.
 
@@ -49,7 +49,7 @@ It exits with 2 for a bad option.
 - **Difference sets** (src/difference.stet). One aid sends and the other listens in the slots of a Singer set, which overlaps any shift of itself.
 - **The sweep** (src/hits.stet, src/sweep.stet). A beacon and a window meet over an interval of offsets. The sweep sorts those intervals and jumps from the end of one to the next, so the number of ticks doesn't matter.
 
-Most runs take well under a second on four cores. Sweeping a difference set takes time in proportion to channels / budget², which shows if you force one at a low budget: 0.1% takes 0.5 s with 3 channels and 10 s with 40, and 0.01% takes 24 s with one.
+Most runs take well under a second on four cores. Sweeping a difference set takes time in proportion to channels / budget², which shows if you force one at a low budget: 0.1% takes 0.5 s with 3 channels and 10 s with 40, and 0.01% takes 24 s with one. At that rate, 0.01% with 100 channels would take the best part of an hour, and gigabytes of memory.
 
 ## What's proved
 For every recommendation, with no loss or drift, and counting a beacon only if it falls wholly inside a window on its channel (src/rules.stet has the exact terms):
