@@ -10,6 +10,9 @@ import ./radio { Pair, Radio }
 import ./schedule { Beacon, Listening, Schedule, Sending, Window, whole_budget }
 import ./singer { Order }
 
+// The set of order 2 leaves no room for a radio's bursts between its windows.
+const lowest_order = 3
+
 pub data Recipe { order: Order, slot: Int }
 
 pub fn Recipe.frame_slots(self) -> Int { singer.modulus(@order) }
@@ -75,7 +78,7 @@ pub fn recipes(radio: Radio) -> List<Recipe> {
   highest = 4 * whole_budget / radio.budget.units + 20
 
   var found = List<Recipe>()
-  for order in 2..=highest {
+  for order in lowest_order..=highest {
     if recipe_for(radio, order) is some(recipe) { found.push(recipe) }
   }
 

@@ -12,6 +12,21 @@ test "the winner is as good as the best of each family" (small: SmallRadio) {
   expect chosen.winner.worst_wait() <= runner_up.wait <= waits[Int(runner_up.design.family())]
 }
 
+fn expect_real_runner_up(radio: Radio) {
+  runner_up = plan(radio, none).runner_up else panic("there are two families")
+  pair = runner_up.design.build(radio) else panic("the runner-up can't be built")
+  wait = vet(pair, radio).worst_wait()
+  expect if runner_up.was_swept { runner_up.wait == wait } else { runner_up.wait <= wait }
+}
+
+test "the runner-up can be built, and waits as long as it's said to" (small: SmallRadio) {
+  expect_real_runner_up(small.radio())
+}
+
+test "the set of 3 in 7 slots isn't the runner-up, even where its arithmetic is best" {
+  expect_real_runner_up(Radio { budget: 67.37, beacon_length: 1, channels: 37 })
+}
+
 test "each family wins somewhere" {
   expect plan(Radio { budget: 2, beacon_length: 80, channels: 1 }, none).design is :coprime(_)
   expect plan(Radio { budget: 10, beacon_length: 80, channels: 6 }, none).design
