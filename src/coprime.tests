@@ -1,5 +1,5 @@
-import ./samples { SmallRadio, listens, sends }
-import ./sweep
+import ./samples { HearingAid, SmallRadio, listens, sends }
+import ./vetted
 
 test "periods of 2 and 3 slots, on one channel" {
   radio = Radio { budget: 100, beacon_length: 2, channels: 1 }
@@ -11,18 +11,21 @@ test "periods of 2 and 3 slots, on one channel" {
   }
 }
 
-test "the best recipe can be played, fits its budget and waits as long as designed" (
-  small: SmallRadio,
-) {
-  radio = small.radio()
-  recipe = best_recipe(radio)
-  pair = recipe.build(radio)
-  for (sender, listener) in [(pair.left, pair.right), (pair.right, pair.left)] {
-    expect sender.is_playable() and sender.fits(radio.budget)
-
+fn expect_as_designed(recipe: Recipe, radio: Radio) {
+  checked = vetted.vet(recipe.build(radio), radio)
+  for direction in [checked.left_to_right, checked.right_to_left] {
     // A meeting on a later channel comes later in its burst.
-    extra = sweep.worst_wait(sender.sending, listener.listening).wait - recipe.least_wait(radio)
-    expect 0 <= extra < radio.burst_length()
+    expect 0 <= direction.wait - recipe.least_wait(radio) < radio.burst_length()
+  }
+}
+
+test "the best recipe passes its vetting, and waits as long as designed" (
+  small: SmallRadio,
+  aid: HearingAid,
+  any_radio: Radio,
+) {
+  for radio in [small.radio(), aid.radio(), any_radio] {
+    expect_as_designed(best_recipe(radio), radio)
   }
 }
 

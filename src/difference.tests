@@ -1,4 +1,4 @@
-import ./samples { SmallRadio }
+import ./samples { HearingAid, SmallRadio }
 import ./vetted
 
 fn can_build(order: Order) -> Bool {
@@ -18,6 +18,15 @@ test "the best recipe passes its vetting, and waits as long as designed" (small:
   // A meeting on the next channel comes one beacon later in its burst.
   extra = if radio.channels > 1 { radio.beacon_length } else { 0 }
   expect vetted.vet(pair, radio).worst_wait() == recipe.least_wait(radio) + extra
+}
+
+// Sweeping these takes too long without optimizing, so the scripts do that.
+test "a hearing aid's best recipe can be built and played, and fits its budget" (aid: HearingAid) {
+  radio = aid.radio()
+  pair = recipes(radio)[0].build(radio) else panic("it can't be built")
+  for schedule in [pair.left, pair.right] {
+    expect schedule.is_playable() and schedule.fits(radio.budget)
+  }
 }
 
 test "no order beyond those that are tried is better" {

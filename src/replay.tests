@@ -1,7 +1,8 @@
 import ./model
 import ./planner { Family }
 import ./radio { Radio }
-import ./samples { Sketch, Small, SmallRadio, listens, sends }
+import ./samples { HearingAid, Sketch, Small, SmallRadio, listens, sends }
+import ./vetted { Vetted }
 
 fn steady(start: Int) -> Timer { Timer { start, rate: true_rate } }
 
@@ -80,16 +81,26 @@ test "a lost beacon leaves the wait to the next one, up to the limit" {
   }
 }
 
+fn expect_confirmed(winner: Vetted, seed: Int) {
+  (left, right) = winner.worst_dropout()
+  worst = winner.worst_wait()
+  expect wait_to_meet(winner.pair, steady(left), steady(right), worst, () => false) == worst
+  expect replay(winner.pair, worst, Conditions { drift: 0, loss: 0, trials: 100, seed }).late == 0
+}
+
 test "the replay confirms the sweep's worst case, and finds none worse" (
   small: SmallRadio,
   family: Family,
   seed: Int,
 ) {
-  winner = planner.plan(small.radio(), family).winner
-  (left, right) = winner.worst_dropout()
-  worst = winner.worst_wait()
-  expect wait_to_meet(winner.pair, steady(left), steady(right), worst, () => false) == worst
-  expect replay(winner.pair, worst, Conditions { drift: 0, loss: 0, trials: 100, seed }).late == 0
+  expect_confirmed(planner.plan(small.radio(), family).winner, seed)
+}
+
+test "every hearing aid gets a plan, whose worst case the replay confirms" (
+  aid: HearingAid,
+  seed: Int,
+) {
+  expect_confirmed(planner.plan(aid.radio(), none).winner, seed)
 }
 
 test "loss makes as many trials late as it should" {

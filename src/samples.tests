@@ -57,6 +57,17 @@ pub fn SmallRadio.radio(self) -> Radio {
   Radio { budget: @budget, beacon_length: @beacon_length, channels: @channels }
 }
 
+// A radio such as hearing aids have.
+pub data HearingAid {
+  budget: Budget where 0.1 <= it <= 2,
+  beacon_length: Int where 100 <= it <= 1000,
+  channels: Int where 1 <= it <= 40,
+}
+
+pub fn HearingAid.radio(self) -> Radio {
+  Radio { budget: @budget, beacon_length: @beacon_length, channels: @channels }
+}
+
 // The same beacons, in ticks that are `factor` times as short.
 pub fn stretch_sending(take sending: Sending, factor: Int) -> Sending {
   sending.period *= factor
