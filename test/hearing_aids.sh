@@ -1,0 +1,25 @@
+#!/bin/sh
+# Runs the built program, $PROGRAM, at every budget from 0.1% to 2%, with up to 40 channels and
+# beacons of 100 to 999 ticks. A design that failed its vetting would panic.
+#
+# Each budget gets every STRIDE-th channel count, and the next budget gets other ones.
+set -eu
+stride=${1:-8}
+
+expect_plan() {
+  "$PROGRAM" "$@" --drift 0 --loss 0 --trials 20 > out &&
+    grep -qxF '  0 took longer than the worst wait.' out ||
+    { echo "with $*, got: $(cat out)"; exit 1; }
+}
+
+for hundredths in $(seq 10 200); do
+  budget=$(printf %d.%02d $((hundredths / 100)) $((hundredths % 100)))
+  for channels in $(seq $((1 + hundredths % stride)) "$stride" 40); do
+    beacon=$((100 + (37 * hundredths + 101 * channels) % 900))
+    expect_plan --budget "$budget" --beacon $beacon --channels "$channels"
+  done
+
+  # At low budgets a difference set is only swept if it's asked for, and each channel is slow.
+  channels=$((hundredths < 80 ? 1 + hundredths % 3 : 1 + hundredths % 40))
+  expect_plan --budget "$budget" --beacon $beacon --channels $channels --family difference-set
+done
