@@ -1,11 +1,19 @@
 #!/usr/bin/env python3
 """Plays the CSV that the built program prints, and compares the result with its report."""
+import bisect
+import collections
 import csv
 import itertools
 import math
 import os
 import re
 import subprocess
+from fractions import Fraction
+
+# A row of the CSV, which is a beacon or a window.
+Job = collections.namedtuple("Job", "period start length channel")
+
+TICK_RATE = 32_768
 
 
 def run(*arguments):
@@ -14,59 +22,162 @@ def run(*arguments):
 
 
 def jobs(rows, aid, action):
-    """Returns (period, start, length, channel) for each row of one kind."""
-    columns = ("period", "start", "length", "channel")
     return [
-        tuple(int(row[column]) for column in columns)
+        Job(*(int(row[column]) for column in Job._fields))
         for row in rows
         if (row["aid"], row["action"]) == (aid, action)
     ]
 
 
-def worst_wait(beacons, windows):
-    """Tries every offset, and every beacon until both periods repeat."""
-    sender_period, _, length, _ = beacons[0]
-    listener_period = windows[0][0]
-    repeat = math.lcm(sender_period, listener_period)
+def heard_by_tick(beacons, windows):
+    """Yields the times of the beacons that are heard, for every offset."""
+    sender_period, listener_period = beacons[0].period, windows[0].period
     heard_at = {
-        (tick, channel)
-        for _, start, window_length, channel in windows
-        for tick in range(start, start + window_length - length + 1)
+        (tick, window.channel)
+        for window in windows
+        for tick in range(window.start, window.start + window.length - beacons[0].length + 1)
     }
     sent = [
-        (base + start, channel)
-        for base in range(0, repeat, sender_period)
-        for _, start, _, channel in beacons
+        (base + beacon.start, beacon.channel)
+        for base in range(0, math.lcm(sender_period, listener_period), sender_period)
+        for beacon in beacons
     ]
-    worst = 0
     for offset in range(listener_period):
-        heard = [t for t, channel in sent if ((t + offset) % listener_period, channel) in heard_at]
-        assert heard, f"offset {offset} misses forever"
+        yield [t for t, channel in sent if ((t + offset) % listener_period, channel) in heard_at]
+
+
+def heard_by_edge(beacons, windows):
+    """The same for long schedules, at just the offsets where a beacon enters or leaves a window.
+
+    Adding the periods' greatest common divisor to an offset only moves its meetings in time.
+    """
+    sender_period, listener_period = beacons[0].period, windows[0].period
+    divisor = math.gcd(sender_period, listener_period)
+    laps = listener_period // divisor
+    inverse = pow(sender_period // divisor, -1, laps)
+    spans = [
+        (beacon.start, window.start - beacon.start, window.length - beacon.length + 1)
+        for beacon, window in on_same_channel(beacons, windows)
+    ]
+    edges = sorted({edge % divisor for _, first, room in spans for edge in (first, first + room)})
+    heard = [[] for _ in edges]
+    for start, first, room in spans:
+        # After this many of the sender's periods, the listener is `lap` divisors further on.
+        for lap in range(first // divisor, (first + room) // divisor + 1):
+            periods = lap * inverse % laps
+            low = first - lap * divisor
+            for at in range(bisect.bisect_left(edges, low), bisect.bisect_left(edges, low + room)):
+                heard[at].append(start + periods * sender_period)
+    return map(sorted, heard)
+
+
+def on_same_channel(beacons, windows):
+    by_channel = collections.defaultdict(list)
+    for window in windows:
+        by_channel[window.channel].append(window)
+    return ((beacon, window) for beacon in beacons for window in by_channel[beacon.channel])
+
+
+def worst_wait(play, beacons, windows):
+    repeat = math.lcm(beacons[0].period, windows[0].period)
+    worst = 0
+    for heard in play(beacons, windows):
+        assert heard, "an offset misses forever"
         for earlier, later in zip(heard, heard[1:] + [heard[0] + repeat]):
-            worst = max(worst, later + length - (earlier + 1))
+            worst = max(worst, later + beacons[0].length - (earlier + 1))
     return worst
 
 
-def check(family, budget, beacon, channels):
-    options = ["--family", family, "--budget", budget, "--beacon", beacon, "--channels", channels]
-    rows = list(csv.DictReader(run(*options, "--csv").splitlines()))
-    waits = []
-    for aid, other in [("left", "right"), ("right", "left")]:
-        beacons, windows = jobs(rows, aid, "send"), jobs(rows, aid, "listen")
-        cycle = windows[0][0]
-        awake = [
-            base + start + tick
-            for period, start, length, _ in beacons + windows
-            for base in range(0, cycle, period)
-            for tick in range(length)
-        ]
-        assert len(awake) == len(set(awake)), f"{options}: {aid} does two things at once"
-        assert 100 * len(awake) <= budget * cycle, f"{options}: {aid} is over its budget"
-        waits.append(worst_wait(beacons, jobs(rows, other, "listen")))
+def wait_after(beacons, sender_clock, windows, listener_clock):
+    """Follows one dropout from window to window. The schedules must be known to meet."""
+    for base in itertools.count(-listener_clock, windows[0].period):
+        ends = []
+        for beacon, window in on_same_channel(beacons, windows):
+            opens = max(base + window.start, 0)
+            end = opens + (beacon.start - sender_clock - opens) % beacon.period + beacon.length
+            if end <= base + window.start + window.length:
+                ends.append(end)
+        if ends:
+            return min(ends)
 
-    printed = re.search(r"^Worst wait: ([\d,]+) ticks", run(*options), re.MULTILINE)[1]
-    assert int(printed.replace(",", "")) == max(waits), f"{options}: {printed}, but {waits}"
+
+def percent_on(beacons, windows):
+    cycle = windows[0].period
+    assert cycle % beacons[0].period == 0, "the beacons move from one cycle to the next"
+    awake = sorted(
+        (base + job.start, base + job.start + job.length)
+        for job in beacons + windows
+        for base in range(0, cycle, job.period)
+    )
+    for (_, end), (start, _) in zip(awake, awake[1:] + [(cycle, None)]):
+        assert end <= start, "an aid does two things at once"
+    return Fraction(100 * sum(end - start for start, end in awake), cycle)
+
+
+def rounded_up(fraction):
+    return "{}.{:03}".format(*divmod(math.ceil(1000 * fraction), 1000))
+
+
+def repeating(noun, rows):
+    return f"{len(rows):,} {noun}{'s' * (len(rows) != 1)} every {rows[0].period:,} ticks"
+
+
+def wait_row(label, wait):
+    return f"{label} {wait:,} ticks {rounded_up(Fraction(wait, TICK_RATE))} s"
+
+
+def check(play, family, budget, beacon, channels):
+    options = ["--family", family, "--budget", budget, "--beacon", beacon, "--channels", channels]
+    print(*options)
+    rows = list(csv.DictReader(run(*options, "--csv").splitlines()))
+    sends = {aid: jobs(rows, aid, "send") for aid in ["left", "right"]}
+    listens = {aid: jobs(rows, aid, "listen") for aid in ["left", "right"]}
+    report = run(*options, "--tick-rate", TICK_RATE, "--trials", 1)
+
+    def expect_line(line):
+        assert line.split() in map(str.split, report.splitlines()), f"no '{line}' in:\n{report}"
+
+    for aid in ["left", "right"]:
+        assert {job.length for job in sends[aid]} == {beacon}
+        for kind in [sends[aid], listens[aid]]:
+            assert {job.channel for job in kind} == set(range(channels))
+            assert len({job.period for job in kind}) == 1
+        percent = percent_on(sends[aid], listens[aid])
+        assert percent <= Fraction(budget), f"{aid} is over its budget"
+        counts = f"{repeating('beacon', sends[aid])} {repeating('window', listens[aid])}"
+        expect_line(f"{aid} on for {rounded_up(percent)}% {counts}")
+
+    directions = [(sends["left"], listens["right"]), (sends["right"], listens["left"])]
+    to_right, to_left = (worst_wait(play, *direction) for direction in directions)
+    worst = max(to_right, to_left)
+    expect_line(f"Worst wait: {worst:,} ticks ({rounded_up(Fraction(worst, TICK_RATE))} s)")
+    expect_line(wait_row("right hears left", to_right))
+    expect_line(wait_row("left hears right", to_left))
+
+    if channels > 1:
+        jammed = max(
+            worst_wait(play, beacons, [window for window in windows if window.channel == clear])
+            for beacons, windows in directions
+            for clear in range(channels)
+        )
+        expect_line(wait_row("both, with only one channel clear", jammed))
+
+    dropout = re.search(r"at tick ([\d,]+) of the left's cycle and ([\d,]+) of the right's", report)
+    left, right = (int(clock.replace(",", "")) for clock in dropout.groups())
+    assert left < listens["left"][0].period and right < listens["right"][0].period
+    waited = max(
+        wait_after(sends["left"], left, listens["right"], right),
+        wait_after(sends["right"], right, listens["left"], left),
+    )
+    assert waited == worst, f"the printed dropout takes {waited:,} ticks:\n{report}"
 
 
 for case in itertools.product(["coprime", "difference-set"], [15, 40], [1, 4], [1, 2, 3]):
-    check(*case)
+    check(heard_by_tick, *case)
+    check(heard_by_edge, *case)
+
+for case in itertools.product(["0.1", "0.37", "1", "2"], [128, 625], [1, 3, 37, 40]):
+    check(heard_by_edge, "coprime", *case)
+
+for case in [("0.5", 625, 1), ("1", 376, 3), ("2", 128, 40)]:
+    check(heard_by_edge, "difference-set", *case)
