@@ -48,6 +48,17 @@ pub spec fn meet_within(pair: Pair, left: Int, right: Int, wait: Int) -> Bool {
     and hears_within(pair.right.sending, pair.left.listening, left - right, right, wait)
 }
 
+// The beacons that get through if every other channel is jammed.
+pub spec fn on_channel(sending: Sending, channel: Int) -> Sending {
+  Sending { ..sending, beacons: sending.beacons.filter(beacon => beacon.channel == channel) }
+}
+
+// Whatever the two clocks read, each aid hears the other in time with just this channel clear.
+pub spec fn meet_on_one_channel(pair: Pair, channel: Int, wait: Int) -> Bool {
+  always_hears_within(on_channel(pair.left.sending, channel), pair.right.listening, wait)
+    and always_hears_within(on_channel(pair.right.sending, channel), pair.left.listening, wait)
+}
+
 // The share of the time that's spent sending, plus the share that's spent listening, is at most
 // the budget, which is in hundredths of a percent. Both sides are multiplied by the two periods.
 pub spec fn is_within_budget(schedule: Schedule, budget: Budget) -> Bool {

@@ -30,6 +30,8 @@ pub data Schedule { sending: Sending, listening: Listening }
 pub fn Sending.only(self, channel: Channel) -> Sending {
   claim result.period == @period and result.length == @length
   claim every beacon in result.beacons { beacon.channel == channel and @beacons.has(beacon) }
+  claim every beacon in @beacons { beacon.channel != channel or result.beacons.has(beacon) }
+  claim result == rules.on_channel(self, channel)
 
   Sending {
     period: @period,

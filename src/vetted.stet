@@ -24,13 +24,11 @@ pub type Vetted {
   claim @left_to_right.is_exact(@pair.left.sending, @pair.right.listening)
   claim @right_to_left.is_exact(@pair.right.sending, @pair.left.listening)
   claim every channel in 0..@radio.channels {
-    meet_on_one_channel(@pair, u8(channel), @one_channel_wait)
+    rules.meet_on_one_channel(@pair, channel, @one_channel_wait)
   }
-
-spec fn meet_on_one_channel(pair: Pair, channel: u8, wait: Int) -> Bool {
-  rules.always_hears_within(pair.left.sending.only(channel), pair.right.listening, wait)
-    and rules.always_hears_within(pair.right.sending.only(channel), pair.left.listening, wait)
-}
+  claim any channel in 0..@radio.channels {
+    not rules.meet_on_one_channel(@pair, channel, @one_channel_wait - 1)
+  }
 
 // The longest that it can take for each aid to have heard the other.
 pub fn Vetted.worst_wait(self) -> Int {
@@ -44,6 +42,7 @@ pub fn Vetted.worst_wait(self) -> Int {
 // Where the left and the right are in their cycles at a dropout that leads to the worst wait.
 pub fn Vetted.worst_dropout(self) -> (Int, Int) {
   claim not rules.meet_within(@pair, result.0, result.1, @worst_wait() - 1)
+  claim 0 <= result.0 < @pair.left.listening.period and 0 <= result.1 < @pair.right.listening.period
 
   (left, right) = if @left_to_right.wait >= @right_to_left.wait {
     (@left_to_right.dropout, @left_to_right.dropout + @left_to_right.offset)
@@ -57,7 +56,7 @@ pub fn Vetted.worst_dropout(self) -> (Int, Int) {
 }
 
 pub fn vet(take pair: Pair, radio: Radio) -> Vetted {
-  claim if succeeds { result.radio == radio }
+  claim if succeeds { result.radio == radio and result.pair == old pair }
 
   vet_schedule(pair.left, radio)
   vet_schedule(pair.right, radio)
@@ -66,7 +65,14 @@ pub fn vet(take pair: Pair, radio: Radio) -> Vetted {
 
   var one_channel_wait = 0
   for channel in 0..radio.channels {
-    invariant every done in 0..channel { meet_on_one_channel(pair, u8(done), one_channel_wait) }
+    invariant every done in 0..channel { rules.meet_on_one_channel(pair, done, one_channel_wait) }
+    invariant if channel == 0 {
+      one_channel_wait == 0
+    } else {
+      any done in 0..channel {
+        not rules.meet_on_one_channel(pair, done, one_channel_wait - 1)
+      }
+    }
 
     to_right = worst_case(pair.left.sending.only(u8(channel)), pair.right.listening)
     to_left = worst_case(pair.right.sending.only(u8(channel)), pair.left.listening)

@@ -1,5 +1,6 @@
 import ./coprime
 import ./samples { listens, sends }
+import ./schedule { Window }
 
 const one_channel = Radio { budget: 100, beacon_length: 2, channels: 1 }
 const three_channels = Radio { budget: 50, beacon_length: 2, channels: 3 }
@@ -29,6 +30,24 @@ test "a pair that can't meet on one of the channels is refused" {
   edit side = if each(true, false) { pair.left } else { pair.right }
   side.listening.windows[each(0..3)].length = 1
   expect vet(pair, three_channels) fails :misses_forever
+}
+
+test "the one-channel wait is that of the slowest channel, in either direction" {
+  var pair = good_pair(three_channels)
+  before = vet(pair, three_channels).one_channel_wait
+  edit listening = if each(true, false) { pair.left.listening } else { pair.right.listening }
+  slow_channel = each(0..3)
+
+  // In a cycle that's 11 times as long, every channel but one keeps all of its windows.
+  others = listening.windows.filter(window => window.channel != slow_channel)
+  for lap in 1..11 {
+    for window in others {
+      listening.windows.push(Window { ..window, start: window.start + lap * listening.period })
+    }
+  }
+
+  listening.period *= 11
+  expect vet(pair, three_channels).one_channel_wait == 11 * (before - 1) + 1
 }
 
 test "either aid going over the budget is refused" {
