@@ -5,20 +5,49 @@
 // the left's bursts step through every slot of the right's period, and one is heard in every p *
 // q * k slots. The same goes for the right's. With p and q both coprime to the number of channels,
 // the meetings visit every channel.
-import ./radio { Pair, Radio }
-import ./schedule { Listening, Schedule, Sending, whole_budget }
+part proofs/coprime
+
+import ./radio { Pair, Radio, lands_in_slot, min_slot }
+import ./rules
+import ./schedule { Beacon, Listening, Schedule, Sending, Window, whole_budget }
 
 pub data Recipe { left_slots: Int, right_slots: Int, bursts_per_window: Int, slot: Int }
+
+// What `least_wait` takes for granted.
+pub spec fn Recipe.suits(self, radio: Radio) -> Bool {
+  @left_slots > 0
+    and @right_slots > 0
+    and @bursts_per_window > 0
+    and @left_slots.gcd(@right_slots) == 1
+    and @left_slots.gcd(@bursts_per_window) == 1
+    and @slot >= min_slot
+    and radio.channels * radio.beacon_length <= @left_slots * @slot
+}
 
 pub fn Recipe.least_wait(self, radio: Radio) -> i128 {
   radio.least_wait(@left_slots * @right_slots * @bursts_per_window, @slot)
 }
 
 pub fn Recipe.build(self, radio: Radio) -> Pair {
-  Pair { left: @schedule(radio, @left_slots), right: @schedule(radio, @right_slots) }
+  claim if @suits(radio) { not rules.always_meet_within(result, @least_wait(radio) - 1) }
+
+  pair = Pair { left: @schedule(radio, @left_slots), right: @schedule(radio, @right_slots) }
+  prove if @suits(radio) {
+    not rules.always_meet_within(
+      pair,
+      @left_slots * @right_slots * @bursts_per_window * @slot + radio.beacon_length - 2,
+    )
+  } by {
+    one_wait_is_long(self, radio, pair.left.sending, pair.right.listening)
+  }
+
+  pair
 }
 
 fn Recipe.schedule(self, radio: Radio, slots: Int) -> Schedule {
+  claim sends_bursts(result.sending, radio, slots * @slot)
+  claim listens_in_turn(result.listening, radio, @bursts_per_window * slots, @slot)
+
   between_bursts = slots * @slot
   between_windows = @bursts_per_window * between_bursts
   windows = List.filled_by(
@@ -38,6 +67,10 @@ fn Recipe.schedule(self, radio: Radio, slots: Int) -> Schedule {
 // Completes a recipe, or returns none if these numbers can't meet or can't fit the budget. The left
 // aid has the shorter period, so it's the one that limits the slot.
 fn recipe_for(radio: Radio, left_slots: Int, bursts_per_window: Int) -> Recipe? {
+  claim if left_slots >= 2 and bursts_per_window >= 1 and result is some(recipe) {
+    recipe.suits(radio)
+  }
+
   shared = bursts_per_window * radio.channels
   if left_slots.gcd(shared) != 1 { return none }
   fixed_ticks = bursts_per_window * radio.burst_length() + radio.beacon_length
@@ -53,6 +86,8 @@ fn recipe_for(radio: Radio, left_slots: Int, bursts_per_window: Int) -> Recipe? 
 
 // Returns the recipe with the lowest `least_wait`.
 pub fn best_recipe(radio: Radio) -> Recipe {
+  claim result.suits(radio)
+
   // The budget keeps bursts at least this far apart, so a wait is more than p * k times this. That
   // ends both loops soon after the first good recipe.
   burst_spacing = radio.burst_length() * whole_budget / radio.budget.units

@@ -29,6 +29,17 @@ test "the best recipe passes its vetting, and waits as long as designed" (
   }
 }
 
+test "a recipe that isn't the best waits as long as designed too" (
+  aid: HearingAid,
+  slots: u8,
+  bursts: u8,
+) {
+  radio = aid.radio()
+  if recipe_for(radio, 2 + Int(slots), 1 + Int(bursts)) is some(recipe) {
+    expect_as_designed(recipe, radio)
+  }
+}
+
 test "the search doesn't stop before a better recipe" {
   radio = Radio { budget: each(5, 12.5, 60), beacon_length: each(1, 40), channels: each(1, 2, 6) }
   best = best_recipe(radio).least_wait(radio)

@@ -2,6 +2,8 @@
 //
 // A design divides time into slots. A burst is one beacon on each channel, back to back, and a
 // window catches its own channel's beacon from any burst that starts within one slot.
+part proofs/radio
+
 import ./schedule { Beacon, Budget, Length, Schedule, Tick, Window }
 
 // With these limits, the slowest design still repeats within schedule.max_ticks.

@@ -48,6 +48,11 @@ pub spec fn meet_within(pair: Pair, left: Int, right: Int, wait: Int) -> Bool {
     and hears_within(pair.right.sending, pair.left.listening, left - right, right, wait)
 }
 
+pub spec fn always_meet_within(pair: Pair, wait: Int) -> Bool {
+  always_hears_within(pair.left.sending, pair.right.listening, wait)
+    and always_hears_within(pair.right.sending, pair.left.listening, wait)
+}
+
 // The beacons that get through if every other channel is jammed.
 pub spec fn on_channel(sending: Sending, channel: Int) -> Sending {
   Sending { ..sending, beacons: sending.beacons.filter(beacon => beacon.channel == channel) }

@@ -1,0 +1,107 @@
+// Why a recipe's worst wait is never below its `least_wait`.
+part of coprime
+
+spec fn sends_bursts(sending: Sending, radio: Radio, period: Int) -> Bool {
+  sending.period == period
+    and sending.length == radio.beacon_length
+    and every beacon in sending.beacons {
+      beacon.channel < radio.channels and beacon.start == beacon.channel * radio.beacon_length
+    }
+}
+
+spec fn is_in_turn(window: Window, radio: Radio, slots: Int, slot: Int) -> Bool {
+  window.start
+      == window.channel * slots * slot + (radio.channels + window.channel) * radio.beacon_length
+    and window.length == slot + radio.beacon_length
+}
+
+// There's a window every `slots` slots, on each channel in turn.
+spec fn listens_in_turn(listening: Listening, radio: Radio, slots: Int, slot: Int) -> Bool {
+  listening.period == radio.channels * slots * slot
+    and every window in listening.windows { is_in_turn(window, radio, slots, slot) }
+}
+
+spec fn are_coprime(a: Int, b: Int) -> Bool {
+  every d in 2..=a + b { a % d != 0 or b % d != 0 }
+}
+
+// This follows Euclid's algorithm down to 1 and 0.
+proof fn cancel_coprimes(a: Int, b: Int, x: Int, modulus: Int) {
+  require a > 0, b >= 0, modulus > 0, are_coprime(a, b)
+  require a * x % modulus == 0, b * x % modulus == 0
+  decreases b
+  claim x % modulus == 0
+
+  if b == 0 {
+    prove a % a == 0 and b % a == 0
+    prove a == 1
+  } else {
+    cancel_coprimes(b, a % b, x, modulus)
+  }
+}
+
+// If burst number `laps` lands in a window, it's a whole number of meetings from the first.
+proof fn meetings_are_apart(p: Int, q: Int, k: Int, laps: Int) {
+  require p > 0, q > 0, k > 0, are_coprime(p, q), are_coprime(p, k), laps * p % (k * q) == 0
+  claim laps <= 0 or laps >= q * k
+
+  cancel_coprimes(p, q, laps, q)
+
+  // Dividing through by q leaves the same question about k.
+  prove p * (laps / q) == k * (laps * p / (k * q))
+  cancel_coprimes(p, k, laps / q, k)
+}
+
+proof fn meeting_is_late(recipe: Recipe, radio: Radio, beacon: Beacon, window: Window, time: Int) {
+  spec slots = recipe.bursts_per_window * recipe.right_slots
+
+  require recipe.suits(radio), window.channel == beacon.channel < radio.channels
+  require beacon.start == beacon.channel * radio.beacon_length,
+    is_in_turn(window, radio, slots, recipe.slot)
+  require rules.starts_at(beacon, recipe.left_slots * recipe.slot, time)
+  require rules.is_inside(
+    window,
+    radio.channels * slots * recipe.slot,
+    radio.beacon_length,
+    time + radio.channels * radio.beacon_length + 1,
+  )
+
+  claim time <= 0 or time >= recipe.left_slots * slots * recipe.slot
+
+  laps = (time - beacon.start) / (recipe.left_slots * recipe.slot)
+  prove time == beacon.start + laps * recipe.left_slots * recipe.slot
+  at = laps * recipe.left_slots - beacon.channel * slots
+  lands_in_slot(at, recipe.slot, radio.channels * slots, 1)
+  prove at % slots == 0
+  meetings_are_apart(recipe.left_slots, recipe.right_slots, recipe.bursts_per_window, laps)
+  prove if laps == 0 { beacon.channel == 0 }
+}
+
+// At this offset, the beacon at tick 0 starts one tick into a window. A dropout at tick 1 misses
+// it.
+proof fn one_wait_is_long(recipe: Recipe, radio: Radio, sending: Sending, listening: Listening) {
+  spec slots = recipe.bursts_per_window * recipe.right_slots
+  spec silence = recipe.left_slots * slots * recipe.slot
+
+  require recipe.suits(radio), sends_bursts(sending, radio, recipe.left_slots * recipe.slot)
+  require listens_in_turn(listening, radio, slots, recipe.slot)
+
+  claim not rules.always_hears_within(sending, listening, silence + radio.beacon_length - 2)
+
+  offset = radio.channels * radio.beacon_length + 1
+  prove every time in 1..silence {
+    every beacon in sending.beacons {
+      every window in listening.windows {
+        if window.channel == beacon.channel
+            and rules.starts_at(beacon, sending.period, time)
+            and rules.is_inside(window, listening.period, sending.length, time + offset) {
+          false
+        }
+      }
+    }
+  } by {
+    meeting_is_late(recipe, radio, beacon, window, time)
+  }
+
+  prove not rules.hears_within(sending, listening, offset, 1, silence + radio.beacon_length - 2)
+}
