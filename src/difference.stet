@@ -6,7 +6,10 @@
 //
 // The set also overlaps every shift of itself within one radio, which can't send while it listens.
 // So the other direction uses the set's mirror image, and some shifts of that do stay clear of it.
-import ./radio { Pair, Radio }
+part proofs/difference
+
+import ./radio { Pair, Radio, lands_in_slot, min_slot }
+import ./rules
 import ./schedule { Beacon, Listening, Schedule, Sending, Window, whole_budget }
 import ./singer { Order }
 
@@ -17,28 +20,59 @@ pub data Recipe { order: Order, slot: Int }
 
 pub fn Recipe.frame_slots(self) -> Int { singer.modulus(@order) }
 
+// What `least_wait` takes for granted.
+pub spec fn Recipe.suits(self, radio: Radio) -> Bool {
+  @slot >= min_slot and @slot >= radio.channels * radio.beacon_length
+}
+
 pub fn Recipe.least_wait(self, radio: Radio) -> i128 { radio.least_wait(@frame_slots(), @slot) }
 
 // Returns none if a radio's bursts can't be kept out of its windows, as in the smallest sets.
 pub fn Recipe.build(self, radio: Radio) -> Pair? {
+  claim if @suits(radio) and result is some(built) {
+    not rules.always_meet_within(built, @least_wait(radio) - 1)
+  }
+
   // Both have slots 0 and 1. No other two are neighbors, so neither has a frame's last slot, and a
   // window that runs over its slot still ends within its frame.
   set = singer.difference_set(@order)
   mirrored = set.map(slot => (1 - slot).floor_mod(@frame_slots())).sorted()
-  Pair { left: try @schedule(radio, set, mirrored), right: try @schedule(radio, mirrored, set) }
+  left = try @schedule(radio, set, mirrored)
+  right = try @schedule(radio, mirrored, set)
+  proof one_wait_is_long(self, radio, set, left.sending, right.listening)
+  Pair { left, right }
 }
 
 fn Recipe.schedule(self, radio: Radio, burst_slots: [Int], window_slots: [Int]) -> Schedule? {
+  claim if result is some(made) {
+    sends_in(made.sending, radio, burst_slots, @frame_slots(), @slot)
+  }
+
+  claim if result is some(made) {
+    listens_in(made.listening, radio, window_slots, @frame_slots(), @slot)
+  }
+
   frame = @frame_slots() * @slot
   var beacons = List<Beacon>(), windows = List<Window>()
-  for slot in try shift_clear_of(burst_slots, window_slots, @frame_slots()) {
+  shift = try shift_clear_of(burst_slots, window_slots, @frame_slots())
+  for slot in shifted(burst_slots, shift, @frame_slots()).sorted() {
+    invariant are_shifted_bursts(beacons, radio, burst_slots, shift, @frame_slots(), @slot)
+
     beacons.append(radio.burst(slot * @slot))
   }
 
   for channel in 0..radio.channels {
+    invariant every window in windows {
+      is_in_set(window, radio, window_slots, @frame_slots(), @slot)
+    }
+
     // Windows for slots 0 and 1 would overlap, so they're one window.
     windows.push(radio.window(channel * frame, 2 * @slot, u8(channel)))
     for slot in window_slots[2..] {
+      invariant every window in windows {
+        is_in_set(window, radio, window_slots, @frame_slots(), @slot)
+      }
+
       windows.push(radio.window(channel * frame + slot * @slot, @slot, u8(channel)))
     }
   }
@@ -49,13 +83,16 @@ fn Recipe.schedule(self, radio: Radio, burst_slots: [Int], window_slots: [Int]) 
   }
 }
 
-// Shifts the bursts' slots around the frame until none is a window's slot or the one after it,
-// which the window runs into.
-fn shift_clear_of(burst_slots: [Int], window_slots: [Int], frame_slots: Int) -> List<Int>? {
+fn shifted(slots: [Int], shift: Int, frame_slots: Int) -> List<Int> {
+  slots.map(slot => (slot + shift) % frame_slots)
+}
+
+// Returns how far to shift the bursts' slots around the frame so that none is a window's slot or
+// the one after it, which the window runs into.
+fn shift_clear_of(burst_slots: [Int], window_slots: [Int], frame_slots: Int) -> Int? {
   taken = Set.of(window_slots + window_slots.map(slot => slot + 1))
   for shift in 0..frame_slots {
-    shifted = burst_slots.map(slot => (slot + shift) % frame_slots)
-    if not shifted.any(slot => taken.has(slot)) { return shifted.sorted() }
+    if not shifted(burst_slots, shift, frame_slots).any(slot => taken.has(slot)) { return shift }
   }
 
   none
@@ -73,6 +110,8 @@ fn recipe_for(radio: Radio, order: Order) -> Recipe? {
 
 // Returns the recipes that are worth trying, lowest `least_wait` first.
 pub fn recipes(radio: Radio) -> List<Recipe> {
+  claim every recipe in result { recipe.suits(radio) }
+
   // The best order is near 2 / budget, where sending and listening get half each. Twice that is
   // well past it, and the first few primes cover budgets so high that the best can't be built.
   highest = 4 * whole_budget / radio.budget.units + 20

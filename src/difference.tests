@@ -10,14 +10,22 @@ test "only the smallest sets leave no room for the bursts" {
   expect List.filled_by(100, i => i + 2).filter(n => singer.is_prime(n) and not can_build(n)) == [2]
 }
 
-test "the best recipe passes its vetting, and waits as long as designed" (small: SmallRadio) {
-  radio = small.radio()
-  recipe = recipes(radio).first_where(recipe => can_build(recipe.order)) else panic("no recipe")
-  pair = recipe.build(radio) else panic("the same order was just built")
+fn expect_as_designed(recipe: Recipe, radio: Radio) {
+  pair = recipe.build(radio) else panic("it can't be built")
 
   // A meeting on the next channel comes one beacon later in its burst.
   extra = if radio.channels > 1 { radio.beacon_length } else { 0 }
   expect vetted.vet(pair, radio).worst_wait() == recipe.least_wait(radio) + extra
+}
+
+test "the best recipe passes its vetting, and waits as long as designed" (small: SmallRadio) {
+  expect_as_designed(recipes(small.radio())[0], small.radio())
+}
+
+test "a recipe that isn't the best waits as long as designed too" (small: SmallRadio, choice: u8) {
+  radio = small.radio()
+  all = recipes(radio)
+  expect_as_designed(all[Int(choice) % all.size], radio)
 }
 
 // Sweeping these takes too long without optimizing, so the scripts do that.

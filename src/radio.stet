@@ -21,6 +21,10 @@ pub data Pair { left: Schedule, right: Schedule }
 pub fn Radio.burst_length(self) -> Int { @channels * @beacon_length }
 
 pub fn Radio.burst(self, start: Tick) -> List<Beacon> {
+  claim every beacon in result {
+    beacon.channel < @channels and beacon.start == start + beacon.channel * @beacon_length
+  }
+
   List.filled_by(@channels, channel => Beacon {
     start: start + channel * @beacon_length,
     channel: u8(channel),

@@ -1,0 +1,189 @@
+// Why a recipe's worst wait is never below its `least_wait`. If the listener's set is one slot
+// ahead of the sender's, only one burst in each frame lands in a window.
+part of difference
+
+spec fn is_in_burst(beacon: Beacon, radio: Radio, start: Int) -> Bool {
+  beacon.channel < radio.channels and beacon.start == start + beacon.channel * radio.beacon_length
+}
+
+spec fn are_shifted_bursts(
+  beacons: [Beacon],
+  radio: Radio,
+  set: [Int],
+  shift: Int,
+  frame_slots: Int,
+  slot: Int,
+) -> Bool {
+  frame_slots > 0 and every beacon in beacons {
+    any place in set {
+      is_in_burst(beacon, radio, (place + shift) % frame_slots * slot)
+    }
+  }
+}
+
+spec fn sends_in(sending: Sending, radio: Radio, set: [Int], frame_slots: Int, slot: Int) -> Bool {
+  sending.period == frame_slots * slot
+    and sending.length == radio.beacon_length
+    and any shift in 0..frame_slots {
+      are_shifted_bursts(sending.beacons, radio, set, shift, frame_slots, slot)
+    }
+}
+
+// The window is open for `open_slots` slots from `place`, in its own channel's frame.
+spec fn opens_at(
+  window: Window,
+  radio: Radio,
+  place: Int,
+  open_slots: Int,
+  frame_slots: Int,
+  slot: Int,
+) -> Bool {
+  window.start
+      == (window.channel * frame_slots + place) * slot + window.channel * radio.beacon_length
+    and window.length == open_slots * slot + radio.beacon_length
+}
+
+spec fn is_in_set(window: Window, radio: Radio, set: [Int], frame_slots: Int, slot: Int) -> Bool {
+  opens_at(window, radio, 0, 2, frame_slots, slot)
+    or any place in set { opens_at(window, radio, place, 1, frame_slots, slot) }
+}
+
+spec fn listens_in(
+  listening: Listening,
+  radio: Radio,
+  set: [Int],
+  frame_slots: Int,
+  slot: Int,
+) -> Bool {
+  listening.period == radio.channels * frame_slots * slot
+    and every window in listening.windows { is_in_set(window, radio, set, frame_slots, slot) }
+}
+
+// At this offset, the burst from each place of the set starts one tick into the next place.
+spec fn offset_for(shift: Int, slot: Int) -> Int { (1 - shift) * slot + 1 }
+
+spec fn is_meeting(
+  beacon: Beacon,
+  window: Window,
+  radio: Radio,
+  shift: Int,
+  frame_slots: Int,
+  slot: Int,
+  time: Int,
+) -> Bool {
+  frame_slots > 0
+    and slot > 0
+    and window.channel == beacon.channel
+    and rules.starts_at(beacon, frame_slots * slot, time)
+    and rules.is_inside(
+      window,
+      radio.channels * frame_slots * slot,
+      radio.beacon_length,
+      time + offset_for(shift, slot),
+    )
+}
+
+// A burst only lands in a window for the next place, and place 0's do that a frame apart.
+proof fn meets_next_place(
+  beacon: Beacon,
+  window: Window,
+  radio: Radio,
+  shift: Int,
+  frame_slots: Int,
+  slot: Int,
+  time: Int,
+  sent: Int,
+  opened: Int,
+  open_slots: Int,
+) {
+  require slot >= min_slot, slot >= radio.channels * radio.beacon_length, 0 <= shift < frame_slots
+  require 0 <= sent < frame_slots - 1, 0 <= opened < frame_slots - 1, 1 <= open_slots <= 2
+  require is_in_burst(beacon, radio, (sent + shift) % frame_slots * slot)
+  require opens_at(window, radio, opened, open_slots, frame_slots, slot)
+  require is_meeting(beacon, window, radio, shift, frame_slots, slot, time)
+  claim opened <= sent + 1 < opened + open_slots
+  claim if sent == 0 { time <= shift * slot or time >= (shift + frame_slots) * slot }
+
+  frames = (time - beacon.start) / (frame_slots * slot) - (sent + shift) / frame_slots
+  prove time == (frames * frame_slots + sent + shift) * slot + beacon.channel * radio.beacon_length
+  at = (frames - beacon.channel) * frame_slots + sent + 1 - opened
+  lands_in_slot(at, slot, radio.channels * frame_slots, open_slots)
+  into = at.floor_mod(radio.channels * frame_slots)
+  prove (into - (sent + 1 - opened)) % frame_slots == 0
+  prove into == sent + 1 - opened
+  prove if frames == 0 { beacon.channel == 0 }
+}
+
+proof fn meeting_is_late(
+  beacon: Beacon,
+  window: Window,
+  radio: Radio,
+  shift: Int,
+  frame_slots: Int,
+  slot: Int,
+  time: Int,
+  set: [Int],
+) {
+  require slot >= min_slot, slot >= radio.channels * radio.beacon_length, 0 <= shift < frame_slots
+  require singer.has_one_pair_of_neighbors(set, frame_slots)
+  require any place in set {
+    is_in_burst(beacon, radio, (place + shift) % frame_slots * slot)
+  }
+
+  require is_in_set(window, radio, set, frame_slots, slot)
+  require is_meeting(beacon, window, radio, shift, frame_slots, slot, time)
+  claim time <= shift * slot or time >= (shift + frame_slots) * slot
+
+  if set.first_where(place => is_in_burst(beacon, radio, (place + shift) % frame_slots * slot))
+      is some(sent) {
+    if set.first_where(place => opens_at(window, radio, place, 1, frame_slots, slot))
+        is some(opened) {
+      meets_next_place(beacon, window, radio, shift, frame_slots, slot, time, sent, opened, 1)
+    } else {
+      meets_next_place(beacon, window, radio, shift, frame_slots, slot, time, sent, 0, 2)
+    }
+  }
+}
+
+proof fn one_wait_is_long(
+  recipe: Recipe,
+  radio: Radio,
+  set: [Int],
+  sending: Sending,
+  listening: Listening,
+) {
+  spec frame_slots = recipe.frame_slots()
+  spec slot = recipe.slot
+  spec too_short = frame_slots * slot + radio.beacon_length - 2
+
+  require singer.has_one_pair_of_neighbors(set, frame_slots)
+  require sends_in(sending, radio, set, frame_slots, slot),
+    listens_in(listening, radio, set, frame_slots, slot)
+
+  claim if recipe.suits(radio) { not rules.always_hears_within(sending, listening, too_short) }
+
+  prove every shift in 0..frame_slots {
+    if recipe.suits(radio)
+        and are_shifted_bursts(sending.beacons, radio, set, shift, frame_slots, slot) {
+      not rules.always_hears_within(sending, listening, too_short)
+    }
+  } by {
+    prove every time in shift * slot + 1..(shift + frame_slots) * slot {
+      every beacon in sending.beacons {
+        every window in listening.windows {
+          if is_meeting(beacon, window, radio, shift, frame_slots, slot, time) { false }
+        }
+      }
+    } by {
+      meeting_is_late(beacon, window, radio, shift, frame_slots, slot, time, set)
+    }
+
+    prove not rules.hears_within(
+      sending,
+      listening,
+      offset_for(shift, slot),
+      shift * slot + 1,
+      too_short,
+    )
+  }
+}
