@@ -44,6 +44,17 @@ test "one family, one channel and a slow clock" with scenarios {
   })
 }
 
+// The coprime design is swept first, since it has 72,576 ticks between meetings to the set's
+// 72,757.
+test "the most promising design can lose, and then its wait is given exactly" with scenarios {
+  with_tool(() => {
+    report = run_command("--budget 32.15 --beacon 198 --channels 7").stdout
+    expect report.starts_with("Recommended: a difference set of 6 in 31 slots of 2,347 ticks\n")
+    expect report.contains("Worst wait: 73,152 ticks")
+    expect report.contains("8 and 9 slots of 1,008 ticks\n  Its worst wait is 73,169 ticks")
+  })
+}
+
 test "the schedules as CSV" with scenarios {
   expected = """
     aid,action,period,start,length,channel

@@ -3,6 +3,7 @@
 import ./coprime
 import ./difference
 import ./radio { Pair, Radio }
+import ./rules
 import ./vetted { Vetted, vet }
 
 pub type Family = coprime | difference_set
@@ -22,7 +23,17 @@ pub fn Design.family(self) -> Family {
   }
 }
 
+spec fn Design.suits(self, radio: Radio) -> Bool {
+  match self {
+    :coprime(recipe) => recipe.suits(radio)
+    :difference_set(recipe) => recipe.suits(radio)
+  }
+}
+
 fn Design.least_wait(self, radio: Radio) -> i128 {
+  // This is why a design can be skipped without being swept.
+  claim if @suits(radio) { @can_take(radio, result) }
+
   match self {
     :coprime(recipe) => recipe.least_wait(radio)
     :difference_set(recipe) => recipe.least_wait(radio)
@@ -36,7 +47,24 @@ fn Design.build(self, radio: Radio) -> Pair? {
   }
 }
 
+// If the design were built, some dropout would take at least this long.
+spec fn Design.can_take(self, radio: Radio, wait: Int) -> Bool {
+  if @build(radio) returns some(pair) { not rules.always_meet_within(pair, wait - 1) }
+}
+
+// Its wait isn't overstated, and it's exact if the design was swept.
+spec fn Candidate.is_true(self, radio: Radio) -> Bool {
+  @design.can_take(radio, @wait)
+    and if @was_swept {
+      @design.build(radio) returns _
+        and @design.build(radio) is some(pair)
+        and rules.always_meet_within(pair, @wait)
+    }
+}
+
 fn Family.designs(self, radio: Radio) -> List<Design> {
+  claim every design in result { design.family() == self and design.suits(radio) }
+
   match self {
     :coprime => [:coprime(coprime.best_recipe(radio))]
     :difference_set => difference.recipes(radio).map(recipe => Design.difference_set(recipe))
@@ -45,14 +73,65 @@ fn Family.designs(self, radio: Radio) -> List<Design> {
 
 // Returns the design with the shortest worst wait, from one family or else from all of them.
 pub fn plan(radio: Radio, only: Family?) -> Plan {
-  claim result.winner.radio == radio
+  claim result.winner.radio == radio and result.design.build(radio) == result.winner.pair
+  claim if only == :coprime { result.design is :coprime(_) }
+  claim if only == :difference_set { result.design is :difference_set(_) }
+
+  // No design on offer is better, whether it was swept or skipped.
+  claim every family: Family {
+    if only is none or only == family {
+      every design in family.designs(radio) { design.can_take(radio, result.winner.worst_wait()) }
+    }
+  }
+
+  claim if result.runner_up is some(other) {
+    only is none
+      and other.design.family() != result.design.family()
+      and other.is_true(radio)
+      and other.wait >= result.winner.worst_wait()
+  }
 
   designs = Family.all
     .filter(family => only is none or only == family)
     .flat_map(family => family.designs(radio))
+  choose(designs.sorted_by(design => design.least_wait(radio)), radio)
+}
+
+fn wait_to_beat(best: (Design, Vetted)?) -> i128 {
+  if best is some((_, leader)) { i128(leader.worst_wait()) } else { i128.max_value() }
+}
+
+// The designs may come in any order, but fewest are swept if the most promising come first.
+fn choose(designs: [Design], radio: Radio) -> Plan {
+  proved require every design in designs { design.suits(radio) }
+  claim result.winner.radio == radio and result.design.build(radio) == result.winner.pair
+  claim designs.has(result.design)
+  claim every design in designs { design.can_take(radio, result.winner.worst_wait()) }
+  claim if result.runner_up is some(other) {
+    designs.has(other.design)
+      and other.design.family() != result.design.family()
+      and other.is_true(radio)
+      and other.wait >= result.winner.worst_wait()
+  }
+
   var best: (Design, Vetted)? = none, candidates = List<Candidate>()
-  for design in designs.sorted_by(design => design.least_wait(radio)) {
-    to_beat = if best is some((_, leader)) { i128(leader.worst_wait()) } else { i128.max_value() }
+  for at, design in designs {
+    invariant every other in candidates { designs.has(other.design) and other.is_true(radio) }
+    invariant if best is some((leading, leader)) {
+      designs.has(leading)
+        and leader.radio == radio
+        and leading.build(radio) returns _
+        and leading.build(radio) == leader.pair
+    }
+
+    invariant every other in candidates { other.wait >= wait_to_beat(best) }
+    invariant every done in designs[..at] {
+      if done.build(radio) returns some(_) {
+        any other in candidates { other.design == done }
+      }
+    }
+
+    to_beat = wait_to_beat(best)
     if design.least_wait(radio) >= to_beat {
       candidates.push(Candidate { design, wait: design.least_wait(radio), was_swept: false })
       continue
@@ -61,10 +140,20 @@ pub fn plan(radio: Radio, only: Family?) -> Plan {
     pair = design.build(radio) else continue
     vetted = vet(pair, radio) catch rejection { panic("a design failed its vetting: {rejection}") }
     candidates.push(Candidate { design, wait: vetted.worst_wait(), was_swept: true })
+    prove design.can_take(radio, vetted.worst_wait())
     if vetted.worst_wait() < to_beat { best = (design, vetted) }
   }
 
   (design, winner) = best else panic("each family has a design for every budget")
+  prove every other in candidates { other.design.can_take(radio, winner.worst_wait()) } by {
+    can_take_less(other.design, radio, other.wait, winner.worst_wait())
+  }
+
   others = candidates.filter(other => other.design.family() != design.family())
   Plan { design, winner, runner_up: others.min_by(other => other.wait) }
+}
+
+proof fn can_take_less(design: Design, radio: Radio, wait: Int, shorter: Int) {
+  require design.can_take(radio, wait), shorter <= wait
+  claim design.can_take(radio, shorter)
 }

@@ -1,3 +1,4 @@
+import random
 import ./model
 import ./samples { SmallRadio }
 import ./schedule { Schedule }
@@ -25,6 +26,19 @@ test "the runner-up can be built, and waits as long as it's said to" (small: Sma
 
 test "the set of 3 in 7 slots isn't the runner-up, even where its arithmetic is best" {
   expect_real_runner_up(Radio { budget: 67.37, beacon_length: 1, channels: 37 })
+}
+
+test "skipping designs changes nothing, in whatever order they come" (
+  small: SmallRadio,
+  seed: Int,
+) {
+  radio = small.radio()
+  var designs = Family.all.flat_map(family => copy family.designs(radio).first_items(4))
+  var rng = random.new(seed)
+  rng.shuffle(edit designs)
+  waits =
+    designs.filter_map(design => design.build(radio)).map(pair => vet(pair, radio).worst_wait())
+  expect waits.min() == choose(designs, radio).winner.worst_wait()
 }
 
 test "each family wins somewhere" {

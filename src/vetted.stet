@@ -36,6 +36,8 @@ pub fn Vetted.worst_wait(self) -> Int {
     every right: Tick { rules.meet_within(@pair, left, right, result) }
   }
 
+  claim rules.always_meet_within(@pair, result) and not rules.always_meet_within(@pair, result - 1)
+
   max(@left_to_right.wait, @right_to_left.wait)
 }
 
