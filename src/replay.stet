@@ -91,12 +91,24 @@ fn wait_to_meet(pair: Pair, left: Timer, right: Timer, limit: Tick, is_lost: fn(
   max(to_right, to_left)
 }
 
+spec fn Timer.is_within(self, ppm: Int) -> Bool {
+  1_000_000 * (@rate - true_rate).abs() <= ppm * true_rate
+}
+
+// Returns the left's clock and the right's at a random dropout.
+fn draw_timers(edit rng: random.Rng, pair: Pair, drift: Drift) -> (Timer, Timer) {
+  claim result.0.is_within(drift) and result.1.is_within(drift)
+
+  most = drift * (true_rate / 1_000_000)
+  left = Timer { start: rng.below(pair.left.cycle()), rate: true_rate + rng.between(-most, most) }
+  right = Timer { start: rng.below(pair.right.cycle()), rate: true_rate + rng.between(-most, most) }
+  (left, right)
+}
+
 // Each trial has its own stream of random numbers, so the cores' order makes no difference.
 fn run_trial(pair: Pair, conditions: Conditions, trial: Int, limit: Tick) -> Int? {
   var rng = random.stream(conditions.seed, trial)
-  most = conditions.drift * (true_rate / 1_000_000)
-  left = Timer { start: rng.below(pair.left.cycle()), rate: true_rate + rng.between(-most, most) }
-  right = Timer { start: rng.below(pair.right.cycle()), rate: true_rate + rng.between(-most, most) }
+  (left, right) = draw_timers(edit rng, pair, conditions.drift)
   wait_to_meet(pair, left, right, limit, () => rng.below(10_000) < conditions.loss.units)
 }
 

@@ -2,6 +2,7 @@ import ./model
 import ./planner { Family }
 import ./radio { Radio }
 import ./samples { HearingAid, Sketch, Small, SmallRadio, listens, sends }
+import ./schedule { Schedule }
 import ./vetted { Vetted }
 
 fn steady(start: Int) -> Timer { Timer { start, rate: true_rate } }
@@ -121,6 +122,65 @@ test "drift alone can make a trial late" {
     trials: 200,
     seed: 1,
   }).late > 0
+}
+
+// Returns both clocks for each of 4,000 trials, in cycles of 400 and 1,200 ticks.
+fn drawn_timers(drift: Drift) -> List<(Timer, Timer)> {
+  pair = Pair {
+    left: Schedule { sending: sends(100, 1, []), listening: listens(400, []) },
+    right: Schedule { sending: sends(100, 1, []), listening: listens(1200, []) },
+  }
+
+  List.filled_by(4000, trial => {
+    var rng = random.stream(1, trial)
+    draw_timers(edit rng, pair, drift)
+  })
+}
+
+test "each clock's error reaches the drift, both fast and slow" {
+  drift = each(0, 1, 20, 100_000)
+  is_left = each(true, false)
+  billionths = drawn_timers(drift)
+    .map(((left, right)) => (if is_left { left } else { right }).rate - 1_000_000_000)
+    .sorted()
+  expect 990 * drift <= -billionths[0] <= 1000 * drift
+  expect 990 * drift <= billionths[billionths.size - 1] <= 1000 * drift
+}
+
+test "the clocks' errors and starts are spread evenly, and none depends on another" {
+  drift = each(1, 20, 100_000)
+
+  // Which quarter of its range each of the four numbers is in.
+  quarters = drawn_timers(drift).map(((left, right)) => [
+    4 * (left.rate - 1_000_000_000 + 1000 * drift) / (2000 * drift + 1),
+    4 * (right.rate - 1_000_000_000 + 1000 * drift) / (2000 * drift + 1),
+    left.start / 100,
+    right.start / 300,
+  ])
+  for first in 0..4 {
+    for second in 0..first {
+      var counts = [0; 16]
+      for drawn in quarters { counts[4 * drawn[first] + drawn[second]] += 1 }
+
+      // That's 250, give or take four standard deviations.
+      expect counts.all(count => 189 <= count <= 311)
+    }
+  }
+}
+
+test "drift slides a beacon into a window as often as it should" {
+  // The left hears the right at once. Both have one period, so the right only hears the left once
+  // their clocks have drifted far enough apart.
+  pair = Pair {
+    left: Schedule { sending: sends(1000, 1, [0]), listening: listens(1000, [(1, 999)]) },
+    right: Schedule { sending: sends(1000, 1, [200, 400]), listening: listens(1000, [(0, 10)]) },
+  }
+
+  // Two even draws from within 4,000 ppm differ by two thirds of that on average. The left's first
+  // and 120th beacons then slide 317 ticks apart, and the window has room for 9 more, so 32.6% of
+  // trials are on time. It would be 25% if one clock were true, and 17% if both were always fast.
+  summary = replay(pair, 120_000, Conditions { drift: 4000, loss: 0, trials: 4000, seed: 1 })
+  expect 1185 < 4000 - summary.late < 1425
 }
 
 test "trials that gave up count as the longest" {
