@@ -183,6 +183,14 @@ test "drift slides a beacon into a window as often as it should" {
   expect 1185 < 4000 - summary.late < 1425
 }
 
+test "a trial gives up after 100 times the worst wait, and no sooner" {
+  pair = planner.plan(Radio { budget: 10, beacon_length: 500, channels: 1 }, :coprime).winner.pair
+  conditions = Conditions { drift: 20, loss: 50, trials: 20, seed: 1 }
+  longest = replay(pair, 1_000_000, conditions).longest else panic("that's long enough")
+  expect replay(pair, longest.ceil_div(100), conditions).gave_up == 0
+  expect replay(pair, longest.ceil_div(100) - 1, conditions).gave_up == 1
+}
+
 test "trials that gave up count as the longest" {
   var outcomes: List<Int?> = [none]
   for wait in reverse 1..200 { outcomes.push(wait) }

@@ -24,7 +24,8 @@ done
 expect_line 'Worst wait: 1,280,792,406 ticks'
 
 # Lost output isn't a success.
-if [ -w /dev/full ] && "$PROGRAM" --budget 2 --beacon 80 > /dev/full 2> err; then
-  echo "writing to a full disk succeeded"
-  exit 1
+if [ -w /dev/full ]; then
+  code=0
+  "$PROGRAM" --budget 2 --beacon 80 > /dev/full 2> err || code=$?
+  [ $code -eq 1 ] || { echo "writing to a full disk exited with $code: $(cat err)"; exit 1; }
 fi
