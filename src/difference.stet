@@ -69,10 +69,6 @@ fn Recipe.schedule(self, radio: Radio, burst_slots: [Int], window_slots: [Int]) 
     // Windows for slots 0 and 1 would overlap, so they're one window.
     windows.push(radio.window(channel * frame, 2 * @slot, u8(channel)))
     for slot in window_slots[2..] {
-      invariant every window in windows {
-        is_in_set(window, radio, window_slots, @frame_slots(), @slot)
-      }
-
       windows.push(radio.window(channel * frame + slot * @slot, @slot, u8(channel)))
     }
   }

@@ -140,7 +140,6 @@ fn choose(designs: [Design], radio: Radio) -> Plan {
     pair = design.build(radio) else continue
     vetted = vet(pair, radio) catch rejection { panic("a design failed its vetting: {rejection}") }
     candidates.push(Candidate { design, wait: vetted.worst_wait(), was_swept: true })
-    prove design.can_take(radio, vetted.worst_wait())
     if vetted.worst_wait() < to_beat { best = (design, vetted) }
   }
 

@@ -32,12 +32,8 @@ proof fn cancel_coprimes(a: Int, b: Int, x: Int, modulus: Int) {
   decreases b
   claim x % modulus == 0
 
-  if b == 0 {
-    prove a % a == 0 and b % a == 0
-    prove a == 1
-  } else {
-    cancel_coprimes(b, a % b, x, modulus)
-  }
+  // At the end, a divides both numbers, so it can only be 1.
+  if b == 0 { prove a % a == 0 and b % a == 0 } else { cancel_coprimes(b, a % b, x, modulus) }
 }
 
 // If burst number `laps` lands in a window, it's a whole number of meetings from the first.

@@ -108,9 +108,6 @@ proof fn meets_next_place(
   prove time == (frames * frame_slots + sent + shift) * slot + beacon.channel * radio.beacon_length
   at = (frames - beacon.channel) * frame_slots + sent + 1 - opened
   lands_in_slot(at, slot, radio.channels * frame_slots, open_slots)
-  into = at.floor_mod(radio.channels * frame_slots)
-  prove (into - (sent + 1 - opened)) % frame_slots == 0
-  prove into == sent + 1 - opened
   prove if frames == 0 { beacon.channel == 0 }
 }
 

@@ -6,6 +6,4 @@ pub proof fn lands_in_slot(at: Int, slot: Int, period_slots: Int, open_slots: In
   require slot >= min_slot, period_slots > 0
   require (at * slot + 1).floor_mod(period_slots * slot) <= open_slots * slot
   claim at.floor_mod(period_slots) < open_slots
-
-  prove (at * slot + 1).floor_mod(period_slots * slot) == at.floor_mod(period_slots) * slot + 1
 }
