@@ -52,6 +52,20 @@ test "the search doesn't stop before a better recipe" {
   }
 }
 
+// The best recipe has a window about every 2 / budget slots, and this looks three times as far.
+test "the search doesn't stop early for a hearing aid either" (aid: HearingAid) {
+  radio = aid.radio()
+  best = best_recipe(radio).least_wait(radio)
+  most_slots = 6 * 10_000 / radio.budget.units
+  for left_slots in 2..=most_slots {
+    for bursts in 1..=most_slots / left_slots {
+      if recipe_for(radio, left_slots, bursts) is some(other) {
+        expect best <= other.least_wait(radio)
+      }
+    }
+  }
+}
+
 // A radio that spends half of a budget b on each job, evenly over c channels, can't be sure to hear
 // a beacon of length l in less than 4 * c * l / b^2.
 test "at 1%, the wait is within a quarter of the theoretical least" {

@@ -39,13 +39,13 @@ test "a hearing aid's best recipe can be built and played, and fits its budget" 
 
 test "no order beyond those that are tried is better" {
   radio = Radio {
-    budget: each(1, 7.5, 40, 100),
+    budget: each(0.1, 1, 7.5, 40, 100),
     beacon_length: each(1, 500),
     channels: each(1, 40),
   }
 
   best = recipes(radio).first_where(recipe => recipe.order > 2) else panic("no recipe")
-  for order in 3..2000 {
+  for order in 3..10_000 {
     if recipe_for(radio, order) is some(other) {
       expect best.least_wait(radio) <= other.least_wait(radio)
     }
