@@ -9,11 +9,12 @@
 
 ## Rules that must always hold
 1. Without loss or drift, the aids never wait longer than the printed worst wait, whatever their clocks read when the link drops.
-2. The printed worst wait really happens, for some pair of clock readings.
+2. The printed worst wait really happens, for some pair of clock readings. So do each direction's wait and the one-channel wait.
 3. A schedule that can miss forever without loss or drift is never recommended, even if only one channel is clear.
 4. A schedule that exceeds the energy budget is never recommended.
 5. A beacon counts only when it falls wholly inside a listening window on its own channel.
 6. A radio is never asked to do two things at once.
+7. The winner is of the family that was asked for, and no design on offer has a shorter worst wait, whether it was swept or skipped.
 
 ## Other rules
 - A wait runs from the dropout to the end of the beacon that's heard. A beacon that began before the dropout doesn't count, but a window that opened before it does.
@@ -21,6 +22,7 @@
 - The budget holds over a whole cycle. A shorter stretch, such as one window, can use more.
 - Seconds and the percentage of time that a radio is on are rounded up.
 - A design that can't beat the leader isn't swept, so its wait is shown as "at least".
+- The runner-up is a design that can be built, so the difference set of 3 in 7 slots is never offered.
 - In each replayed dropout, both clocks start at a random whole tick and get a steady error, drawn evenly from within the drift. Each beacon is lost independently, and all channels are clear. Its waits are in true ticks.
 - A replayed dropout gives up after 100 times the worst wait. It then counts as late and as the longest, and the exit code is still 0.
 - The same options always print the same output, on any number of cores.

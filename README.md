@@ -55,14 +55,22 @@ Most runs take well under a second on four cores. Sweeping a difference set take
 For every recommendation, with no loss or drift, and counting a beacon only if it falls wholly inside a window on its channel (src/rules.stet has the exact terms):
 - Whatever the two clocks read at the dropout, each aid hears the other within the worst wait. So it can't miss forever.
 - The worst wait is exact: after the dropout that the report names, they haven't both heard each other one tick sooner. Each direction's wait is exact too.
-- With any one channel clear, they hear each other within the wait that's given for that.
+- With any one channel clear, they hear each other within the wait that's given for that. It's exact as well: on some channel, after some dropout, one tick less isn't enough.
 - Neither aid exceeds the budget, and neither is asked to do two things at once.
+- The schedules are those of the design that's named, and it's of the family that was asked for.
+- No design on offer has a shorter worst wait. That includes those that are skipped without a sweep, since a design's worst wait is never below what its arithmetic says.
+- If there's a runner-up, it's of the other family, and its wait is no shorter than the winner's. That wait is exact, or a true lower bound where the report says "at least".
 
-The designs themselves aren't proved. Each is checked and swept on every run before it can be recommended, and it's that check and that sweep that are proved. If a design failed them, the program would panic.
+In the replay, it's proved that no clock is drawn with more error than `--drift`.
+
+### Where the proofs stop
+- **That a design meets and fits its budget is checked on every run.** Each is checked and swept before it can be recommended, and it's that check and that sweep that are proved to let no bad one through. If a design failed them, or a number overflowed, the program would panic.
+- **The designs on offer are a short list:** a difference set for each prime up to a limit, and the one coprime design whose arithmetic is best. A better schedule may exist. With several channels, even another coprime design can be quicker, by less than the time that it takes to send a beacon on each.
+- **They're about the planner's numbers,** and not the options that are read or the text that's printed.
 
 ## What's only tested
-- That every input gets a recommendation, without an overflow, and that it's the best of the designs tried. No claim is made that a better schedule doesn't exist.
-- That the one-channel wait really happens, and the runner-up's "at least".
+- That every input gets a recommendation. Generated radios cover the whole range for coprime periods. For hearing aids, test/hearing_aids.sh runs every budget from 0.1% to 2%, with samples of 1 to 40 channels and of beacons from 100 to 999 ticks, and forces a difference set at each budget. slow/every_hearing_aid.sh, which you run by hand, tries all 40 channel counts at each. No test sweeps a difference set below 0.1%.
+- That the searches for the short list don't stop too soon, and that the runner-up is reported and can be built.
 - That clocks which differ by half a tick meet too.
-- The replay, against a model that steps through every tick.
-- Reading the options, and printing the report and the CSV. test/printed.py plays the printed schedules and compares the result with the printed wait.
+- The replay's waits, against a model that steps through every tick. Its random draws are counted: each clock's error is spread evenly over both signs, whatever the other's is, and drift and loss make as many dropouts late as they should.
+- Reading the options, and printing the report and the CSV. test/printed.py plays the printed schedules, at budgets from 0.1% to 40%, and checks the report's worst wait, its dropout, each direction's wait, the one-channel wait and the time on against them.
