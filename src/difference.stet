@@ -27,34 +27,27 @@ pub spec fn Recipe.suits(self, radio: Radio) -> Bool {
 
 pub fn Recipe.least_wait(self, radio: Radio) -> i128 { radio.least_wait(@frame_slots(), @slot) }
 
-// Returns none if a radio's bursts can't be kept out of its windows, as in the smallest sets.
-pub fn Recipe.build(self, radio: Radio) -> Pair? {
-  claim if @suits(radio) and result is some(built) {
-    not rules.always_meet_within(built, @least_wait(radio) - 1)
-  }
+pub fn Recipe.build(self, radio: Radio) -> Pair {
+  claim if @suits(radio) { not rules.always_meet_within(result, @least_wait(radio) - 1) }
 
   // Both have slots 0 and 1. No other two are neighbors, so neither has a frame's last slot, and a
   // window that runs over its slot still ends within its frame.
   set = singer.difference_set(@order)
   mirrored = set.map(slot => (1 - slot).floor_mod(@frame_slots())).sorted()
-  left = try @schedule(radio, set, mirrored)
-  right = try @schedule(radio, mirrored, set)
+  left = @schedule(radio, set, mirrored)
+  right = @schedule(radio, mirrored, set)
   proof one_wait_is_long(self, radio, set, left.sending, right.listening)
   Pair { left, right }
 }
 
-fn Recipe.schedule(self, radio: Radio, burst_slots: [Int], window_slots: [Int]) -> Schedule? {
-  claim if result is some(made) {
-    sends_in(made.sending, radio, burst_slots, @frame_slots(), @slot)
-  }
-
-  claim if result is some(made) {
-    listens_in(made.listening, radio, window_slots, @frame_slots(), @slot)
-  }
+fn Recipe.schedule(self, radio: Radio, burst_slots: [Int], window_slots: [Int]) -> Schedule {
+  claim sends_in(result.sending, radio, burst_slots, @frame_slots(), @slot)
+  claim listens_in(result.listening, radio, window_slots, @frame_slots(), @slot)
 
   frame = @frame_slots() * @slot
   var beacons = List<Beacon>(), windows = List<Window>()
-  shift = try shift_clear_of(burst_slots, window_slots, @frame_slots())
+  shift = shift_clear_of(burst_slots, window_slots, @frame_slots())
+    else panic("every set from the lowest order up has room for the bursts")
   for slot in shifted(burst_slots, shift, @frame_slots()).sorted() {
     invariant are_shifted_bursts(beacons, radio, burst_slots, shift, @frame_slots(), @slot)
 

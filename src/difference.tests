@@ -1,17 +1,19 @@
 import ./samples { HearingAid, SmallRadio }
 import ./vetted
 
-fn can_build(order: Order) -> Bool {
-  radio = Radio { budget: 100, beacon_length: 1, channels: 1 }
-  Recipe { order, slot: 2 }.build(radio) is not none
-}
+test "only the smallest set leaves no room for the bursts" {
+  expect shift_clear_of([0, 1, 3], [0, 1, 5], 7) is none
 
-test "only the smallest sets leave no room for the bursts" {
-  expect List.filled_by(100, i => i + 2).filter(n => singer.is_prime(n) and not can_build(n)) == [2]
+  radio = Radio { budget: 100, beacon_length: 1, channels: 1 }
+  for order in 3..102 {
+    if not singer.is_prime(order) { continue }
+    pair = Recipe { order, slot: 2 }.build(radio)
+    expect pair.left.is_playable() and pair.right.is_playable()
+  }
 }
 
 fn expect_as_designed(recipe: Recipe, radio: Radio) {
-  pair = recipe.build(radio) else panic("it can't be built")
+  pair = recipe.build(radio)
 
   // A meeting on the next channel comes one beacon later in its burst.
   extra = if radio.channels > 1 { radio.beacon_length } else { 0 }
@@ -31,7 +33,7 @@ test "a recipe that isn't the best waits as long as designed too" (small: SmallR
 // Sweeping these takes too long without optimizing, so the scripts do that.
 test "a hearing aid's best recipe can be built and played, and fits its budget" (aid: HearingAid) {
   radio = aid.radio()
-  pair = recipes(radio)[0].build(radio) else panic("it can't be built")
+  pair = recipes(radio)[0].build(radio)
   for schedule in [pair.left, pair.right] {
     expect schedule.is_playable() and schedule.fits(radio.budget)
   }
@@ -55,6 +57,6 @@ test "no order beyond those that are tried is better" {
 test "a slot that's one tick shorter would exceed the budget" {
   radio = Radio { budget: 10, beacon_length: 50, channels: 2 }
   best = recipes(radio)[0]
-  pair = Recipe { ..best, slot: best.slot - 1 }.build(radio) else panic("it has room")
+  pair = Recipe { ..best, slot: best.slot - 1 }.build(radio)
   expect vetted.vet(pair, radio) fails :over_budget
 }

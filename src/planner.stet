@@ -40,7 +40,7 @@ fn Design.least_wait(self, radio: Radio) -> i128 {
   }
 }
 
-fn Design.build(self, radio: Radio) -> Pair? {
+fn Design.build(self, radio: Radio) -> Pair {
   match self {
     :coprime(recipe) => recipe.build(radio)
     :difference_set(recipe) => recipe.build(radio)
@@ -49,16 +49,14 @@ fn Design.build(self, radio: Radio) -> Pair? {
 
 // If the design were built, some dropout would take at least this long.
 spec fn Design.can_take(self, radio: Radio, wait: Int) -> Bool {
-  if @build(radio) returns some(pair) { not rules.always_meet_within(pair, wait - 1) }
+  if @build(radio) returns pair { not rules.always_meet_within(pair, wait - 1) }
 }
 
 // Its wait isn't overstated, and it's exact if the design was swept.
 spec fn Candidate.is_true(self, radio: Radio) -> Bool {
   @design.can_take(radio, @wait)
     and if @was_swept {
-      @design.build(radio) returns _
-        and @design.build(radio) is some(pair)
-        and rules.always_meet_within(pair, @wait)
+      @design.build(radio) returns _ and rules.always_meet_within(@design.build(radio), @wait)
     }
 }
 
@@ -126,9 +124,7 @@ fn choose(designs: [Design], radio: Radio) -> Plan {
 
     invariant every other in candidates { other.wait >= wait_to_beat(best) }
     invariant every done in designs[..at] {
-      if done.build(radio) returns some(_) {
-        any other in candidates { other.design == done }
-      }
+      any other in candidates { other.design == done }
     }
 
     to_beat = wait_to_beat(best)
@@ -137,7 +133,7 @@ fn choose(designs: [Design], radio: Radio) -> Plan {
       continue
     }
 
-    pair = design.build(radio) else continue
+    pair = design.build(radio)
     vetted = vet(pair, radio) catch rejection { panic("a design failed its vetting: {rejection}") }
     candidates.push(Candidate { design, wait: vetted.worst_wait(), was_swept: true })
     if vetted.worst_wait() < to_beat { best = (design, vetted) }

@@ -15,7 +15,7 @@ test "the winner is as good as the best of each family" (small: SmallRadio) {
 
 fn expect_real_runner_up(radio: Radio) {
   runner_up = plan(radio, none).runner_up else panic("there are two families")
-  pair = runner_up.design.build(radio) else panic("the runner-up can't be built")
+  pair = runner_up.design.build(radio)
   wait = vet(pair, radio).worst_wait()
   expect if runner_up.was_swept { runner_up.wait == wait } else { runner_up.wait <= wait }
 }
@@ -36,8 +36,7 @@ test "skipping designs changes nothing, in whatever order they come" (
   var designs = Family.all.flat_map(family => copy family.designs(radio).first_items(4))
   var rng = random.new(seed)
   rng.shuffle(edit designs)
-  waits =
-    designs.filter_map(design => design.build(radio)).map(pair => vet(pair, radio).worst_wait())
+  waits = designs.map(design => vet(design.build(radio), radio).worst_wait())
   expect waits.min() == choose(designs, radio).winner.worst_wait()
 }
 
