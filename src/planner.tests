@@ -40,6 +40,15 @@ test "skipping designs changes nothing, in whatever order they come" (
   expect waits.min() == choose(designs, radio).winner.worst_wait()
 }
 
+// Periods of 9 and 10 have the best arithmetic, but wait 2,632,210 ticks, and the best difference
+// set waits 2,631,493.
+test "a design can win though another of its family looked better" {
+  radio = Radio { budget: 24.98, beacon_length: 2011, channels: 17 }
+  chosen = plan(radio, none)
+  expect chosen.winner.worst_wait() == 2_630_613
+  expect chosen.design is :coprime(recipe) and recipe.left_slots == 8
+}
+
 test "each family wins somewhere" {
   expect plan(Radio { budget: 2, beacon_length: 80, channels: 1 }, none).design is :coprime(_)
   expect plan(Radio { budget: 10, beacon_length: 80, channels: 6 }, none).design
