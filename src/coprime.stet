@@ -24,6 +24,26 @@ pub spec fn Recipe.suits(self, radio: Radio) -> Bool {
     and radio.channels * radio.beacon_length <= @left_slots * @slot
 }
 
+// With this slot, the left aid's windows fit between its bursts, and it keeps to the budget.
+spec fn Recipe.allows_slot(self, radio: Radio, slot: Int) -> Bool {
+  burst = radio.channels * radio.beacon_length
+  slot >= min_slot
+    and 2 * burst <= (@left_slots - 1) * slot
+    and 10_000 * (slot + @bursts_per_window * burst + radio.beacon_length)
+      <= radio.budget.units * @left_slots * @bursts_per_window * slot
+}
+
+// The whole family: any periods that visit every channel, with the shortest slot that they allow.
+pub spec fn Recipe.is_eligible(self, radio: Radio) -> Bool {
+  2 <= @left_slots < @right_slots
+    and @bursts_per_window >= 1
+    and @left_slots.gcd(@right_slots) == 1
+    and @left_slots.gcd(@bursts_per_window) == 1 == @right_slots.gcd(@bursts_per_window)
+    and @left_slots.gcd(radio.channels) == 1 == @right_slots.gcd(radio.channels)
+    and @allows_slot(radio, @slot)
+    and every shorter in 0..@slot { not @allows_slot(radio, shorter) }
+}
+
 pub fn Recipe.least_wait(self, radio: Radio) -> i128 {
   radio.least_wait(@left_slots * @right_slots * @bursts_per_window, @slot)
 }

@@ -25,6 +25,22 @@ pub spec fn Recipe.suits(self, radio: Radio) -> Bool {
   @slot >= min_slot and @slot >= radio.channels * radio.beacon_length
 }
 
+// This slot holds a burst, and with it each aid keeps to the budget.
+spec fn Recipe.allows_slot(self, radio: Radio, slot: Int) -> Bool {
+  burst = radio.channels * radio.beacon_length
+  slot >= max(min_slot, burst)
+    and 10_000 * ((@order + 1) * (slot + burst) + @order * radio.beacon_length)
+      <= radio.budget.units * @frame_slots() * slot
+}
+
+// The whole family: the set for any odd prime, with the shortest slot that it allows.
+pub spec fn Recipe.is_eligible(self, radio: Radio) -> Bool {
+  @order > 2
+    and (every divisor in 2..=@order.isqrt() { @order % divisor != 0 })
+    and @allows_slot(radio, @slot)
+    and every shorter in 0..@slot { not @allows_slot(radio, shorter) }
+}
+
 pub fn Recipe.least_wait(self, radio: Radio) -> i128 { radio.least_wait(@frame_slots(), @slot) }
 
 pub fn Recipe.build(self, radio: Radio) -> Pair {

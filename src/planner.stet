@@ -30,6 +30,13 @@ spec fn Design.suits(self, radio: Radio) -> Bool {
   }
 }
 
+spec fn Design.is_eligible(self, radio: Radio) -> Bool {
+  match self {
+    :coprime(recipe) => recipe.is_eligible(radio)
+    :difference_set(recipe) => recipe.is_eligible(radio)
+  }
+}
+
 fn Design.least_wait(self, radio: Radio) -> i128 {
   // This is why a design can be skipped without being swept.
   claim if @suits(radio) { @can_take(radio, result) }
@@ -75,10 +82,10 @@ pub fn plan(radio: Radio, only: Family?) -> Plan {
   claim if only == :coprime { result.design is :coprime(_) }
   claim if only == :difference_set { result.design is :difference_set(_) }
 
-  // No design on offer is better, whether it was swept or skipped.
-  claim every family: Family {
-    if only is none or only == family {
-      every design in family.designs(radio) { design.can_take(radio, result.winner.worst_wait()) }
+  // No design is better, whether it was swept, skipped or never found.
+  claim every design: Design {
+    if design.is_eligible(radio) and (only is none or only == design.family()) {
+      design.can_take(radio, result.winner.worst_wait())
     }
   }
 
