@@ -44,12 +44,23 @@ pub spec fn Recipe.is_eligible(self, radio: Radio) -> Bool {
     and every shorter in 0..@slot { not @allows_slot(radio, shorter) }
 }
 
+pub spec fn Recipe.between_meetings(self) -> Int {
+  @left_slots * @right_slots * @bursts_per_window * @slot
+}
+
+// The other is this recipe, or its meetings are further apart by a whole burst or more.
+pub spec fn Recipe.stands_for(self, other: Recipe, radio: Radio) -> Bool {
+  self == other or @between_meetings() + radio.burst_length() <= other.between_meetings()
+}
+
 pub fn Recipe.least_wait(self, radio: Radio) -> i128 {
   radio.least_wait(@left_slots * @right_slots * @bursts_per_window, @slot)
 }
 
 pub fn Recipe.build(self, radio: Radio) -> Pair {
-  claim if @suits(radio) { not rules.always_meet_within(result, @least_wait(radio) - 1) }
+  claim if @suits(radio) {
+    not rules.always_meet_within(result, @between_meetings() + radio.beacon_length - 2)
+  }
 
   pair = Pair { left: @schedule(radio, @left_slots), right: @schedule(radio, @right_slots) }
   prove if @suits(radio) {
@@ -87,12 +98,17 @@ fn Recipe.schedule(self, radio: Radio, slots: Int) -> Schedule {
 // Completes a recipe, or returns none if these numbers can't meet or can't fit the budget. The left
 // aid has the shorter period, so it's the one that limits the slot.
 fn recipe_for(radio: Radio, left_slots: Int, bursts_per_window: Int) -> Recipe? {
-  claim if left_slots >= 2 and bursts_per_window >= 1 and result is some(recipe) {
-    recipe.suits(radio)
+  require left_slots >= 2, bursts_per_window >= 1
+  claim if result is some(recipe) { recipe.is_eligible(radio) }
+  claim every other: Recipe {
+    if other.is_eligible(radio)
+        and other.left_slots == left_slots
+        and other.bursts_per_window == bursts_per_window {
+      result is some(recipe) and recipe.stands_for(other, radio)
+    }
   }
 
-  shared = bursts_per_window * radio.channels
-  if left_slots.gcd(shared) != 1 { return none }
+  if left_slots.gcd(bursts_per_window) != 1 or left_slots.gcd(radio.channels) != 1 { return none }
   fixed_ticks = bursts_per_window * radio.burst_length() + radio.beacon_length
   affordable = try radio.shortest_slot(left_slots * bursts_per_window, 1, fixed_ticks)
 
@@ -100,34 +116,55 @@ fn recipe_for(radio: Radio, left_slots: Int, bursts_per_window: Int) -> Recipe? 
   roomy = (2 * radio.burst_length()).ceil_div(left_slots - 1)
 
   var right_slots = left_slots + 1
-  while right_slots.gcd(left_slots * shared) != 1 { right_slots += 1 }
-  Recipe { left_slots, right_slots, bursts_per_window, slot: max(affordable, roomy) }
+  while left_slots.gcd(right_slots) != 1
+      or right_slots.gcd(bursts_per_window) != 1
+      or right_slots.gcd(radio.channels) != 1 {
+    right_slots += 1
+  }
+
+  made = Recipe { left_slots, right_slots, bursts_per_window, slot: max(affordable, roomy) }
+  prove every slot: Int { made.allows_slot(radio, slot) == (slot >= made.slot) }
+  proof longer_right_is_slower(made, radio)
+  made
 }
 
-// Returns the recipe with the lowest `least_wait`.
-pub fn best_recipe(radio: Radio) -> Recipe {
-  claim result.suits(radio)
+// Returns every recipe that could be the quickest, among others, lowest `least_wait` first.
+pub fn recipes(radio: Radio) -> List<Recipe> {
+  claim every recipe in result { recipe.is_eligible(radio) }
+  claim every other: Recipe {
+    if other.is_eligible(radio) {
+      any recipe in result { recipe.stands_for(other, radio) }
+    }
+  }
 
   // The budget keeps bursts at least this far apart, so a wait is more than p * k times this. That
   // ends both loops soon after the first good recipe.
   burst_spacing = radio.burst_length() * whole_budget / radio.budget.units
 
-  var best: Recipe? = none, best_wait = i128.max_value(), left_slots = 2
-  while left_slots * burst_spacing < best_wait {
+  var found = List<Recipe>(), too_slow = i128.max_value(), left_slots = 2
+  while radio.least_wait(left_slots, burst_spacing) < too_slow {
+    invariant left_slots >= 2
+    invariant is_searched(found, radio, too_slow, left_slots, 1)
+
     var bursts = 1
     while left_slots.gcd(radio.channels) == 1
-        and i128(left_slots * bursts) * burst_spacing < best_wait {
+        and radio.least_wait(left_slots * bursts, burst_spacing) < too_slow {
+      invariant bursts >= 1
+      invariant is_searched(found, radio, too_slow, left_slots, bursts)
+
       if recipe_for(radio, left_slots, bursts) is some(recipe)
-          and recipe.least_wait(radio) < best_wait {
-        best = recipe
-        best_wait = recipe.least_wait(radio)
+          and recipe.least_wait(radio) < too_slow {
+        found.push(recipe)
+        too_slow = min(too_slow, recipe.least_wait(radio) + radio.burst_length())
       }
 
       bursts += 1
     }
 
+    proof rest_are_slower(radio, left_slots, bursts)
     left_slots += 1
   }
 
-  best else panic("the search only ends once it has a recipe")
+  proof rest_are_slower(radio, left_slots, 1)
+  found.sorted_by(recipe => recipe.least_wait(radio))
 }

@@ -3,7 +3,7 @@ import ./vetted
 
 test "periods of 2 and 3 slots, on one channel" {
   radio = Radio { budget: 100, beacon_length: 2, channels: 1 }
-  recipe = best_recipe(radio)
+  recipe = recipes(radio)[0]
   expect recipe == Recipe { left_slots: 2, right_slots: 3, bursts_per_window: 1, slot: 4 }
   expect recipe.build(radio) == Pair {
     left: Schedule { sending: sends(8, 2, [0]), listening: listens(8, [(2, 6)]) },
@@ -25,7 +25,7 @@ test "the best recipe passes its vetting, and waits as long as designed" (
   any_radio: Radio,
 ) {
   for radio in [small.radio(), aid.radio(), any_radio] {
-    expect_as_designed(best_recipe(radio), radio)
+    expect_as_designed(recipes(radio)[0], radio)
   }
 }
 
@@ -42,7 +42,7 @@ test "a recipe that isn't the best waits as long as designed too" (
 
 test "the search doesn't stop before a better recipe" {
   radio = Radio { budget: each(5, 12.5, 60), beacon_length: each(1, 40), channels: each(1, 2, 6) }
-  best = best_recipe(radio).least_wait(radio)
+  best = recipes(radio)[0].least_wait(radio)
   for left_slots in 2..120 {
     for bursts in 1..60 {
       if recipe_for(radio, left_slots, bursts) is some(other) {
@@ -55,7 +55,7 @@ test "the search doesn't stop before a better recipe" {
 // The best recipe has a window about every 2 / budget slots, and this looks three times as far.
 test "the search doesn't stop early for a hearing aid either" (aid: HearingAid) {
   radio = aid.radio()
-  best = best_recipe(radio).least_wait(radio)
+  best = recipes(radio)[0].least_wait(radio)
   most_slots = 6 * 10_000 / radio.budget.units
   for left_slots in 2..=most_slots {
     for bursts in 1..=most_slots / left_slots {
@@ -71,5 +71,5 @@ test "the search doesn't stop early for a hearing aid either" (aid: HearingAid) 
 test "at 1%, the wait is within a quarter of the theoretical least" {
   radio = Radio { budget: 1, beacon_length: 100, channels: each(1, 3, 40) }
   least = 4 * radio.burst_length() * 100 * 100
-  expect least < best_recipe(radio).least_wait(radio) < least * 5 / 4
+  expect least < recipes(radio)[0].least_wait(radio) < least * 5 / 4
 }

@@ -10,7 +10,7 @@ part proofs/difference
 
 import ./radio { Pair, Radio, lands_in_slot, min_slot }
 import ./rules
-import ./schedule { Beacon, Listening, Schedule, Sending, Window, whole_budget }
+import ./schedule { Beacon, Listening, Schedule, Sending, Window }
 import ./singer { Order }
 
 // The set of order 2 leaves no room for a radio's bursts between its windows.
@@ -41,10 +41,19 @@ pub spec fn Recipe.is_eligible(self, radio: Radio) -> Bool {
     and every shorter in 0..@slot { not @allows_slot(radio, shorter) }
 }
 
+pub spec fn Recipe.between_meetings(self) -> Int { @frame_slots() * @slot }
+
+// The other is this recipe, or its meetings are further apart by a whole burst or more.
+pub spec fn Recipe.stands_for(self, other: Recipe, radio: Radio) -> Bool {
+  self == other or @between_meetings() + radio.burst_length() <= other.between_meetings()
+}
+
 pub fn Recipe.least_wait(self, radio: Radio) -> i128 { radio.least_wait(@frame_slots(), @slot) }
 
 pub fn Recipe.build(self, radio: Radio) -> Pair {
-  claim if @suits(radio) { not rules.always_meet_within(result, @least_wait(radio) - 1) }
+  claim if @suits(radio) {
+    not rules.always_meet_within(result, @between_meetings() + radio.beacon_length - 2)
+  }
 
   // Both have slots 0 and 1. No other two are neighbors, so neither has a frame's last slot, and a
   // window that runs over its slot still ends within its frame.
@@ -105,26 +114,46 @@ fn shift_clear_of(burst_slots: [Int], window_slots: [Int], frame_slots: Int) -> 
 
 // Returns none if the order isn't prime, or its windows alone would use up the budget.
 fn recipe_for(radio: Radio, order: Order) -> Recipe? {
+  require order >= lowest_order
+  claim if result is some(made) { made.is_eligible(radio) }
+  claim every other: Recipe {
+    if other.is_eligible(radio) and other.order == order { result == other }
+  }
+
   if not singer.is_prime(order) { return none }
 
   // There are order + 1 bursts in a frame, and one window fewer.
   fixed_ticks = (order + 1) * radio.burst_length() + order * radio.beacon_length
   affordable = try radio.shortest_slot(singer.modulus(order), order + 1, fixed_ticks)
-  Recipe { order, slot: max(affordable, radio.burst_length()) }
+  recipe = Recipe { order, slot: max(affordable, radio.burst_length()) }
+  prove every slot: Int { recipe.allows_slot(radio, slot) == (slot >= recipe.slot) }
+  proof one_slot_is_eligible(recipe, radio)
+  recipe
 }
 
-// Returns the recipes that are worth trying, lowest `least_wait` first.
+// Returns every recipe that could be the quickest, among others, lowest `least_wait` first.
 pub fn recipes(radio: Radio) -> List<Recipe> {
-  claim every recipe in result { recipe.suits(radio) }
-
-  // The best order is near 2 / budget, where sending and listening get half each. Twice that is
-  // well past it, and the first few primes cover budgets so high that the best can't be built.
-  highest = 4 * whole_budget / radio.budget.units + 20
-
-  var found = List<Recipe>()
-  for order in lowest_order..=highest {
-    if recipe_for(radio, order) is some(recipe) { found.push(recipe) }
+  claim every recipe in result { recipe.is_eligible(radio) }
+  claim every other: Recipe {
+    if other.is_eligible(radio) {
+      any recipe in result { recipe.stands_for(other, radio) }
+    }
   }
 
+  // No slot is shorter than a burst, which ends the search.
+  var found = List<Recipe>(), too_slow = i128.max_value(), order: Order = lowest_order
+  while radio.least_wait(singer.modulus(order), radio.burst_length()) < too_slow {
+    invariant order >= lowest_order
+    invariant is_searched(found, radio, too_slow, order)
+
+    if recipe_for(radio, order) is some(recipe) {
+      found.push(recipe)
+      too_slow = min(too_slow, recipe.least_wait(radio) + radio.burst_length())
+    }
+
+    order += 1
+  }
+
+  proof rest_are_slower(radio, order)
   found.sorted_by(recipe => recipe.least_wait(radio))
 }

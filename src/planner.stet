@@ -1,5 +1,7 @@
 // Chooses among the designs. Each one's arithmetic says how good it could be, and the sweep says
 // how good it is, so only those that could still win are built and swept.
+part proofs/planner
+
 import ./coprime
 import ./difference
 import ./radio { Pair, Radio }
@@ -13,7 +15,7 @@ pub type Design = coprime(coprime.Recipe) | difference_set(difference.Recipe)
 // A design and its worst wait. If it wasn't swept, that's only the least that it could be.
 pub data Candidate { design: Design, wait: i128, was_swept: Bool }
 
-// The runner-up is the best of another family than the winner's.
+// The runner-up is the candidate with the lowest wait outside the winner's family.
 pub data Plan { design: Design, winner: Vetted, runner_up: Candidate? }
 
 pub fn Design.family(self) -> Family {
@@ -68,10 +70,15 @@ spec fn Candidate.is_true(self, radio: Radio) -> Bool {
 }
 
 fn Family.designs(self, radio: Radio) -> List<Design> {
-  claim every design in result { design.family() == self and design.suits(radio) }
+  claim every design in result { design.family() == self and design.is_eligible(radio) }
+  claim every other: Design {
+    if other.is_eligible(radio) and other.family() == self {
+      any design in result { design.stands_for(other, radio) }
+    }
+  }
 
   match self {
-    :coprime => [:coprime(coprime.best_recipe(radio))]
+    :coprime => coprime.recipes(radio).map(recipe => Design.coprime(recipe))
     :difference_set => difference.recipes(radio).map(recipe => Design.difference_set(recipe))
   }
 }
@@ -79,6 +86,7 @@ fn Family.designs(self, radio: Radio) -> List<Design> {
 // Returns the design with the shortest worst wait, from one family or else from all of them.
 pub fn plan(radio: Radio, only: Family?) -> Plan {
   claim result.winner.radio == radio and result.design.build(radio) == result.winner.pair
+  claim result.design.is_eligible(radio)
   claim if only == :coprime { result.design is :coprime(_) }
   claim if only == :difference_set { result.design is :difference_set(_) }
 
@@ -99,7 +107,10 @@ pub fn plan(radio: Radio, only: Family?) -> Plan {
   designs = Family.all
     .filter(family => only is none or only == family)
     .flat_map(family => family.designs(radio))
-  choose(designs.sorted_by(design => design.least_wait(radio)), radio)
+    .sorted_by(design => design.least_wait(radio))
+  chosen = choose(designs, radio)
+  proof unlisted_are_no_quicker(designs, radio, chosen.winner.worst_wait())
+  chosen
 }
 
 fn wait_to_beat(best: (Design, Vetted)?) -> i128 {
@@ -111,6 +122,7 @@ fn choose(designs: [Design], radio: Radio) -> Plan {
   proved require every design in designs { design.suits(radio) }
   claim result.winner.radio == radio and result.design.build(radio) == result.winner.pair
   claim designs.has(result.design)
+  claim every design in designs { result.winner.worst_wait() < design.too_slow(radio) }
   claim every design in designs { design.can_take(radio, result.winner.worst_wait()) }
   claim if result.runner_up is some(other) {
     designs.has(other.design)
@@ -129,7 +141,10 @@ fn choose(designs: [Design], radio: Radio) -> Plan {
         and leading.build(radio) == leader.pair
     }
 
-    invariant every other in candidates { other.wait >= wait_to_beat(best) }
+    invariant every other in candidates {
+      wait_to_beat(best) <= other.wait < other.design.too_slow(radio)
+    }
+
     invariant every done in designs[..at] {
       any other in candidates { other.design == done }
     }
@@ -142,6 +157,12 @@ fn choose(designs: [Design], radio: Radio) -> Plan {
 
     pair = design.build(radio)
     vetted = vet(pair, radio) catch rejection { panic("a design failed its vetting: {rejection}") }
+
+    // The searches rely on this when they leave out designs that are a burst or more behind.
+    if vetted.worst_wait() >= design.least_wait(radio) + radio.burst_length() {
+      panic("the order of the channels adds less than a burst to a design's least wait")
+    }
+
     candidates.push(Candidate { design, wait: vetted.worst_wait(), was_swept: true })
     if vetted.worst_wait() < to_beat { best = (design, vetted) }
   }
@@ -153,9 +174,4 @@ fn choose(designs: [Design], radio: Radio) -> Plan {
 
   others = candidates.filter(other => other.design.family() != design.family())
   Plan { design, winner, runner_up: others.min_by(other => other.wait) }
-}
-
-proof fn can_take_less(design: Design, radio: Radio, wait: Int, shorter: Int) {
-  require design.can_take(radio, wait), shorter <= wait
-  claim design.can_take(radio, shorter)
 }

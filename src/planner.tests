@@ -3,14 +3,22 @@ import ./model
 import ./samples { SmallRadio }
 import ./schedule { Schedule }
 
-test "the winner is as good as the best of each family" (small: SmallRadio) {
-  radio = small.radio()
+fn expect_best_of_each_family(radio: Radio) {
   chosen = plan(radio, none)
   waits = Family.all.map(family => plan(radio, family).winner.worst_wait())
   expect waits.min() == chosen.winner.worst_wait()
 
   runner_up = chosen.runner_up else panic("there are two families")
   expect chosen.winner.worst_wait() <= runner_up.wait <= waits[Int(runner_up.design.family())]
+}
+
+test "the winner is as good as the best of each family" (small: SmallRadio) {
+  expect_best_of_each_family(small.radio())
+}
+
+test "nothing in its family beats the runner-up's wait, where two designs are close" {
+  expect_best_of_each_family(Radio { budget: 49.15, beacon_length: 38, channels: 7 })
+  expect_best_of_each_family(Radio { budget: 16.58, beacon_length: 2, channels: 19 })
 }
 
 fn expect_real_runner_up(radio: Radio) {

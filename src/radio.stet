@@ -41,6 +41,14 @@ pub fn Radio.window(self, start: Tick, span: Length, channel: u8) -> Window {
 // Returns the shortest slot with which a radio stays within its budget, if every `slots` slots it's
 // on for `open_slots` slots and `fixed_ticks` ticks. Returns none if no slot is long enough.
 pub fn Radio.shortest_slot(self, slots: Int, open_slots: Int, fixed_ticks: Int) -> Int? {
+  claim every slot: Int {
+    if fixed_ticks > 0 {
+      (result is some(shortest) and shortest <= slot)
+        == (slot >= min_slot
+          and 10_000 * (open_slots * slot + fixed_ticks) <= @budget.units * slots * slot)
+    }
+  }
+
   spare = @budget.units * slots - schedule.whole_budget * open_slots
   if spare <= 0 { return none }
   max((schedule.whole_budget * fixed_ticks).ceil_div(spare), min_slot)

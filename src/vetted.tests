@@ -5,7 +5,7 @@ import ./schedule { Window }
 const one_channel = Radio { budget: 100, beacon_length: 2, channels: 1 }
 const three_channels = Radio { budget: 50, beacon_length: 2, channels: 3 }
 
-fn good_pair(radio: Radio) -> Pair { coprime.best_recipe(radio).build(radio) }
+fn good_pair(radio: Radio) -> Pair { coprime.recipes(radio)[0].build(radio) }
 
 test "the worst wait is that of the slower direction" {
   pair = Pair {

@@ -1,4 +1,5 @@
-// Why a recipe's worst wait is never below its `least_wait`.
+// Why a recipe's worst wait is never below its `least_wait`, and why the search leaves out no
+// recipe that could win.
 part of coprime
 
 spec fn sends_bursts(sending: Sending, radio: Radio, period: Int) -> Bool {
@@ -100,4 +101,61 @@ proof fn one_wait_is_long(recipe: Recipe, radio: Radio, sending: Sending, listen
   }
 
   prove not rules.hears_within(sending, listening, offset, 1, silence + radio.beacon_length - 2)
+}
+
+// How far the search has got. Each recipe that it has passed was kept, or is too slow.
+spec fn is_searched(
+  found: [Recipe],
+  radio: Radio,
+  too_slow: Int,
+  left_slots: Int,
+  bursts: Int,
+) -> Bool {
+  (every recipe in found { recipe.is_eligible(radio) })
+    and (too_slow == i128.max_value() or any recipe in found {
+      recipe.between_meetings() + radio.beacon_length - 1 + radio.burst_length() <= too_slow
+    })
+    and every other: Recipe {
+      if other.is_eligible(radio)
+          and (other.left_slots < left_slots
+            or (other.left_slots == left_slots and other.bursts_per_window < bursts)) {
+        any recipe in found { recipe.stands_for(other, radio) }
+      }
+    }
+}
+
+proof fn rest_are_slower(radio: Radio, left_slots: Int, bursts: Int) {
+  spec spacing = radio.burst_length() * whole_budget / radio.budget.units
+
+  require left_slots >= 2, bursts >= 1
+
+  claim every other: Recipe {
+    if other.is_eligible(radio)
+        and other.left_slots >= left_slots
+        and other.bursts_per_window >= bursts {
+      other.between_meetings() >= left_slots * bursts * spacing
+    }
+  } by {
+    prove radio.burst_length() * whole_budget <= radio.budget.units * other.left_slots * other.slot
+    prove spacing <= other.left_slots * other.slot
+    prove spacing <= other.right_slots * other.slot
+    prove left_slots * bursts <= other.left_slots * other.bursts_per_window
+  }
+}
+
+proof fn longer_right_is_slower(recipe: Recipe, radio: Radio) {
+  require every slot: Int { recipe.allows_slot(radio, slot) == (slot >= recipe.slot) }
+  claim every other: Recipe {
+    if other.is_eligible(radio)
+        and other.left_slots == recipe.left_slots
+        and other.bursts_per_window == recipe.bursts_per_window
+        and other.right_slots >= recipe.right_slots {
+      recipe.stands_for(other, radio)
+    }
+  } by {
+    prove recipe.allows_slot(radio, recipe.slot) and other.allows_slot(radio, recipe.slot)
+    prove recipe.allows_slot(radio, other.slot)
+    prove other.slot == recipe.slot
+    prove recipe.left_slots * recipe.bursts_per_window * recipe.slot >= radio.burst_length()
+  }
 }

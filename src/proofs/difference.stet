@@ -1,5 +1,7 @@
 // Why a recipe's worst wait is never below its `least_wait`. If the listener's set is one slot
 // ahead of the sender's, only one burst in each frame lands in a window.
+//
+// After that comes why the search leaves out no recipe that could win.
 part of difference
 
 spec fn is_in_burst(beacon: Beacon, radio: Radio, start: Int) -> Bool {
@@ -182,5 +184,38 @@ proof fn one_wait_is_long(
       shift * slot + 1,
       too_short,
     )
+  }
+}
+
+// How far the search has got. Each recipe that it has passed was kept, or is too slow.
+spec fn is_searched(found: [Recipe], radio: Radio, too_slow: Int, order: Int) -> Bool {
+  (every recipe in found { recipe.is_eligible(radio) })
+    and (too_slow == i128.max_value() or any recipe in found {
+      recipe.between_meetings() + radio.beacon_length - 1 + radio.burst_length() <= too_slow
+    })
+    and every other: Recipe {
+      if other.is_eligible(radio) and other.order < order {
+        any recipe in found { recipe.stands_for(other, radio) }
+      }
+    }
+}
+
+proof fn rest_are_slower(radio: Radio, order: Order) {
+  claim every other: Recipe {
+    if other.is_eligible(radio) and other.order >= order {
+      other.between_meetings() >= singer.modulus(order) * radio.burst_length()
+    }
+  } by {
+    prove other.frame_slots() >= singer.modulus(order)
+  }
+}
+
+proof fn one_slot_is_eligible(recipe: Recipe, radio: Radio) {
+  require every slot: Int { recipe.allows_slot(radio, slot) == (slot >= recipe.slot) }
+  claim every other: Recipe {
+    if other.is_eligible(radio) and other.order == recipe.order { other == recipe }
+  } by {
+    prove recipe.allows_slot(radio, recipe.slot) and other.allows_slot(radio, recipe.slot)
+    prove recipe.allows_slot(radio, other.slot)
   }
 }

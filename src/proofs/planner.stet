@@ -1,0 +1,47 @@
+// Why a design that isn't swept can't beat the winner.
+part of planner
+
+spec fn Design.between_meetings(self) -> Int {
+  match self {
+    :coprime(recipe) => recipe.between_meetings()
+    :difference_set(recipe) => recipe.between_meetings()
+  }
+}
+
+spec fn Design.stands_for(self, other: Design, radio: Radio) -> Bool {
+  self == other or @between_meetings() + radio.burst_length() <= other.between_meetings()
+}
+
+// A burst more than the design's least wait.
+spec fn Design.too_slow(self, radio: Radio) -> Int {
+  @between_meetings() + radio.beacon_length - 1 + radio.burst_length()
+}
+
+proof fn can_take_less(design: Design, radio: Radio, wait: Int, shorter: Int) {
+  require design.can_take(radio, wait), shorter <= wait
+  claim design.can_take(radio, shorter)
+}
+
+proof fn can_take_its_least(design: Design, radio: Radio) {
+  require design.is_eligible(radio)
+  claim design.can_take(radio, design.between_meetings() + radio.beacon_length - 1)
+
+  prove design.suits(radio)
+}
+
+proof fn unlisted_are_no_quicker(designs: [Design], radio: Radio, wait: Int) {
+  require every design in designs {
+    design.can_take(radio, wait) and wait < design.too_slow(radio)
+  }
+
+  claim every other: Design {
+    if other.is_eligible(radio) and any design in designs { design.stands_for(other, radio) } {
+      other.can_take(radio, wait)
+    }
+  } by {
+    if not designs.has(other) {
+      can_take_its_least(other, radio)
+      can_take_less(other, radio, other.between_meetings() + radio.beacon_length - 1, wait)
+    }
+  }
+}
