@@ -64,6 +64,11 @@ pub spec fn meet_on_one_channel(pair: Pair, channel: Int, wait: Int) -> Bool {
     and always_hears_within(on_channel(pair.right.sending, channel), pair.left.listening, wait)
 }
 
+pub spec fn keeps_to_channels(schedule: Schedule, channels: Int) -> Bool {
+  (every beacon in schedule.sending.beacons { beacon.channel < channels })
+    and every window in schedule.listening.windows { window.channel < channels }
+}
+
 // The share of the time that's spent sending, plus the share that's spent listening, is at most
 // the budget, which is in hundredths of a percent. Both sides are multiplied by the two periods.
 pub spec fn is_within_budget(schedule: Schedule, budget: Budget) -> Bool {

@@ -20,6 +20,8 @@ pub type Vetted {
   claim rules.is_within_budget(@pair.left, @radio.budget)
   claim rules.is_within_budget(@pair.right, @radio.budget)
   claim rules.does_one_thing_at_a_time(@pair.left) and rules.does_one_thing_at_a_time(@pair.right)
+  claim rules.keeps_to_channels(@pair.left, @radio.channels)
+  claim rules.keeps_to_channels(@pair.right, @radio.channels)
   claim @pair.left.sending.length == @radio.beacon_length == @pair.right.sending.length
   claim @left_to_right.is_exact(@pair.left.sending, @pair.right.listening)
   claim @right_to_left.is_exact(@pair.right.sending, @pair.left.listening)
