@@ -81,6 +81,11 @@ fn Sending.is_silent_during(self, window: Window) -> Bool {
 // The ticks after which a playable schedule repeats.
 pub fn Schedule.cycle(self) -> Length { @listening.period }
 
+pub fn Schedule.keeps_to(self, channels: Int) -> Bool {
+  @sending.beacons.all(beacon => beacon.channel < channels)
+    and @listening.windows.all(window => window.channel < channels)
+}
+
 // Whether one radio can do all of this, given that it can only do one thing at a time.
 pub fn Schedule.is_playable(self) -> Bool {
   claim if result { rules.does_one_thing_at_a_time(self) }

@@ -7,7 +7,12 @@ import ./rules
 import ./schedule { Listening, Schedule, Sending, Tick }
 import ./sweep { WorstCase }
 
-pub type Rejection = wrong_beacon_length | unplayable | over_budget | misses_forever
+pub type Rejection =
+  | wrong_beacon_length
+  | no_such_channel
+  | unplayable
+  | over_budget
+  | misses_forever
 
 // A pair of schedules that may be recommended. Only `vet` makes one.
 pub type Vetted {
@@ -88,6 +93,7 @@ pub fn vet(take pair: Pair, radio: Radio) -> Vetted {
 
 fn vet_schedule(schedule: Schedule, radio: Radio) {
   if schedule.sending.length != radio.beacon_length { fail Rejection.wrong_beacon_length }
+  if not schedule.keeps_to(radio.channels) { fail Rejection.no_such_channel }
   if not schedule.is_playable() { fail Rejection.unplayable }
   if not schedule.fits(radio.budget) { fail Rejection.over_budget }
 }

@@ -79,7 +79,7 @@ test "beacons of another length are refused" {
 test "a channel that the radio doesn't have is refused" {
   var pair = good_pair(three_channels)
   two_channels = Radio { ..three_channels, channels: 2 }
-  expect vet(pair, two_channels) fails _
+  expect vet(pair, two_channels) fails :no_such_channel
 
   // It's enough for one aid to send there, or to listen there.
   kept = each(0..4)
@@ -87,5 +87,5 @@ test "a channel that the radio doesn't have is refused" {
   pair.right.sending.beacons.retain(beacon => beacon.channel < 2 or kept == 1)
   pair.left.listening.windows.retain(window => window.channel < 2 or kept == 2)
   pair.right.listening.windows.retain(window => window.channel < 2 or kept == 3)
-  expect vet(pair, two_channels) fails _
+  expect vet(pair, two_channels) fails :no_such_channel
 }
