@@ -32,7 +32,15 @@ Options is cli.Cli {
   loss as "--loss PERCENT"
 }
 
+spec fn Options.describe(self, radio: Radio) -> Bool {
+  radio.budget == @budget and radio.beacon_length == @beacon and radio.channels == @channels
+}
+
 fn output_for(options: Options) -> Text {
+  // Whatever is shown was vetted for the radio that the user described.
+  claim before report.plan_text(shown, _) { options.describe(shown.winner.radio) }
+  claim before report.schedules_csv(shown) { options.describe(shown.radio) }
+
   radio = Radio {
     budget: options.budget,
     beacon_length: options.beacon,
@@ -40,7 +48,7 @@ fn output_for(options: Options) -> Text {
   }
 
   plan = planner.plan(radio, options.family)
-  if options.csv { return report.schedules_csv(plan.winner.pair) }
+  if options.csv { return report.schedules_csv(plan.winner) }
 
   conditions = Conditions {
     drift: options.drift,

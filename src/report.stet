@@ -2,7 +2,6 @@
 // is.
 import unicode
 import ./planner { Candidate, Design, Plan }
-import ./radio { Pair }
 import ./replay { Conditions, Summary }
 import ./schedule { Schedule }
 import ./vetted { Vetted }
@@ -103,7 +102,8 @@ pub fn replay_text(summary: Summary, conditions: Conditions, rate: TickRate) -> 
 }
 
 // Lists every beacon and window of both aids. Each starts again after its period.
-pub fn schedules_csv(pair: Pair) -> Text {
+pub fn schedules_csv(winner: Vetted) -> Text {
+  pair = winner.pair
   var csv = "aid,action,period,start,length,channel\n"
   for (aid, Schedule { sending, listening }) in [("left", pair.left), ("right", pair.right)] {
     for beacon in sending.beacons {
