@@ -114,6 +114,24 @@ def percent_on(beacons, windows):
     return Fraction(100 * sum(end - start for start, end in awake), cycle)
 
 
+def check_named_design(family, headline, sendings):
+    numbers = [int(number.replace(",", "")) for number in re.findall(r"\d[\d,]*", headline)]
+    if family == "coprime":
+        assert headline.startswith("Recommended: coprime periods")
+        left, right, slot = numbers
+        assert math.gcd(left, right) == 1
+        assert [beacons[0].period for beacons in sendings] == [left * slot, right * slot]
+        return
+
+    assert headline.startswith("Recommended: a difference set")
+    size, slots, slot = numbers
+    for beacons in sendings:
+        starts = [beacon.start for beacon in beacons if beacon.channel == 0]
+        assert (len(starts), beacons[0].period) == (size, slots * slot)
+        distances = sorted((a - b) % (slots * slot) for a, b in itertools.permutations(starts, 2))
+        assert distances == list(range(slot, slots * slot, slot)), "it isn't a difference set"
+
+
 def rounded_up(fraction):
     return "{}.{:03}".format(*divmod(math.ceil(1000 * fraction), 1000))
 
@@ -137,6 +155,7 @@ def check(play, family, budget, beacon, channels):
     def expect_line(line):
         assert line.split() in map(str.split, report.splitlines()), f"no '{line}' in:\n{report}"
 
+    check_named_design(family, report.splitlines()[0], [sends["left"], sends["right"]])
     for aid in ["left", "right"]:
         assert {job.length for job in sends[aid]} == {beacon}
         for kind in [sends[aid], listens[aid]]:
