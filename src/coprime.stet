@@ -143,13 +143,9 @@ pub fn recipes(radio: Radio) -> List<Recipe> {
 
   var found = List<Recipe>(), too_slow = i128.max_value(), left_slots = 2
   while radio.least_wait(left_slots, burst_spacing) < too_slow {
-    invariant left_slots >= 2
-    invariant is_searched(found, radio, too_slow, left_slots, 1)
-
     var bursts = 1
     while left_slots.gcd(radio.channels) == 1
         and radio.least_wait(left_slots * bursts, burst_spacing) < too_slow {
-      invariant bursts >= 1
       invariant is_searched(found, radio, too_slow, left_slots, bursts)
 
       if recipe_for(radio, left_slots, bursts) is some(recipe)

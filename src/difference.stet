@@ -143,7 +143,6 @@ pub fn recipes(radio: Radio) -> List<Recipe> {
   // No slot is shorter than a burst, which ends the search.
   var found = List<Recipe>(), too_slow = i128.max_value(), order: Order = lowest_order
   while radio.least_wait(singer.modulus(order), radio.burst_length()) < too_slow {
-    invariant order >= lowest_order
     invariant is_searched(found, radio, too_slow, order)
 
     if recipe_for(radio, order) is some(recipe) {

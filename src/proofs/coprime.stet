@@ -136,10 +136,7 @@ proof fn rest_are_slower(radio: Radio, left_slots: Int, bursts: Int) {
       other.between_meetings() >= left_slots * bursts * spacing
     }
   } by {
-    prove radio.burst_length() * whole_budget <= radio.budget.units * other.left_slots * other.slot
-    prove spacing <= other.left_slots * other.slot
     prove spacing <= other.right_slots * other.slot
-    prove left_slots * bursts <= other.left_slots * other.bursts_per_window
   }
 }
 

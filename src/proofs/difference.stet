@@ -205,8 +205,6 @@ proof fn rest_are_slower(radio: Radio, order: Order) {
     if other.is_eligible(radio) and other.order >= order {
       other.between_meetings() >= singer.modulus(order) * radio.burst_length()
     }
-  } by {
-    prove other.frame_slots() >= singer.modulus(order)
   }
 }
 

@@ -22,13 +22,6 @@ proof fn can_take_less(design: Design, radio: Radio, wait: Int, shorter: Int) {
   claim design.can_take(radio, shorter)
 }
 
-proof fn can_take_its_least(design: Design, radio: Radio) {
-  require design.is_eligible(radio)
-  claim design.can_take(radio, design.between_meetings() + radio.beacon_length - 1)
-
-  prove design.suits(radio)
-}
-
 proof fn unlisted_are_no_quicker(designs: [Design], radio: Radio, wait: Int) {
   require every design in designs {
     design.can_take(radio, wait) and wait < design.too_slow(radio)
@@ -40,7 +33,6 @@ proof fn unlisted_are_no_quicker(designs: [Design], radio: Radio, wait: Int) {
     }
   } by {
     if not designs.has(other) {
-      can_take_its_least(other, radio)
       can_take_less(other, radio, other.between_meetings() + radio.beacon_length - 1, wait)
     }
   }
