@@ -40,9 +40,9 @@ A wait lasts until each aid has heard the other. Add `--csv` to get the schedule
 | `--trials` | How many dropouts to replay | 1 to 10,000,000 | 1,000 |
 | `--seed` | Chooses the replay's dropouts | | 1 |
 
-It exits with 2 for a bad option, and with 1 if its output was lost.
+It exits with 2 for a bad option, with 1 if the report or the CSV couldn't be written, and quietly with 141 if a pipe was closed.
 
-**Read the replay before you use a schedule.** The worst wait is for clocks that don't drift, and drift plays no part in choosing the winner. With the beacons above and 20 ppm clocks, drift alone makes about 2% of dropouts late at a 2% budget, and about 40% at 0.1%, where a few also give up.
+**Read the replay before you use a schedule.** The worst wait is for clocks that don't drift, and drift plays no part in choosing the winner. With the beacons above and 20 ppm clocks, drift alone makes about 2% of dropouts late at a 2% budget, and about 40% at 0.1%, where a few also give up. At 0.1% and 0.2%, some steady errors within 20 ppm keep the aids apart for good.
 
 ## How it works
 - **Coprime periods** (src/coprime.stet). The aids send at coprime intervals, so each one's beacons step through the other's period until they land in its window.
@@ -56,21 +56,22 @@ For every recommendation, with no loss or drift, and counting a beacon only if i
 - Whatever the two clocks read at the dropout, each aid hears the other within the worst wait. So it can't miss forever.
 - The worst wait is exact: after the dropout that the report names, they haven't both heard each other one tick sooner. Each direction's wait is exact too.
 - With any one channel clear, they hear each other within the wait that's given for that. It's exact as well: on some channel, after some dropout, one tick less isn't enough.
-- Neither aid exceeds the budget, and neither is asked to do two things at once.
-- The schedules are those of the design that's named, and it's of the family that was asked for.
-- No design on offer has a shorter worst wait. That includes those that are skipped without a sweep, since a design's worst wait is never below what its arithmetic says.
+- Neither aid exceeds the budget, and neither is asked to do two things at once or to use a channel that it doesn't have.
+- The design is of the family that was asked for.
+- No design in that family, or in either if none was asked for, has a shorter worst wait. That includes those that are skipped without a sweep and those that the search never reaches, since a design's worst wait is never below what its arithmetic says.
 - If there's a runner-up, it's of the other family, and its wait is no shorter than the winner's. That wait is exact, or a true lower bound where the report says "at least".
 
 In the replay, it's proved that no clock is drawn with more error than `--drift`.
 
 ### Where the proofs stop
-- **That a design meets and fits its budget is checked on every run.** Each is checked and swept before it can be recommended, and it's that check and that sweep that are proved to let no bad one through. If a design failed them, or a number overflowed, the program would panic.
-- **The designs on offer are a short list:** a difference set for each prime up to a limit, and the one coprime design whose arithmetic is best. A better schedule may exist. With several channels, even another coprime design can be quicker, by less than the time that it takes to send a beacon on each.
-- **They're about the planner's numbers,** and not the options that are read or the text that's printed.
+- **That a design meets and fits its budget is checked on every run.** Each is checked and swept before it can be recommended, and it's that check and that sweep that are proved to let no bad one through. That its wait is less than a burst (a beacon on each channel) above its arithmetic is checked too, and the proof that nothing is quicker rests on that. If a design failed any of these, or a number overflowed, the program would panic.
+- **A better schedule may exist outside the two families.** They have a difference set for each odd prime, and any coprime periods that visit every channel, each with the shortest slot that it allows. Both aids have the same slot, and the same number of bursts for each window. `is_eligible` in each family's file has the exact terms.
+- **They're about the planner's numbers,** and not how the options are read or the text that's printed. The plan that's handed to the report or the CSV is proved to be for the budget, beacon and channels that were read.
 
 ## What's only tested
-- That every input gets a recommendation. Generated radios cover the whole range for coprime periods. For hearing aids, test/hearing_aids.sh runs every budget from 0.1% to 2%, with samples of 1 to 40 channels and of beacons from 100 to 999 ticks, and forces a difference set at each budget. slow/every_hearing_aid.sh, which you run by hand, tries all 40 channel counts at each. No test sweeps a difference set below 0.1%.
-- That the searches for the short list don't stop too soon, and that the runner-up is reported and can be built.
+- That every input gets a recommendation. Generated radios cover the whole range for coprime periods. For hearing aids, test/hearing_aids.sh runs every budget from 0.1% to 2%, with samples of 1 to 40 channels and of beacons from 100 to 999 ticks, and forces a difference set at each budget. slow/every_hearing_aid.sh, which you run by hand, tries all 40 channel counts at each. slow/lowest_budgets.sh sweeps a difference set at each budget below 0.1%, with two channels, and with 100 at 0.09%.
+- That the schedules are those of the design that's named, and that its set is a perfect difference set.
+- That the runner-up is reported and can be built, and that nothing in its family beats the wait that's given for it.
 - That clocks which differ by half a tick meet too.
 - The replay's waits, against a model that steps through every tick. Its random draws are counted: each clock's error is spread evenly over both signs, whatever the other's is, and drift and loss make as many dropouts late as they should.
-- Reading the options, and printing the report and the CSV. test/printed.py plays the printed schedules, at budgets from 0.1% to 40%, and checks the report's worst wait, its dropout, each direction's wait, the one-channel wait and the time on against them.
+- Reading the options, and printing the report and the CSV. test/printed.py plays the printed schedules, at budgets from 0.1% to 40%, and checks the report's design, its worst wait, its dropout, each direction's wait, the one-channel wait and the time on against them.
