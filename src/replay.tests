@@ -124,6 +124,17 @@ test "drift alone can make a trial late" {
   }).late > 0
 }
 
+// With periods of 70 and 71 slots, a left clock that's faster by 1 part in 84,419 sends its bursts
+// in the same few places of the right's period forever.
+test "a steady drift of 12 ppm doesn't keep the aids apart" {
+  winner = planner.plan(Radio { budget: 0.1, beacon_length: 80, channels: 3 }, none).winner
+  for start in 0..500_000 by 1000 {
+    fast = Timer { start, rate: true_rate + true_rate / 84_419 }
+    expect wait_to_meet(winner.pair, fast, steady(0), 3 * winner.worst_wait(), () => false)
+      is not none
+  }
+}
+
 // Returns both clocks for each of 4,000 trials, in cycles of 400 and 1,200 ticks.
 fn drawn_timers(drift: Drift) -> List<(Timer, Timer)> {
   pair = Pair {
