@@ -2,7 +2,7 @@ import ./samples { HearingAid, SmallRadio, listens, sends }
 import ./vetted
 
 test "periods of 2 and 3 slots, on one channel" {
-  radio = Radio { budget: 100, beacon_length: 2, channels: 1 }
+  radio = Radio { budget: 100, beacon_length: 2, channels: 1, drift: 0 }
   recipe = recipes(radio)[0]
   expect recipe == Recipe { left_slots: 2, right_slots: 3, bursts_per_window: 1, slot: 4 }
   expect recipe.build(radio) == Pair {
@@ -41,7 +41,13 @@ test "a recipe that isn't the best waits as long as designed too" (
 }
 
 test "the search doesn't stop before a better recipe" {
-  radio = Radio { budget: each(5, 12.5, 60), beacon_length: each(1, 40), channels: each(1, 2, 6) }
+  radio = Radio {
+    budget: each(5, 12.5, 60),
+    beacon_length: each(1, 40),
+    channels: each(1, 2, 6),
+    drift: 0,
+  }
+
   best = recipes(radio)[0].least_wait(radio)
   for left_slots in 2..120 {
     for bursts in 1..60 {
@@ -69,7 +75,7 @@ test "the search doesn't stop early for a hearing aid either" (aid: HearingAid) 
 // A radio that spends half of a budget b on each job, evenly over c channels, can't be sure to hear
 // a beacon of length l in less than 4 * c * l / b^2.
 test "at 1%, the wait is within a quarter of the theoretical least" {
-  radio = Radio { budget: 1, beacon_length: 100, channels: each(1, 3, 40) }
+  radio = Radio { budget: 1, beacon_length: 100, channels: each(1, 3, 40), drift: 0 }
   least = 4 * radio.burst_length() * 100 * 100
   expect least < recipes(radio)[0].least_wait(radio) < least * 5 / 4
 }

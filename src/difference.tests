@@ -4,7 +4,7 @@ import ./vetted
 test "only the smallest set leaves no room for the bursts" {
   expect shift_clear_of([0, 1, 3], [0, 1, 5], 7) is none
 
-  radio = Radio { budget: 100, beacon_length: 1, channels: 1 }
+  radio = Radio { budget: 100, beacon_length: 1, channels: 1, drift: 0 }
   for order in 3..102 {
     if not singer.is_prime(order) { continue }
     pair = Recipe { order, slot: 2 }.build(radio)
@@ -44,6 +44,7 @@ test "no order beyond those that are tried is better" {
     budget: each(0.1, 1, 7.5, 40, 100),
     beacon_length: each(1, 500),
     channels: each(1, 40),
+    drift: 0,
   }
 
   best = recipes(radio).first_where(recipe => recipe.order > 2) else panic("no recipe")
@@ -55,7 +56,7 @@ test "no order beyond those that are tried is better" {
 }
 
 test "a slot that's one tick shorter would exceed the budget" {
-  radio = Radio { budget: 10, beacon_length: 50, channels: 2 }
+  radio = Radio { budget: 10, beacon_length: 50, channels: 2, drift: 0 }
   best = recipes(radio)[0]
   pair = Recipe { ..best, slot: best.slot - 1 }.build(radio)
   expect vetted.vet(pair, radio) fails :over_budget

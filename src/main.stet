@@ -2,8 +2,8 @@
 import cli
 import io
 import ./planner { Family }
-import ./radio { BeaconLength, ChannelCount, Radio }
-import ./replay { Conditions, Drift, Loss, TrialCount }
+import ./radio { BeaconLength, ChannelCount, Drift, Radio }
+import ./replay { Conditions, Loss, TrialCount }
 import ./report { TickRate }
 import ./schedule { Budget }
 
@@ -33,7 +33,10 @@ Options is cli.Cli {
 }
 
 spec fn Options.describe(self, radio: Radio) -> Bool {
-  radio.budget == @budget and radio.beacon_length == @beacon and radio.channels == @channels
+  radio.budget == @budget
+    and radio.beacon_length == @beacon
+    and radio.channels == @channels
+    and radio.drift == @drift
 }
 
 fn output_for(options: Options) -> Text {
@@ -45,6 +48,7 @@ fn output_for(options: Options) -> Text {
     budget: options.budget,
     beacon_length: options.beacon,
     channels: options.channels,
+    drift: options.drift,
   }
 
   plan = planner.plan(radio, options.family)

@@ -90,6 +90,9 @@ pub fn plan(radio: Radio, only: Family?) -> Plan {
   claim if only == :coprime { result.design is :coprime(_) }
   claim if only == :difference_set { result.design is :difference_set(_) }
 
+  // Drift can't keep the aids apart.
+  claim rules.meet_despite_drift(result.winner.pair, radio.drift, 3 * result.winner.worst_wait())
+
   // No design is better, whether it was swept, skipped or never found.
   claim every design: Design {
     if design.is_eligible(radio) and (only is none or only == design.family()) {

@@ -17,8 +17,8 @@ test "the winner is as good as the best of each family" (small: SmallRadio) {
 }
 
 test "nothing in its family beats the runner-up's wait, where two designs are close" {
-  expect_best_of_each_family(Radio { budget: 49.15, beacon_length: 38, channels: 7 })
-  expect_best_of_each_family(Radio { budget: 16.58, beacon_length: 2, channels: 19 })
+  expect_best_of_each_family(Radio { budget: 49.15, beacon_length: 38, channels: 7, drift: 0 })
+  expect_best_of_each_family(Radio { budget: 16.58, beacon_length: 2, channels: 19, drift: 0 })
 }
 
 fn expect_real_runner_up(radio: Radio) {
@@ -33,7 +33,7 @@ test "the runner-up can be built, and waits as long as it's said to" (small: Sma
 }
 
 test "the set of 3 in 7 slots isn't the runner-up, even where its arithmetic is best" {
-  expect_real_runner_up(Radio { budget: 67.37, beacon_length: 1, channels: 37 })
+  expect_real_runner_up(Radio { budget: 67.37, beacon_length: 1, channels: 37, drift: 0 })
 }
 
 test "skipping designs changes nothing, in whatever order they come" (
@@ -51,27 +51,28 @@ test "skipping designs changes nothing, in whatever order they come" (
 // Periods of 9 and 10 have the best arithmetic, but wait 2,632,210 ticks, and the best difference
 // set waits 2,631,493.
 test "a design can win though another of its family looked better" {
-  radio = Radio { budget: 24.98, beacon_length: 2011, channels: 17 }
+  radio = Radio { budget: 24.98, beacon_length: 2011, channels: 17, drift: 0 }
   chosen = plan(radio, none)
   expect chosen.winner.worst_wait() == 2_630_613
   expect chosen.design is :coprime(recipe) and recipe.left_slots == 8
 }
 
 test "each family wins somewhere" {
-  expect plan(Radio { budget: 2, beacon_length: 80, channels: 1 }, none).design is :coprime(_)
-  expect plan(Radio { budget: 10, beacon_length: 80, channels: 6 }, none).design
+  expect plan(Radio { budget: 2, beacon_length: 80, channels: 1, drift: 0 }, none).design
+    is :coprime(_)
+  expect plan(Radio { budget: 10, beacon_length: 80, channels: 6, drift: 0 }, none).design
     is :difference_set(_)
 }
 
 test "asking for one family leaves out the other" {
   family = each(Family.all)
-  chosen = plan(Radio { budget: 10, beacon_length: 8, channels: 2 }, family)
+  chosen = plan(Radio { budget: 10, beacon_length: 8, channels: 2, drift: 0 }, family)
   expect chosen.design.family() == family and chosen.runner_up is none
 }
 
 test "a recommendation keeps every rule when it's stepped through tick by tick" {
   set_time_limit(120s)
-  radio = Radio { budget: each(60, 100), beacon_length: each(1, 2), channels: each(1, 2) }
+  radio = Radio { budget: each(60, 100), beacon_length: each(1, 2), channels: each(1, 2), drift: 0 }
   winner = plan(radio, each(Family.all)).winner
   Pair { left, right } = winner.pair
   var waits = List<Int>(), jammed_waits = List<Int>()

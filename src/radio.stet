@@ -10,11 +10,14 @@ import ./schedule { Beacon, Budget, Length, Schedule, Tick, Window }
 pub type BeaconLength = Int where 1 <= it <= 100_000, "has to be from 1 to 100,000 ticks"
 pub type ChannelCount = Int where 1 <= it <= 100, "has to be from 1 to 100"
 
+// How far each clock may be fast or slow.
+pub type Drift = Int where 0 <= it <= 100_000, "has to be from 0 to 100,000 parts per million"
+
 // A window's spare tick would make up a whole slot of one tick, and the designs' arithmetic assumes
 // that it doesn't.
 pub const min_slot = 2
 
-pub data Radio { budget: Budget, beacon_length: BeaconLength, channels: ChannelCount }
+pub data Radio { budget: Budget, beacon_length: BeaconLength, channels: ChannelCount, drift: Drift }
 
 pub data Pair { left: Schedule, right: Schedule }
 

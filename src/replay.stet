@@ -2,7 +2,7 @@
 // window to window in exact arithmetic, and shares none of its reasoning with the sweep.
 import parallel
 import random
-import ./radio { Pair }
+import ./radio { Drift, Pair }
 import ./schedule { Channel, Listening, Sending, Tick }
 
 // A true clock counts this many ticks in a billion.
@@ -11,7 +11,6 @@ const true_rate = 1_000_000_000
 // A trial gives up after this many times the worst wait.
 pub const patience = 100
 
-pub type Drift = Int where 0 <= it <= 100_000, "has to be from 0 to 100,000 parts per million"
 pub type Loss = Decimal(2) where 0 <= it <= 100, "has to be a percentage from 0 to 100"
 pub type TrialCount = Int where 1 <= it <= 10_000_000, "has to be from 1 to 10,000,000"
 

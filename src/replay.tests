@@ -107,7 +107,8 @@ test "every hearing aid gets a plan, whose worst case the replay confirms" (
 test "loss makes as many trials late as it should" {
   // Each direction has one chance within the worst wait, so both are on time in 0.8 * 0.8 of
   // trials.
-  winner = planner.plan(Radio { budget: 10, beacon_length: 500, channels: 1 }, :coprime).winner
+  winner =
+    planner.plan(Radio { budget: 10, beacon_length: 500, channels: 1, drift: 0 }, :coprime).winner
   lossy = Conditions { drift: 0, loss: 20, trials: 4000, seed: 1 }
   expect 1340 < replay(winner.pair, winner.worst_wait(), lossy).late < 1540
   expect replay(winner.pair, winner.worst_wait(), Conditions { ..lossy, loss: 100, trials: 5 })
@@ -115,7 +116,8 @@ test "loss makes as many trials late as it should" {
 }
 
 test "drift alone can make a trial late" {
-  winner = planner.plan(Radio { budget: 5, beacon_length: 50, channels: 1 }, :coprime).winner
+  winner =
+    planner.plan(Radio { budget: 5, beacon_length: 50, channels: 1, drift: 0 }, :coprime).winner
   expect replay(winner.pair, winner.worst_wait(), Conditions {
     drift: 2000,
     loss: 0,
@@ -127,12 +129,23 @@ test "drift alone can make a trial late" {
 // With periods of 70 and 71 slots, a left clock that's faster by 1 part in 84,419 sends its bursts
 // in the same few places of the right's period forever.
 test "a steady drift of 12 ppm doesn't keep the aids apart" {
-  winner = planner.plan(Radio { budget: 0.1, beacon_length: 80, channels: 3 }, none).winner
+  winner =
+    planner.plan(Radio { budget: 0.1, beacon_length: 80, channels: 3, drift: 20 }, none).winner
   for start in 0..500_000 by 1000 {
     fast = Timer { start, rate: true_rate + true_rate / 84_419 }
     expect wait_to_meet(winner.pair, fast, steady(0), 3 * winner.worst_wait(), () => false)
       is not none
   }
+}
+
+test "at 20 ppm, every hearing aid meets within three times its worst wait" (
+  aid: HearingAid,
+  seed: Int,
+) {
+  winner = planner.plan(Radio { ..aid.radio(), drift: 20 }, none).winner
+  summary =
+    replay(winner.pair, winner.worst_wait(), Conditions { drift: 20, loss: 0, trials: 100, seed })
+  expect summary.longest is some(wait) and wait <= 3 * winner.worst_wait()
 }
 
 // Returns both clocks for each of 4,000 trials, in cycles of 400 and 1,200 ticks.
@@ -195,7 +208,10 @@ test "drift slides a beacon into a window as often as it should" {
 }
 
 test "a trial gives up after 100 times the worst wait, and no sooner" {
-  pair = planner.plan(Radio { budget: 10, beacon_length: 500, channels: 1 }, :coprime).winner.pair
+  pair = planner.plan(
+    Radio { budget: 10, beacon_length: 500, channels: 1, drift: 0 },
+    :coprime,
+  ).winner.pair
   conditions = Conditions { drift: 20, loss: 50, trials: 20, seed: 1 }
   longest = replay(pair, 1_000_000, conditions).longest else panic("that's long enough")
   expect replay(pair, longest.ceil_div(100), conditions).gave_up == 0

@@ -1,7 +1,7 @@
 // The spec's rules, in the terms that the claims use. None of this runs, and it calls none of the
 // code that it judges.
 import ./radio { Pair }
-import ./schedule { Beacon, Budget, Listening, Schedule, Sending, Window }
+import ./schedule { Beacon, Budget, Listening, Schedule, Sending, Window, max_ticks }
 
 pub spec fn starts_at(beacon: Beacon, period: Int, clock: Int) -> Bool {
   (clock - beacon.start) % period == 0
@@ -51,6 +51,71 @@ pub spec fn meet_within(pair: Pair, left: Int, right: Int, wait: Int) -> Bool {
 pub spec fn always_meet_within(pair: Pair, wait: Int) -> Bool {
   always_hears_within(pair.left.sending, pair.right.listening, wait)
     and always_hears_within(pair.right.sending, pair.left.listening, wait)
+}
+
+// A clock that keeps a steady rate. Each of its ticks lasts `tick` instants, and it has run for
+// `elapsed` instants at the dropout. An instant can be as short as you like, so this covers any
+// fraction of a ppm in its rate, and of a tick in its reading.
+pub spec data SteadyClock { tick: Int, elapsed: Int }
+
+// The instants from the dropout until the clock has this reading.
+pub spec fn SteadyClock.at(self, reading: Int) -> Int { reading * @tick - @elapsed }
+
+// It's fast or slow by at most `ppm`, and has any reading up to the longest that a cycle can be.
+pub spec fn SteadyClock.is_within(self, ppm: Int, true_tick: Int) -> Bool {
+  @tick > 0
+    and 1_000_000 * (true_tick - @tick).abs() <= ppm * @tick
+    and 0 <= @elapsed <= max_ticks * @tick
+}
+
+// A beacon starts when the sender's clock reads `time`, and it falls wholly inside a window on its
+// channel that opens when the listener's reads `opens`.
+pub spec fn is_caught(
+  sending: Sending,
+  sender: SteadyClock,
+  listening: Listening,
+  listener: SteadyClock,
+  time: Int,
+  opens: Int,
+) -> Bool {
+  any beacon in sending.beacons {
+    starts_at(beacon, sending.period, time) and any window in listening.windows {
+      window.channel == beacon.channel
+        and (opens - window.start) % listening.period == 0
+        and listener.at(opens) <= sender.at(time)
+        and sender.at(time + sending.length) <= listener.at(opens + window.length)
+    }
+  }
+}
+
+// A beacon that starts no earlier than the dropout is caught, and ends within `instants` of it.
+pub spec fn catches_within(
+  sending: Sending,
+  sender: SteadyClock,
+  listening: Listening,
+  listener: SteadyClock,
+  instants: Int,
+) -> Bool {
+  any time: Int {
+    sender.at(time) >= 0
+      and sender.at(time + sending.length) <= instants
+      and any opens: Int { is_caught(sending, sender, listening, listener, time, opens) }
+  }
+}
+
+// Both aids' clocks, and the instants in a tick of a true one.
+pub spec data Clocks { left: SteadyClock, right: SteadyClock, true_tick: Int }
+
+// With each clock steadily off by up to `ppm`, and whatever they read at the dropout, each aid
+// hears the other within `wait` true ticks.
+pub spec fn meet_despite_drift(pair: Pair, ppm: Int, wait: Int) -> Bool {
+  every clocks: Clocks {
+    Clocks { left, right, true_tick } = clocks
+    if left.is_within(ppm, true_tick) and right.is_within(ppm, true_tick) {
+      catches_within(pair.left.sending, left, pair.right.listening, right, wait * true_tick)
+        and catches_within(pair.right.sending, right, pair.left.listening, left, wait * true_tick)
+    }
+  }
 }
 
 // The beacons that get through if every other channel is jammed.

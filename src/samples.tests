@@ -54,7 +54,7 @@ pub data SmallRadio {
 }
 
 pub fn SmallRadio.radio(self) -> Radio {
-  Radio { budget: @budget, beacon_length: @beacon_length, channels: @channels }
+  Radio { budget: @budget, beacon_length: @beacon_length, channels: @channels, drift: 0 }
 }
 
 // A radio such as hearing aids have.
@@ -65,7 +65,7 @@ pub data HearingAid {
 }
 
 pub fn HearingAid.radio(self) -> Radio {
-  Radio { budget: @budget, beacon_length: @beacon_length, channels: @channels }
+  Radio { budget: @budget, beacon_length: @beacon_length, channels: @channels, drift: 0 }
 }
 
 // The same beacons, in ticks that are `factor` times as short.

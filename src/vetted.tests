@@ -2,8 +2,8 @@ import ./coprime
 import ./samples { listens, sends }
 import ./schedule { Window }
 
-const one_channel = Radio { budget: 100, beacon_length: 2, channels: 1 }
-const three_channels = Radio { budget: 50, beacon_length: 2, channels: 3 }
+const one_channel = Radio { budget: 100, beacon_length: 2, channels: 1, drift: 0 }
+const three_channels = Radio { budget: 50, beacon_length: 2, channels: 3, drift: 0 }
 
 fn good_pair(radio: Radio) -> Pair { coprime.recipes(radio)[0].build(radio) }
 
