@@ -33,13 +33,15 @@ spec fn Recipe.allows_slot(self, radio: Radio, slot: Int) -> Bool {
       <= radio.budget.units * @left_slots * @bursts_per_window * slot
 }
 
-// The whole family: any periods that visit every channel, with the shortest slot that they allow.
+// All of the family that's considered: any periods that visit every channel and whose span is short
+// enough, with the shortest slot that they allow.
 pub spec fn Recipe.is_eligible(self, radio: Radio) -> Bool {
   2 <= @left_slots < @right_slots
     and @bursts_per_window >= 1
     and @left_slots.gcd(@right_slots) == 1
     and @left_slots.gcd(@bursts_per_window) == 1 == @right_slots.gcd(@bursts_per_window)
     and @left_slots.gcd(radio.channels) == 1 == @right_slots.gcd(radio.channels)
+    and rules.is_allowed_span(@left_slots * @right_slots * @bursts_per_window, @slot, radio.drift)
     and @allows_slot(radio, @slot)
     and every shorter in 0..@slot { not @allows_slot(radio, shorter) }
 }
@@ -53,9 +55,9 @@ pub spec fn Recipe.stands_for(self, other: Recipe, radio: Radio) -> Bool {
   self == other or @between_meetings() + radio.burst_length() <= other.between_meetings()
 }
 
-pub fn Recipe.least_wait(self, radio: Radio) -> i128 {
-  radio.least_wait(@left_slots * @right_slots * @bursts_per_window, @slot)
-}
+fn Recipe.span(self) -> Int { @left_slots * @right_slots * @bursts_per_window }
+
+pub fn Recipe.least_wait(self, radio: Radio) -> i128 { radio.least_wait(@span(), @slot) }
 
 pub fn Recipe.build(self, radio: Radio) -> Pair {
   claim if @suits(radio) {
@@ -95,8 +97,8 @@ fn Recipe.schedule(self, radio: Radio, slots: Int) -> Schedule {
   }
 }
 
-// Completes a recipe, or returns none if these numbers can't meet or can't fit the budget. The left
-// aid has the shorter period, so it's the one that limits the slot.
+// Completes a recipe, or returns none if these numbers can't meet, can't fit the budget or make too
+// long a span. The left aid has the shorter period, so it's the one that limits the slot.
 fn recipe_for(radio: Radio, left_slots: Int, bursts_per_window: Int) -> Recipe? {
   require left_slots >= 2, bursts_per_window >= 1
   claim if result is some(recipe) { recipe.is_eligible(radio) }
@@ -125,7 +127,16 @@ fn recipe_for(radio: Radio, left_slots: Int, bursts_per_window: Int) -> Recipe? 
   made = Recipe { left_slots, right_slots, bursts_per_window, slot: max(affordable, roomy) }
   prove every slot: Int { made.allows_slot(radio, slot) == (slot >= made.slot) }
   proof longer_right_is_slower(made, radio)
-  made
+  if radio.allows_span(made.span(), made.slot) { made } else { none }
+}
+
+// If this is false, every recipe with these numbers or larger ones is too slow or can't stand the
+// drift. That ends both of the search's loops soon after the first good recipe, or without one.
+fn is_worth_trying(radio: Radio, left_slots: Int, bursts: Int, too_slow: i128) -> Bool {
+  // The budget keeps bursts at least this far apart, so a wait is more than p * k times this.
+  burst_spacing = radio.burst_length() * whole_budget / radio.budget.units
+  radio.least_wait(left_slots * bursts, burst_spacing) < too_slow
+    and radio.stands_drift(left_slots * (left_slots + 1) * bursts)
 }
 
 // Returns every recipe that could be the quickest, among others, lowest `least_wait` first.
@@ -137,15 +148,11 @@ pub fn recipes(radio: Radio) -> List<Recipe> {
     }
   }
 
-  // The budget keeps bursts at least this far apart, so a wait is more than p * k times this. That
-  // ends both loops soon after the first good recipe.
-  burst_spacing = radio.burst_length() * whole_budget / radio.budget.units
-
-  var found = List<Recipe>(), too_slow = i128.max_value(), left_slots = 2
-  while radio.least_wait(left_slots, burst_spacing) < too_slow {
+  var found = List<Recipe>(), too_slow = radio.too_long_wait(), left_slots = 2
+  while is_worth_trying(radio, left_slots, 1, too_slow) {
     var bursts = 1
     while left_slots.gcd(radio.channels) == 1
-        and radio.least_wait(left_slots * bursts, burst_spacing) < too_slow {
+        and is_worth_trying(radio, left_slots, bursts, too_slow) {
       invariant is_searched(found, radio, too_slow, left_slots, bursts)
 
       if recipe_for(radio, left_slots, bursts) is some(recipe)

@@ -24,9 +24,11 @@ test "the best recipe passes its vetting, and waits as long as designed" (
   aid: HearingAid,
   any_radio: Radio,
 ) {
-  for radio in [small.radio(), aid.radio(), any_radio] {
+  for radio in [small.radio(), aid.radio(), Radio { ..any_radio, drift: 0 }] {
     expect_as_designed(recipes(radio)[0], radio)
   }
+
+  if recipes(any_radio).first() is some(recipe) { expect_as_designed(recipe, any_radio) }
 }
 
 test "a recipe that isn't the best waits as long as designed too" (
@@ -78,4 +80,18 @@ test "at 1%, the wait is within a quarter of the theoretical least" {
   radio = Radio { budget: 1, beacon_length: 100, channels: each(1, 3, 40), drift: 0 }
   least = 4 * radio.burst_length() * 100 * 100
   expect least < recipes(radio)[0].least_wait(radio) < least * 5 / 4
+}
+
+// Here every recipe with a left period of 2 slots lasts too long, and drift ends no loop.
+test "the search moves on from periods that have no recipe" {
+  radio = Radio { budget: 0.01, beacon_length: 100_000, channels: 75, drift: 0 }
+  expect not recipes(radio).is_empty()
+}
+
+test "a span may last 10^16 ticks, and no longer" {
+  radio = Radio { budget: 0.01, beacon_length: 99_128, channels: 97, drift: 11 }
+  expect recipes(radio)[0].least_wait(radio) > 9_999_000_000_000_000
+  expect recipes(Radio { ..radio, beacon_length: 99_129 }).is_empty()
+  expect radio.allows_span(20, 500_000_000_000_000)
+  expect not radio.allows_span(20, 500_000_000_000_001)
 }

@@ -33,10 +33,12 @@ spec fn Recipe.allows_slot(self, radio: Radio, slot: Int) -> Bool {
       <= radio.budget.units * @frame_slots() * slot
 }
 
-// The whole family: the set for any odd prime, with the shortest slot that it allows.
+// All of the family that's considered: the set for any odd prime whose frame is short enough, with
+// the shortest slot that it allows.
 pub spec fn Recipe.is_eligible(self, radio: Radio) -> Bool {
   @order > 2
     and (every divisor in 2..=@order.isqrt() { @order % divisor != 0 })
+    and rules.is_allowed_span(@frame_slots(), @slot, radio.drift)
     and @allows_slot(radio, @slot)
     and every shorter in 0..@slot { not @allows_slot(radio, shorter) }
 }
@@ -112,7 +114,8 @@ fn shift_clear_of(burst_slots: [Int], window_slots: [Int], frame_slots: Int) -> 
   none
 }
 
-// Returns none if the order isn't prime, or its windows alone would use up the budget.
+// Returns none if the order isn't prime, its windows alone would use up the budget, or its frame is
+// too long a span.
 fn recipe_for(radio: Radio, order: Order) -> Recipe? {
   require order >= lowest_order
   claim if result is some(made) { made.is_eligible(radio) }
@@ -128,7 +131,7 @@ fn recipe_for(radio: Radio, order: Order) -> Recipe? {
   recipe = Recipe { order, slot: max(affordable, radio.burst_length()) }
   prove every slot: Int { recipe.allows_slot(radio, slot) == (slot >= recipe.slot) }
   proof one_slot_is_eligible(recipe, radio)
-  recipe
+  if radio.allows_span(recipe.frame_slots(), recipe.slot) { recipe } else { none }
 }
 
 // Returns every recipe that could be the quickest, among others, lowest `least_wait` first.
@@ -140,9 +143,10 @@ pub fn recipes(radio: Radio) -> List<Recipe> {
     }
   }
 
-  // No slot is shorter than a burst, which ends the search.
-  var found = List<Recipe>(), too_slow = i128.max_value(), order: Order = lowest_order
-  while radio.least_wait(singer.modulus(order), radio.burst_length()) < too_slow {
+  // No slot is shorter than a burst, which ends the search if the drift doesn't.
+  var found = List<Recipe>(), too_slow = radio.too_long_wait(), order: Order = lowest_order
+  while radio.least_wait(singer.modulus(order), radio.burst_length()) < too_slow
+      and radio.stands_drift(singer.modulus(order)) {
     invariant is_searched(found, radio, too_slow, order)
 
     if recipe_for(radio, order) is some(recipe) {

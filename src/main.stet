@@ -8,15 +8,15 @@ import ./report { TickRate }
 import ./schedule { Budget }
 
 // Designs beacon and listening schedules with which two mostly sleeping radios find each other, and
-// prints the worst wait over every offset between their clocks. Then replays the best with drift
-// and loss.
+// prints the worst wait over every offset between their clocks. Only designs that stand the
+// clocks' drift are considered. Then replays the best with drift and loss.
 data Options {
   budget: Budget,  // how much of the time each radio may be on
   beacon: BeaconLength,  // how long a beacon lasts
   channels: ChannelCount = 1,  // how many channels the radios have to meet on
   family: Family?,  // only consider this kind of design
   tick_rate: TickRate = 1_000_000,  // ticks in a second, for showing waits in seconds
-  drift: Drift = 20,  // how far each clock may be fast or slow in the replay
+  drift: Drift = 20,  // how far each clock may be fast or slow
   loss: Loss = 5,  // how many beacons are lost in the replay
   trials: TrialCount = 1000,  // how many dropouts to replay
   seed: Int = 1,  // the same seed replays the same dropouts
@@ -44,6 +44,9 @@ fn output_for(options: Options) -> Text {
   claim before report.plan_text(shown, _) { options.describe(shown.winner.radio) }
   claim before report.schedules_csv(shown) { options.describe(shown.radio) }
 
+  // A refusal is about that radio too, and the family that the user asked for.
+  claim before planner.plan(planned, only) { options.describe(planned) and only == options.family }
+
   radio = Radio {
     budget: options.budget,
     beacon_length: options.beacon,
@@ -67,9 +70,19 @@ fn output_for(options: Options) -> Text {
     + report.replay_text(summary, conditions, options.tick_rate)
 }
 
+fn refuse(family: Family?) -> u8 {
+  remedies: LogLine = if family is none {
+    "A higher budget or steadier clocks"
+  } else {
+    "A higher budget, steadier clocks or dropping --family"
+  }
+
+  io.report(3, "rendezvous: no design stands this drift. {remedies} would help.")
+}
+
 fn main() -> u8 {
   options = cli.read<Options>("rendezvous") catch e { return cli.report(e) }
-  output = output_for(options)
+  output = output_for(options) catch planner.NoDesign(_) { return refuse(options.family) }
   io.with_stdout(add => add(output)) catch e {
     return io.report(1, "rendezvous: output was lost: {e}")
   }

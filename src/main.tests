@@ -78,6 +78,146 @@ test "the schedules as CSV" with scenarios {
   })
 }
 
+test "clocks that drift get shorter periods than true ones" with scenarios {
+  drifting = """
+    aid,action,period,start,length,channel
+    left,send,537290,0,80,0
+    left,send,537290,80,80,1
+    left,send,537290,160,80,2
+    left,listen,291748470,240,53809,0
+    left,listen,291748470,97249810,53809,1
+    left,listen,291748470,194499380,53809,2
+    right,send,591019,0,80,0
+    right,send,591019,80,80,1
+    right,send,591019,160,80,2
+    right,listen,320923317,240,53809,0
+    right,listen,320923317,106974759,53809,1
+    right,listen,320923317,213949278,53809,2
+
+    """
+  steady = """
+    aid,action,period,start,length,channel
+    left,send,478450,0,80,0
+    left,send,478450,80,80,1
+    left,send,478450,160,80,2
+    left,listen,41625150,240,6915,0
+    left,listen,41625150,13875370,6915,1
+    left,listen,41625150,27750500,6915,2
+    right,send,485285,0,80,0
+    right,send,485285,80,80,1
+    right,send,485285,160,80,2
+    right,listen,42219795,240,6915,0
+    right,listen,42219795,14073585,6915,1
+    right,listen,42219795,28146930,6915,2
+
+    """
+  with_tool(() => {
+    expect run_command("--budget 0.1 --beacon 80 --channels 3 --csv")
+      == CommandResult { stdout: drifting }
+    expect run_command("--budget 0.1 --beacon 80 --channels 3 --drift 0 --csv")
+      == CommandResult { stdout: steady }
+  })
+}
+
+test "a span of 20 slots stands 20,000 ppm, and no more" with scenarios {
+  at_limit = """
+    aid,action,period,start,length,channel
+    left,send,1068,0,80,0
+    left,listen,1068,80,347,0
+    right,send,1335,0,80,0
+    right,listen,1335,80,347,0
+
+    """
+  past_limit = """
+    aid,action,period,start,length,channel
+    left,send,2400,0,80,0
+    left,listen,2400,80,880,0
+    right,send,3200,0,80,0
+    right,listen,3200,80,880,0
+
+    """
+  with_tool(() => {
+    expect run_command("--budget 40 --beacon 80 --channels 1 --family coprime --drift 20000 --csv")
+      == CommandResult { stdout: at_limit }
+    expect run_command("--budget 40 --beacon 80 --channels 1 --family coprime --drift 20001 --csv")
+      == CommandResult { stdout: past_limit }
+  })
+}
+
+test "the runner-up has to stand the drift too" with scenarios {
+  expected = """
+    Recommended: coprime periods of 22 and 23 slots of 2,286 ticks
+      left   on for 1.000%  3 beacons every 50,292 ticks  3 windows every 1,357,884 ticks
+      right  on for 0.957%  3 beacons every 52,578 ticks  3 windows every 1,419,606 ticks
+
+    Worst wait: 10,410,683 ticks (10.411 s)
+      It follows a dropout at tick 2,287 of the left's cycle and 1,051,561 of the right's.
+      right hears left                   10,410,603 ticks  10.411 s
+      left hears right                   10,410,683 ticks  10.411 s
+      both, with only one channel clear  31,231,411 ticks  31.232 s
+
+    Runner-up: a difference set of 140 in 19,461 slots of 819 ticks
+      Its worst wait is at least 15,938,638 ticks (15.939 s).
+
+    Replay: 1,000 dropouts, each clock within 20 ppm, 5% of beacons lost
+      median            7,668,136 ticks   7.669 s
+      99th percentile  20,117,166 ticks  20.118 s
+      longest          33,041,336 ticks  33.042 s
+      102 took longer than the worst wait.
+
+    """
+  with_tool(() => {
+    expect run_command("--budget 1 --beacon 80 --channels 3") == CommandResult { stdout: expected }
+  })
+}
+
+test "there's no runner-up if nothing in the other family stands the drift" with scenarios {
+  expected = """
+    Recommended: coprime periods of 37 and 38 slots of 2,629 ticks
+      left   on for 0.500%  3 beacons every 97,273 ticks  3 windows every 3,210,009 ticks
+      right  on for 0.487%  3 beacons every 99,902 ticks  3 windows every 3,296,766 ticks
+
+    Worst wait: 40,660,353 ticks (40.661 s)
+      It follows a dropout at tick 2,630 of the left's cycle and 1,998,041 of the right's.
+      right hears left                    40,660,273 ticks   40.661 s
+      left hears right                    40,660,353 ticks   40.661 s
+      both, with only one channel clear  121,980,421 ticks  121.981 s
+
+    Replay: 1,000 dropouts, each clock within 20 ppm, 5% of beacons lost
+      median            30,162,581 ticks   30.163 s
+      99th percentile   81,108,694 ticks   81.109 s
+      longest          151,936,008 ticks  151.937 s
+      149 took longer than the worst wait.
+
+    """
+  with_tool(() => {
+    expect run_command("--budget 0.5 --beacon 80 --channels 3")
+      == CommandResult { stdout: expected }
+  })
+}
+
+test "if no design stands the drift, it says what would help" with scenarios {
+  with_tool(() => {
+    for arguments in [
+      "--budget 0.01 --beacon 80",
+      "--budget 0.01 --beacon 80 --csv",
+      "--budget 0.01 --beacon 100000 --channels 97 --drift 13",
+      "--budget 100 --beacon 1 --drift 66667",
+    ] {
+      expect run_command(arguments) == CommandResult {
+        exit_code: 3,
+        stderr: "rendezvous: no design stands this drift. A higher budget or steadier clocks would help.\n",
+      }
+    }
+
+    expect run_command("--budget 0.1 --beacon 80 --channels 3 --family difference-set --csv")
+      == CommandResult {
+        exit_code: 3,
+        stderr: "rendezvous: no design stands this drift. A higher budget, steadier clocks or dropping --family would help.\n",
+      }
+  })
+}
+
 test "a replay that never ends says so" with scenarios {
   ending = """
     Replay: 3 dropouts, each clock within 0 ppm, 100% of beacons lost

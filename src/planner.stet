@@ -15,8 +15,11 @@ pub type Design = coprime(coprime.Recipe) | difference_set(difference.Recipe)
 // A design and its worst wait. If it wasn't swept, that's only the least that it could be.
 pub data Candidate { design: Design, wait: i128, was_swept: Bool }
 
-// The runner-up is the candidate with the lowest wait outside the winner's family.
+// The runner-up is the candidate with the lowest wait outside the winner's family, if there is one.
 pub data Plan { design: Design, winner: Vetted, runner_up: Candidate? }
+
+// Every design that fits the budget has too long a span.
+pub data NoDesign {}
 
 pub fn Design.family(self) -> Family {
   match self {
@@ -37,6 +40,10 @@ spec fn Design.is_eligible(self, radio: Radio) -> Bool {
     :coprime(recipe) => recipe.is_eligible(radio)
     :difference_set(recipe) => recipe.is_eligible(radio)
   }
+}
+
+spec fn Design.is_considered(self, radio: Radio, only: Family?) -> Bool {
+  @is_eligible(radio) and (only is none or only == @family())
 }
 
 fn Design.least_wait(self, radio: Radio) -> i128 {
@@ -85,24 +92,31 @@ fn Family.designs(self, radio: Radio) -> List<Design> {
 
 // Returns the design with the shortest worst wait, from one family or else from all of them.
 pub fn plan(radio: Radio, only: Family?) -> Plan {
-  claim result.winner.radio == radio and result.design.build(radio) == result.winner.pair
-  claim result.design.is_eligible(radio)
-  claim if only == :coprime { result.design is :coprime(_) }
-  claim if only == :difference_set { result.design is :difference_set(_) }
+  claim fails == not any design: Design { design.is_considered(radio, only) }
+  claim if succeeds {
+    result.winner.radio == radio and result.design.build(radio) == result.winner.pair
+  }
+
+  claim if succeeds { result.design.is_eligible(radio) }
+  claim if succeeds and only == :coprime { result.design is :coprime(_) }
+  claim if succeeds and only == :difference_set { result.design is :difference_set(_) }
 
   // Drift can't keep the aids apart.
-  claim rules.meet_despite_drift(result.winner.pair, radio.drift, 3 * result.winner.worst_wait())
+  claim if succeeds {
+    rules.meet_despite_drift(result.winner.pair, radio.drift, 3 * result.winner.worst_wait())
+  }
 
   // No design is better, whether it was swept, skipped or never found.
   claim every design: Design {
-    if design.is_eligible(radio) and (only is none or only == design.family()) {
+    if succeeds and design.is_considered(radio, only) {
       design.can_take(radio, result.winner.worst_wait())
     }
   }
 
-  claim if result.runner_up is some(other) {
+  claim if succeeds and result.runner_up is some(other) {
     only is none
       and other.design.family() != result.design.family()
+      and other.design.is_eligible(radio)
       and other.is_true(radio)
       and other.wait >= result.winner.worst_wait()
   }
@@ -111,6 +125,7 @@ pub fn plan(radio: Radio, only: Family?) -> Plan {
     .filter(family => only is none or only == family)
     .flat_map(family => family.designs(radio))
     .sorted_by(design => design.least_wait(radio))
+  if designs.is_empty() { fail NoDesign {} }
   chosen = choose(designs, radio)
   proof unlisted_are_no_quicker(designs, radio, chosen.winner.worst_wait())
   chosen
@@ -122,6 +137,7 @@ fn wait_to_beat(best: (Design, Vetted)?) -> i128 {
 
 // The designs may come in any order, but fewest are swept if the most promising come first.
 fn choose(designs: [Design], radio: Radio) -> Plan {
+  require designs.size > 0
   proved require every design in designs { design.suits(radio) }
   claim result.winner.radio == radio and result.design.build(radio) == result.winner.pair
   claim designs.has(result.design)
@@ -170,7 +186,7 @@ fn choose(designs: [Design], radio: Radio) -> Plan {
     if vetted.worst_wait() < to_beat { best = (design, vetted) }
   }
 
-  (design, winner) = best else panic("each family has a design for every budget")
+  (design, winner) = best else panic("the first design has nothing to beat")
   prove every other in candidates { other.design.can_take(radio, winner.worst_wait()) } by {
     can_take_less(other.design, radio, other.wait, winner.worst_wait())
   }

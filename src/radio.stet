@@ -6,7 +6,7 @@ part proofs/radio
 
 import ./schedule { Beacon, Budget, Length, Schedule, Tick, Window }
 
-// With these limits, the slowest design still repeats within schedule.max_ticks.
+// With these limits and no drift, each family has a design whose span is within max_span_ticks.
 pub type BeaconLength = Int where 1 <= it <= 100_000, "has to be from 1 to 100,000 ticks"
 pub type ChannelCount = Int where 1 <= it <= 100, "has to be from 1 to 100"
 
@@ -16,6 +16,14 @@ pub type Drift = Int where 0 <= it <= 100_000, "has to be from 0 to 100,000 part
 // A window's spare tick would make up a whole slot of one tick, and the designs' arithmetic assumes
 // that it doesn't.
 pub const min_slot = 2
+
+// A design's span is its number of slots between meetings. If that times the drift is within this
+// limit, two clocks slide apart by about four-fifths of a slot at most from one meeting to the
+// next.
+const max_span_drift = 400_000
+
+// On 100 channels, a design whose span lasts this long still repeats within schedule.max_ticks.
+const max_span_ticks = 10_000_000_000_000_000
 
 pub data Radio { budget: Budget, beacon_length: BeaconLength, channels: ChannelCount, drift: Drift }
 
@@ -61,4 +69,14 @@ pub fn Radio.shortest_slot(self, slots: Int, open_slots: Int, fixed_ticks: Int) 
 // slots. A poor design's may not fit in an Int.
 pub fn Radio.least_wait(self, slots: Int, slot: Int) -> i128 {
   i128(slots) * slot + @beacon_length - 1
+}
+
+// The lowest `least_wait` of a design whose span lasts too long.
+pub fn Radio.too_long_wait(self) -> i128 { @least_wait(1, max_span_ticks + 1) }
+
+pub fn Radio.stands_drift(self, span: Int) -> Bool { i128(span) * @drift <= max_span_drift }
+
+// Whether a design may be considered, if it meets once in every `span` slots.
+pub fn Radio.allows_span(self, span: Int, slot: Int) -> Bool {
+  @stands_drift(span) and @least_wait(span, slot) < @too_long_wait()
 }

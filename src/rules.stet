@@ -118,6 +118,11 @@ pub spec fn meet_despite_drift(pair: Pair, ppm: Int, wait: Int) -> Bool {
   }
 }
 
+// A design with `span` slots between its meetings stands the drift, and they aren't too far apart.
+pub spec fn is_allowed_span(span: Int, slot: Int, ppm: Int) -> Bool {
+  span * ppm <= 400_000 and span * slot <= 10_000_000_000_000_000
+}
+
 // The beacons that get through if every other channel is jammed.
 pub spec fn on_channel(sending: Sending, channel: Int) -> Sending {
   Sending { ..sending, beacons: sending.beacons.filter(beacon => beacon.channel == channel) }

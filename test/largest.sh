@@ -6,8 +6,17 @@ expect_line() {
   grep -qF -- "$1" out || { echo "expected '$1', but got: $(cat out)"; exit 1; }
 }
 
-"$PROGRAM" --budget 0.01 --beacon 100000 --channels 100 --drift 100000 --loss 100 --trials 20 > out
+"$PROGRAM" --budget 0.01 --beacon 100000 --channels 100 --drift 0 --loss 100 --trials 20 > out
 expect_line 'Worst wait: 4,008,003,000,399,999 ticks'
+expect_line '20 gave up'
+
+# With drift, a span can come close to its limit of 10^16 ticks.
+"$PROGRAM" --budget 0.01 --beacon 89926 --channels 100 --drift 4 --loss 100 --trials 20 > out
+expect_line 'Worst wait: 9,999,9'
+expect_line '20 gave up'
+
+# This is the most drift that any design stands.
+"$PROGRAM" --budget 100 --beacon 100000 --channels 97 --drift 66666 --loss 100 --trials 20 > out
 expect_line '20 gave up'
 
 for budget in 0.01 100; do
@@ -20,7 +29,7 @@ for budget in 0.01 100; do
 done
 
 # This sweeps about 50 million intervals, in many blocks.
-"$PROGRAM" --budget 0.1 --beacon 80 --channels 3 --family difference-set > out
+"$PROGRAM" --budget 0.1 --beacon 80 --channels 3 --family difference-set --drift 0 > out
 expect_line 'Worst wait: 1,280,792,406 ticks'
 
 # Lost output isn't a success.

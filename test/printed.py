@@ -144,8 +144,9 @@ def wait_row(label, wait):
     return f"{label} {wait:,} ticks {rounded_up(Fraction(wait, TICK_RATE))} s"
 
 
-def check(play, family, budget, beacon, channels):
+def check(play, family, budget, beacon, channels, drift=0):
     options = ["--family", family, "--budget", budget, "--beacon", beacon, "--channels", channels]
+    options += ["--drift", drift]
     print(*options)
     rows = list(csv.DictReader(run(*options, "--csv").splitlines()))
     sends = {aid: jobs(rows, aid, "send") for aid in ["left", "right"]}
@@ -195,7 +196,7 @@ for case in itertools.product(["coprime", "difference-set"], [15, 40], [1, 4], [
     check(heard_by_tick, *case)
     check(heard_by_edge, *case)
 
-for case in itertools.product(["0.1", "0.37", "1", "2"], [128, 625], [1, 3, 37, 40]):
+for case in itertools.product(["0.1", "0.37", "1", "2"], [128, 625], [1, 3, 37, 40], [0, 20]):
     check(heard_by_edge, "coprime", *case)
 
 for case in [("0.5", 625, 1), ("1", 376, 3), ("2", 128, 40)]:
