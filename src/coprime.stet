@@ -165,9 +165,11 @@ pub fn recipes(radio: Radio) -> List<Recipe> {
     }
 
     proof rest_are_slower(radio, left_slots, bursts)
+    proof rest_have_longer_spans(radio, left_slots, bursts)
     left_slots += 1
   }
 
   proof rest_are_slower(radio, left_slots, 1)
+  proof rest_have_longer_spans(radio, left_slots, 1)
   found.sorted_by(recipe => recipe.least_wait(radio))
 }

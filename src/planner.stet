@@ -36,6 +36,10 @@ spec fn Design.suits(self, radio: Radio) -> Bool {
 }
 
 spec fn Design.is_eligible(self, radio: Radio) -> Bool {
+  opaque
+
+  claim if result { @suits(radio) }
+
   match self {
     :coprime(recipe) => recipe.is_eligible(radio)
     :difference_set(recipe) => recipe.is_eligible(radio)
@@ -90,6 +94,21 @@ fn Family.designs(self, radio: Radio) -> List<Design> {
   }
 }
 
+// Returns every design that could be the quickest, most promising first.
+fn shortlist(radio: Radio, only: Family?) -> List<Design> {
+  claim every design in result { design.is_considered(radio, only) }
+  claim every other: Design {
+    if other.is_considered(radio, only) {
+      any design in result { design.stands_for(other, radio) }
+    }
+  }
+
+  Family.all
+    .filter(family => only is none or only == family)
+    .flat_map(family => family.designs(radio))
+    .sorted_by(design => design.least_wait(radio))
+}
+
 // Returns the design with the shortest worst wait, from one family or else from all of them.
 pub fn plan(radio: Radio, only: Family?) -> Plan {
   claim fails == not any design: Design { design.is_considered(radio, only) }
@@ -121,10 +140,7 @@ pub fn plan(radio: Radio, only: Family?) -> Plan {
       and other.wait >= result.winner.worst_wait()
   }
 
-  designs = Family.all
-    .filter(family => only is none or only == family)
-    .flat_map(family => family.designs(radio))
-    .sorted_by(design => design.least_wait(radio))
+  designs = shortlist(radio, only)
   if designs.is_empty() { fail NoDesign {} }
   chosen = choose(designs, radio)
   proof unlisted_are_no_quicker(designs, radio, chosen.winner.worst_wait())

@@ -118,9 +118,11 @@ pub spec fn meet_despite_drift(pair: Pair, ppm: Int, wait: Int) -> Bool {
   }
 }
 
-// A design with `span` slots between its meetings stands the drift, and they aren't too far apart.
+// A design's span is its number of slots between meetings.
+pub spec fn stands_drift(span: Int, ppm: Int) -> Bool { span * ppm <= 400_000 }
+
 pub spec fn is_allowed_span(span: Int, slot: Int, ppm: Int) -> Bool {
-  span * ppm <= 400_000 and span * slot <= 10_000_000_000_000_000
+  stands_drift(span, ppm) and span * slot <= 10_000_000_000_000_000
 }
 
 // The beacons that get through if every other channel is jammed.

@@ -112,7 +112,7 @@ spec fn is_searched(
   bursts: Int,
 ) -> Bool {
   (every recipe in found { recipe.is_eligible(radio) })
-    and (too_slow == i128.max_value() or any recipe in found {
+    and (too_slow == radio.too_long_wait() or any recipe in found {
       recipe.between_meetings() + radio.beacon_length - 1 + radio.burst_length() <= too_slow
     })
     and every other: Recipe {
@@ -137,6 +137,32 @@ proof fn rest_are_slower(radio: Radio, left_slots: Int, bursts: Int) {
     }
   } by {
     prove spacing <= other.right_slots * other.slot
+    product_grows(left_slots, bursts, other.left_slots, other.bursts_per_window)
+    product_grows(
+      left_slots * bursts,
+      spacing,
+      other.left_slots * other.bursts_per_window,
+      other.right_slots * other.slot,
+    )
+  }
+}
+
+proof fn rest_have_longer_spans(radio: Radio, left_slots: Int, bursts: Int) {
+  spec span = left_slots * (left_slots + 1) * bursts
+
+  require left_slots >= 2, bursts >= 1
+
+  claim every other: Recipe {
+    if other.is_eligible(radio)
+        and other.left_slots >= left_slots
+        and other.bursts_per_window >= bursts {
+      rules.stands_drift(span, radio.drift)
+    }
+  } by {
+    periods = other.left_slots * other.right_slots
+    product_grows(left_slots, left_slots + 1, other.left_slots, other.right_slots)
+    product_grows(left_slots * (left_slots + 1), bursts, periods, other.bursts_per_window)
+    mul_monotonic(span, periods * other.bursts_per_window, radio.drift)
   }
 }
 

@@ -190,7 +190,7 @@ proof fn one_wait_is_long(
 // How far the search has got. Each recipe that it has passed was kept, or is too slow.
 spec fn is_searched(found: [Recipe], radio: Radio, too_slow: Int, order: Int) -> Bool {
   (every recipe in found { recipe.is_eligible(radio) })
-    and (too_slow == i128.max_value() or any recipe in found {
+    and (too_slow == radio.too_long_wait() or any recipe in found {
       recipe.between_meetings() + radio.beacon_length - 1 + radio.burst_length() <= too_slow
     })
     and every other: Recipe {
@@ -204,6 +204,7 @@ proof fn rest_are_slower(radio: Radio, order: Order) {
   claim every other: Recipe {
     if other.is_eligible(radio) and other.order >= order {
       other.between_meetings() >= singer.modulus(order) * radio.burst_length()
+        and rules.stands_drift(singer.modulus(order), radio.drift)
     }
   }
 }
