@@ -7,6 +7,7 @@
 // the meetings visit every channel.
 part proofs/coprime
 
+import ./drift
 import ./radio { Pair, Radio, lands_in_slot, min_slot }
 import ./rules
 import ./schedule { Beacon, Listening, Schedule, Sending, Window, whole_budget }
@@ -64,6 +65,10 @@ pub fn Recipe.build(self, radio: Radio) -> Pair {
     not rules.always_meet_within(result, @between_meetings() + radio.beacon_length - 2)
   }
 
+  claim if @is_eligible(radio) {
+    drift.at_most_triples_waits(result, radio, @between_meetings())
+  }
+
   pair = Pair { left: @schedule(radio, @left_slots), right: @schedule(radio, @right_slots) }
   prove if @suits(radio) {
     not rules.always_meet_within(
@@ -74,6 +79,7 @@ pub fn Recipe.build(self, radio: Radio) -> Pair {
     one_wait_is_long(self, radio, pair.left.sending, pair.right.listening)
   }
 
+  proof stands_drift(self, radio, pair)
   pair
 }
 

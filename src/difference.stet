@@ -8,6 +8,7 @@
 // So the other direction uses the set's mirror image, and some shifts of that do stay clear of it.
 part proofs/difference
 
+import ./drift
 import ./radio { Pair, Radio, lands_in_slot, min_slot }
 import ./rules
 import ./schedule { Beacon, Listening, Schedule, Sending, Window }
@@ -57,6 +58,10 @@ pub fn Recipe.build(self, radio: Radio) -> Pair {
     not rules.always_meet_within(result, @between_meetings() + radio.beacon_length - 2)
   }
 
+  claim if @is_eligible(radio) {
+    drift.at_most_triples_waits(result, radio, @between_meetings())
+  }
+
   // Both have slots 0 and 1. No other two are neighbors, so neither has a frame's last slot, and a
   // window that runs over its slot still ends within its frame.
   set = singer.difference_set(@order)
@@ -64,6 +69,7 @@ pub fn Recipe.build(self, radio: Radio) -> Pair {
   left = @schedule(radio, set, mirrored)
   right = @schedule(radio, mirrored, set)
   proof one_wait_is_long(self, radio, set, left.sending, right.listening)
+  proof stands_drift(self, radio, set, mirrored, Pair { left, right })
   Pair { left, right }
 }
 

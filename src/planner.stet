@@ -4,6 +4,7 @@ part proofs/planner
 
 import ./coprime
 import ./difference
+import ./drift
 import ./radio { Pair, Radio }
 import ./rules
 import ./vetted { Vetted, vet }
@@ -61,6 +62,10 @@ fn Design.least_wait(self, radio: Radio) -> i128 {
 }
 
 fn Design.build(self, radio: Radio) -> Pair {
+  claim if @is_eligible(radio) {
+    drift.at_most_triples_waits(result, radio, @between_meetings())
+  }
+
   match self {
     :coprime(recipe) => recipe.build(radio)
     :difference_set(recipe) => recipe.build(radio)
@@ -144,6 +149,7 @@ pub fn plan(radio: Radio, only: Family?) -> Plan {
   if designs.is_empty() { fail NoDesign {} }
   chosen = choose(designs, radio)
   proof unlisted_are_no_quicker(designs, radio, chosen.winner.worst_wait())
+  proof winner_stands_drift(chosen.design, radio, chosen.winner.pair, chosen.winner.worst_wait())
   chosen
 }
 
@@ -156,7 +162,7 @@ fn choose(designs: [Design], radio: Radio) -> Plan {
   require designs.size > 0
   proved require every design in designs { design.suits(radio) }
   claim result.winner.radio == radio and result.design.build(radio) == result.winner.pair
-  claim designs.has(result.design)
+  claim designs.has(result.design) and result.design.build(radio) returns _
   claim every design in designs { result.winner.worst_wait() < design.too_slow(radio) }
   claim every design in designs { design.can_take(radio, result.winner.worst_wait()) }
   claim if result.runner_up is some(other) {

@@ -106,15 +106,22 @@ pub spec fn catches_within(
 // Both aids' clocks, and the instants in a tick of a true one.
 pub spec data Clocks { left: SteadyClock, right: SteadyClock, true_tick: Int }
 
-// With each clock steadily off by up to `ppm`, and whatever they read at the dropout, each aid
-// hears the other within `wait` true ticks.
+pub spec fn Clocks.are_within(self, ppm: Int) -> Bool {
+  @left.is_within(ppm, @true_tick) and @right.is_within(ppm, @true_tick)
+}
+
+// Each aid hears the other within `wait` true ticks.
+pub spec fn meet_with_clocks(pair: Pair, clocks: Clocks, wait: Int) -> Bool {
+  Clocks { left, right, true_tick } = clocks
+  catches_within(pair.left.sending, left, pair.right.listening, right, wait * true_tick)
+    and catches_within(pair.right.sending, right, pair.left.listening, left, wait * true_tick)
+}
+
+// They do so with each clock steadily off by up to `ppm`, whatever the two read at the dropout.
 pub spec fn meet_despite_drift(pair: Pair, ppm: Int, wait: Int) -> Bool {
+  opaque
   every clocks: Clocks {
-    Clocks { left, right, true_tick } = clocks
-    if left.is_within(ppm, true_tick) and right.is_within(ppm, true_tick) {
-      catches_within(pair.left.sending, left, pair.right.listening, right, wait * true_tick)
-        and catches_within(pair.right.sending, right, pair.left.listening, left, wait * true_tick)
-    }
+    if clocks.are_within(ppm) { meet_with_clocks(pair, clocks, wait) }
   }
 }
 

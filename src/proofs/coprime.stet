@@ -1,5 +1,5 @@
-// Why a recipe's worst wait is never below its `least_wait`, and why the search leaves out no
-// recipe that could win.
+// Why a recipe's worst wait is never below its `least_wait`, why it stands the drift, and why
+// the search leaves out no recipe that could win.
 part of coprime
 
 spec fn sends_bursts(sending: Sending, radio: Radio, period: Int) -> Bool {
@@ -101,6 +101,43 @@ proof fn one_wait_is_long(recipe: Recipe, radio: Radio, sending: Sending, listen
   }
 
   prove not rules.hears_within(sending, listening, offset, 1, silence + radio.beacon_length - 2)
+}
+
+proof fn bursts_are_slotted(
+  radio: Radio,
+  sending: Sending,
+  listening: Listening,
+  burst_slots: Int,
+  window_slots: Int,
+  slot: Int,
+) {
+  require slot >= min_slot, sends_bursts(sending, radio, burst_slots * slot)
+  require listens_in_turn(listening, radio, window_slots, slot)
+  claim drift.is_slotted(sending, listening, slot, radio.burst_length())
+}
+
+proof fn stands_drift(recipe: Recipe, radio: Radio, pair: Pair) {
+  spec p = recipe.left_slots
+  spec q = recipe.right_slots
+  spec k = recipe.bursts_per_window
+  spec slot = recipe.slot
+
+  require sends_bursts(pair.left.sending, radio, p * slot)
+  require sends_bursts(pair.right.sending, radio, q * slot)
+  require listens_in_turn(pair.left.listening, radio, k * p, slot)
+  require listens_in_turn(pair.right.listening, radio, k * q, slot)
+
+  claim if recipe.is_eligible(radio) {
+    drift.at_most_triples_waits(pair, radio, recipe.between_meetings())
+  } by {
+    bursts_are_slotted(radio, pair.left.sending, pair.right.listening, p, k * q, slot)
+    bursts_are_slotted(radio, pair.right.sending, pair.left.listening, q, k * p, slot)
+    product_grows(p, p + 1, p, q)
+    product_grows(p * q, 1, p * q, k)
+    prove 4 * (p - 1) <= p * q * k - 2
+    mul_monotonic(4 * (p - 1), p * q * k - 2, slot)
+    drift.short_span_stands_drift(pair, radio, p * q * k, slot, radio.burst_length())
+  }
 }
 
 // How far the search has got. Each recipe that it has passed was kept, or is too slow.

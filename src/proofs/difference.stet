@@ -1,7 +1,7 @@
 // Why a recipe's worst wait is never below its `least_wait`. If the listener's set is one slot
 // ahead of the sender's, only one burst in each frame lands in a window.
 //
-// After that comes why the search leaves out no recipe that could win.
+// After that comes why it stands the drift, and why the search leaves out no recipe that could win.
 part of difference
 
 spec fn is_in_burst(beacon: Beacon, radio: Radio, start: Int) -> Bool {
@@ -184,6 +184,47 @@ proof fn one_wait_is_long(
       shift * slot + 1,
       too_short,
     )
+  }
+}
+
+proof fn set_is_slotted(
+  radio: Radio,
+  sending: Sending,
+  listening: Listening,
+  set: [Int],
+  frame_slots: Int,
+  slot: Int,
+) {
+  require slot >= min_slot, sends_in(sending, radio, set, frame_slots, slot)
+  require listens_in(listening, radio, set, frame_slots, slot)
+  claim drift.is_slotted(sending, listening, slot, 0)
+
+  prove every beacon in sending.beacons {
+    (beacon.start - beacon.channel * radio.beacon_length) % slot == 0
+  }
+
+  prove every window in listening.windows {
+    (window.start - window.channel * radio.beacon_length) % slot == 0
+      and (window.length - radio.beacon_length) % slot == 0
+  }
+}
+
+proof fn stands_drift(recipe: Recipe, radio: Radio, set: [Int], mirrored: [Int], pair: Pair) {
+  spec frame_slots = recipe.frame_slots()
+  spec slot = recipe.slot
+
+  require sends_in(pair.left.sending, radio, set, frame_slots, slot)
+  require sends_in(pair.right.sending, radio, mirrored, frame_slots, slot)
+  require listens_in(pair.left.listening, radio, mirrored, frame_slots, slot)
+  require listens_in(pair.right.listening, radio, set, frame_slots, slot)
+
+  claim if recipe.is_eligible(radio) {
+    drift.at_most_triples_waits(pair, radio, recipe.between_meetings())
+  } by {
+    set_is_slotted(radio, pair.left.sending, pair.right.listening, set, frame_slots, slot)
+    set_is_slotted(radio, pair.right.sending, pair.left.listening, mirrored, frame_slots, slot)
+    mul_monotonic(8, frame_slots - 2, slot)
+    drift.short_span_stands_drift(pair, radio, frame_slots, slot, 0)
   }
 }
 

@@ -37,3 +37,20 @@ proof fn unlisted_are_no_quicker(designs: [Design], radio: Radio, wait: Int) {
     }
   }
 }
+
+proof fn winner_stands_drift(design: Design, radio: Radio, pair: Pair, wait: Int) {
+  require design.is_eligible(radio), design.build(radio) returns _, design.build(radio) == pair
+  require rules.always_meet_within(pair, wait), wait < design.too_slow(radio)
+  claim rules.meet_despite_drift(pair, radio.drift, 3 * wait)
+
+  prove design.between_meetings() >= 2
+
+  can_take_less(
+    design,
+    radio,
+    design.between_meetings() + radio.beacon_length - 1,
+    min(wait + 1, 2),
+  )
+  prove wait >= 2
+  prove drift.at_most_triples_waits(pair, radio, design.between_meetings())
+}

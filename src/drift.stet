@@ -1,0 +1,337 @@
+// Why drift can't keep a design's aids apart. None of this runs.
+//
+// Drift slides the offset between two clocks. A design's offsets come in runs that are a slot wide,
+// and the same beacons are heard throughout a run. If the offset slides by less than a slot in one
+// worst wait, then either it stays in its first run for that long, or it moves to the next run and
+// stays there for that long. So a beacon is heard within about two worst waits.
+import ./radio { Pair, Radio, min_slot }
+import ./rules { Clocks, SteadyClock }
+import ./schedule { Beacon, Listening, Sending, Tick, Window, max_ticks }
+
+// The beacon enters and leaves the window at offsets that are a whole number of slots from `base`.
+pub spec fn lines_up(beacon: Beacon, window: Window, length: Int, slot: Int, base: Tick) -> Bool {
+  slot >= min_slot
+    and (window.start - beacon.start - base) % slot == 0
+    and (window.length - length) % slot == 0
+}
+
+// A run of offsets starts at `base`, and at each whole number of slots from it.
+pub spec fn is_slotted(sending: Sending, listening: Listening, slot: Int, base: Tick) -> Bool {
+  slot >= min_slot
+    and sending.period % slot == 0
+    and listening.period % slot == 0
+    and every beacon in sending.beacons {
+      every window in listening.windows {
+        if window.channel == beacon.channel { lines_up(beacon, window, sending.length, slot, base) }
+      }
+    }
+}
+
+pub spec fn both_are_slotted(pair: Pair, slot: Int, base: Tick) -> Bool {
+  is_slotted(pair.left.sending, pair.right.listening, slot, base)
+    and is_slotted(pair.right.sending, pair.left.listening, slot, base)
+}
+
+// If true clocks always meet within a wait that's less than a burst above the design's least, then
+// drifting ones do in three times that.
+pub spec fn at_most_triples_waits(pair: Pair, radio: Radio, between_meetings: Int) -> Bool {
+  opaque
+  every wait in 2..between_meetings + radio.beacon_length - 1 + radio.burst_length() {
+    if rules.always_meet_within(pair, wait) {
+      rules.meet_despite_drift(pair, radio.drift, 3 * wait)
+    }
+  }
+}
+
+// Two clocks that are off by `ppm` in opposite ways slide by a slot at most in this many ticks.
+spec fn slides_within_slot(ticks: Int, slot: Int, ppm: Int) -> Bool {
+  2 * ppm * ticks <= (1_000_000 - ppm) * slot
+}
+
+// When the sender's clock reads `time`, the listener's is ahead by `run` to `run + slot` ticks.
+spec fn is_in_run(
+  sender: SteadyClock,
+  listener: SteadyClock,
+  time: Int,
+  run: Int,
+  slot: Int,
+) -> Bool {
+  listener.at(time + run) <= sender.at(time) <= listener.at(time + run + slot)
+}
+
+// A beacon that's inside a window one tick into a run has room there for the whole run.
+proof fn has_room_for_run(
+  beacon: Beacon,
+  window: Window,
+  sending: Sending,
+  period: Int,
+  slot: Int,
+  base: Tick,
+  run: Int,
+  time: Int,
+) {
+  spec place = (time + run + 1 - window.start).floor_mod(period)
+
+  require period > 0, lines_up(beacon, window, sending.length, slot, base)
+  require sending.period % slot == 0, period % slot == 0, (run - base) % slot == 0
+  require rules.starts_at(beacon, sending.period, time)
+  require rules.is_inside(window, period, sending.length, time + run + 1)
+
+  claim place >= 1 and place - 1 + slot + sending.length <= window.length
+
+  prove (time - beacon.start) % slot == 0
+  prove (time + run - window.start) % slot == 0
+  prove (place - 1) % slot == 0
+}
+
+proof fn caught_throughout_run(
+  sending: Sending,
+  sender: SteadyClock,
+  listening: Listening,
+  listener: SteadyClock,
+  slot: Int,
+  base: Tick,
+  run: Int,
+  time: Int,
+) {
+  require is_slotted(sending, listening, slot, base), (run - base) % slot == 0
+  require listener.tick > 0, -max_ticks <= time + run <= 6 * max_ticks
+  require rules.is_heard(sending, listening, run + 1, time)
+  require is_in_run(sender, listener, time, run, slot)
+  require is_in_run(sender, listener, time + sending.length, run, slot)
+  claim any opens: Int {
+    rules.is_caught(sending, sender, listening, listener, time, opens)
+  }
+
+  prove every beacon in sending.beacons {
+    every window in listening.windows {
+      if window.channel == beacon.channel
+          and rules.starts_at(beacon, sending.period, time)
+          and rules.is_inside(window, listening.period, sending.length, time + run + 1) {
+        any opens: Int {
+          rules.is_caught(sending, sender, listening, listener, time, opens)
+        }
+      }
+    }
+  } by {
+    has_room_for_run(beacon, window, sending, listening.period, slot, base, run, time)
+    opened = time + run + 1 - (time + run + 1 - window.start).floor_mod(listening.period)
+    prove (opened - window.start) % listening.period == 0
+    mul_monotonic(opened, time + run, listener.tick)
+    mul_monotonic(time + sending.length + run + slot, opened + window.length, listener.tick)
+    prove rules.is_caught(sending, sender, listening, listener, time, opened)
+  }
+}
+
+// While the offset stays in one run, drifting clocks hear all that true ones would.
+proof fn caught_while_in_run(
+  sending: Sending,
+  sender: SteadyClock,
+  listening: Listening,
+  listener: SteadyClock,
+  slot: Int,
+  base: Tick,
+  run: Int,
+  from: Int,
+  wait: Int,
+) {
+  require is_slotted(sending, listening, slot, base), (run - base) % slot == 0
+  require sender.tick > 0, listener.tick > 0
+  require 0 <= wait <= max_ticks,
+    0 <= from <= 3 * max_ticks,
+    -max_ticks <= from + run <= 5 * max_ticks
+  require rules.always_hears_within(sending, listening, wait)
+  require is_in_run(sender, listener, from, run, slot),
+    is_in_run(sender, listener, from + wait, run, slot)
+  require sender.at(from) >= 0
+  claim rules.catches_within(sending, sender, listening, listener, sender.at(from + wait))
+
+  prove rules.hears_within(sending, listening, run + 1, from, wait)
+  prove every time in from..from + wait - sending.length + 1 {
+    if rules.is_heard(sending, listening, run + 1, time) {
+      rules.catches_within(sending, sender, listening, listener, sender.at(from + wait))
+    }
+  } by {
+    stays_between(sender, listener, from, time, from + wait, run, slot)
+    stays_between(sender, listener, from, time + sending.length, from + wait, run, slot)
+    caught_throughout_run(sending, sender, listening, listener, slot, base, run, time)
+  }
+}
+
+proof fn stays_between(
+  sender: SteadyClock,
+  listener: SteadyClock,
+  from: Int,
+  time: Int,
+  to: Int,
+  run: Int,
+  slot: Int,
+) {
+  require sender.tick > 0, from <= time <= to
+  require is_in_run(sender, listener, from, run, slot), is_in_run(sender, listener, to, run, slot)
+  claim is_in_run(sender, listener, time, run, slot) by { cases sender.tick >= listener.tick }
+  claim sender.at(from) <= sender.at(time) <= sender.at(to)
+}
+
+// After `delay` ticks, the offset is `runs` on from the run that it started in.
+spec data Stay { delay: Int, runs: Int }
+
+// Finds where the offset stays in one run for `wait` ticks, if it starts `place` into a run of this
+// width and moves by `slide` with each tick.
+spec fn first_stay(place: Int, width: Int, slide: Int, wait: Int) -> Stay {
+  opaque
+
+  claim if 0 <= place < width and wait >= 0 and -width <= (wait + 1) * slide <= width {
+    0 <= result.delay <= wait
+      and -1 <= result.runs <= 1
+      and 0 <= place + result.delay * slide - result.runs * width <= width
+      and 0 <= place + (result.delay + wait) * slide - result.runs * width <= width
+  }
+
+  if slide > 0 and place + wait * slide > width {
+    Stay { delay: (width - place) / slide + 1, runs: 1 }
+  } else if slide < 0 and place + wait * slide < 0 {
+    Stay { delay: place / -slide + 1, runs: -1 }
+  } else {
+    Stay { delay: 0, runs: 0 }
+  }
+}
+
+proof fn caught_within_two_waits(
+  sending: Sending,
+  sender: SteadyClock,
+  listening: Listening,
+  listener: SteadyClock,
+  slot: Int,
+  base: Tick,
+  wait: Int,
+) {
+  spec slide = sender.tick - listener.tick
+  spec width = slot * listener.tick
+
+  require is_slotted(sending, listening, slot, base),
+    rules.always_hears_within(sending, listening, wait)
+  require 0 <= wait <= max_ticks, 2 * slot <= max_ticks, 0 < sender.tick <= 2 * listener.tick
+  require 0 <= sender.elapsed <= max_ticks * sender.tick,
+    0 <= listener.elapsed <= max_ticks * listener.tick
+  require -width <= (wait + 1) * slide <= width
+
+  claim rules.catches_within(sending, sender, listening, listener, (2 * wait + 1) * sender.tick)
+
+  // The sender's first whole tick after the dropout, and what the listener's clock reads then.
+  first = sender.elapsed / sender.tick + 1
+  prove 0 < sender.at(first) <= sender.tick and 0 < first <= max_ticks + 1
+  reading = (sender.at(first) + listener.elapsed) / listener.tick
+  prove listener.at(reading) <= sender.at(first) < listener.at(reading + 1)
+  prove 0 <= reading <= max_ticks + 2
+
+  into_run = (reading - first - base).floor_mod(slot)
+  first_run = reading - first - into_run
+  prove (first_run - base) % slot == 0
+  place = sender.at(first) - listener.at(first + first_run)
+  prove 0 <= place < width
+
+  stay = first_stay(place, width, slide, wait)
+  from = first + stay.delay
+  run = first_run + stay.runs * slot
+  prove (run - base) % slot == 0
+  prove -slot <= stay.runs * slot <= slot
+  prove is_in_run(sender, listener, from, run, slot)
+  prove is_in_run(sender, listener, from + wait, run, slot)
+  prove sender.at(from) >= 0 and sender.at(from + wait) <= (2 * wait + 1) * sender.tick
+  caught_while_in_run(sending, sender, listening, listener, slot, base, run, from, wait)
+}
+
+proof fn rates_are_close(
+  sender: SteadyClock,
+  listener: SteadyClock,
+  true_tick: Int,
+  slot: Int,
+  ppm: Int,
+  wait: Int,
+) {
+  require 0 <= ppm <= 100_000, wait >= 2, slot >= 0, slides_within_slot(wait + 1, slot, ppm)
+  require sender.is_within(ppm, true_tick), listener.is_within(ppm, true_tick)
+  claim sender.tick <= 2 * listener.tick
+  claim -(slot * listener.tick)
+    <= (wait + 1) * (sender.tick - listener.tick)
+    <= slot * listener.tick
+  claim (2 * wait + 1) * sender.tick <= 3 * wait * true_tick
+
+  slide = (sender.tick - listener.tick).abs()
+  prove 9 * sender.tick <= 10 * true_tick <= 11 * listener.tick
+  prove (1_000_000 - ppm) * slide <= 2 * ppm * listener.tick
+  mul_monotonic((1_000_000 - ppm) * slide, 2 * ppm * listener.tick, wait + 1)
+  mul_monotonic(2 * ppm * (wait + 1), (1_000_000 - ppm) * slot, listener.tick)
+  prove (wait + 1) * slide <= slot * listener.tick
+}
+
+proof fn caught_within_three_waits(
+  sending: Sending,
+  sender: SteadyClock,
+  listening: Listening,
+  listener: SteadyClock,
+  true_tick: Int,
+  slot: Int,
+  base: Tick,
+  ppm: Int,
+  wait: Int,
+) {
+  require is_slotted(sending, listening, slot, base)
+  require rules.always_hears_within(sending, listening, wait)
+  require 0 <= ppm <= 100_000, 2 <= wait <= max_ticks, 2 * slot <= max_ticks
+  require slides_within_slot(wait + 1, slot, ppm)
+  require sender.is_within(ppm, true_tick), listener.is_within(ppm, true_tick)
+  claim rules.catches_within(sending, sender, listening, listener, 3 * wait * true_tick)
+
+  rates_are_close(sender, listener, true_tick, slot, ppm, wait)
+  caught_within_two_waits(sending, sender, listening, listener, slot, base, wait)
+}
+
+proof fn meets_within_three_waits(pair: Pair, slot: Int, base: Tick, ppm: Int, wait: Int) {
+  require both_are_slotted(pair, slot, base), rules.always_meet_within(pair, wait)
+  require 0 <= ppm <= 100_000, 2 <= wait <= max_ticks, 2 * slot <= max_ticks
+  require slides_within_slot(wait + 1, slot, ppm)
+  claim rules.meet_despite_drift(pair, ppm, 3 * wait)
+
+  prove every clocks: Clocks {
+    if clocks.are_within(ppm) { rules.meet_with_clocks(pair, clocks, 3 * wait) }
+  } by {
+    Clocks { left, right, true_tick } = clocks
+    caught_within_three_waits(
+      pair.left.sending, left, pair.right.listening, right, true_tick, slot, base, ppm, wait,
+    )
+    caught_within_three_waits(
+      pair.right.sending, right, pair.left.listening, left, true_tick, slot, base, ppm, wait,
+    )
+  }
+}
+
+// The ticks that a wait has beyond its span have to fit in the fifth of a slot that's left over.
+proof fn span_slides_within_slot(span: Int, slot: Int, ppm: Int, ticks: Int) {
+  require span >= 2, slot >= 0, ppm >= 0, rules.stands_drift(span, ppm)
+  require 4 * (ticks - span * slot) <= (span - 2) * slot
+  claim slides_within_slot(ticks, slot, ppm)
+
+  mul_monotonic(4 * ticks, (5 * span - 2) * slot, ppm)
+  mul_monotonic(span * ppm, 400_000, slot)
+}
+
+pub proof fn short_span_stands_drift(pair: Pair, radio: Radio, span: Int, slot: Int, base: Tick) {
+  spec extra = radio.beacon_length - 1 + radio.burst_length()
+
+  require both_are_slotted(pair, slot, base), rules.is_allowed_span(span, slot, radio.drift)
+  require span >= 2, 4 * extra <= (span - 2) * slot
+
+  claim at_most_triples_waits(pair, radio, span * slot)
+
+  prove 2 * slot <= span * slot
+  prove every wait in 2..span * slot + extra {
+    if rules.always_meet_within(pair, wait) {
+      rules.meet_despite_drift(pair, radio.drift, 3 * wait)
+    }
+  } by {
+    span_slides_within_slot(span, slot, radio.drift, wait + 1)
+    meets_within_three_waits(pair, slot, base, radio.drift, wait)
+  }
+}
