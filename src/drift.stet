@@ -79,7 +79,6 @@ proof fn has_room_for_run(
 
   claim place >= 1 and place - 1 + slot + sending.length <= window.length
 
-  prove (time - beacon.start) % slot == 0
   prove (time + run - window.start) % slot == 0
   prove (place - 1) % slot == 0
 }
@@ -117,8 +116,6 @@ proof fn caught_throughout_run(
     has_room_for_run(beacon, window, sending, listening.period, slot, base, run, time)
     opened = time + run + 1 - (time + run + 1 - window.start).floor_mod(listening.period)
     prove (opened - window.start) % listening.period == 0
-    mul_monotonic(opened, time + run, listener.tick)
-    mul_monotonic(time + sending.length + run + slot, opened + window.length, listener.tick)
     prove rules.is_caught(sending, sender, listening, listener, time, opened)
   }
 }
@@ -153,7 +150,6 @@ proof fn caught_while_in_run(
     }
   } by {
     stays_between(sender, listener, from, time, from + wait, run, slot)
-    stays_between(sender, listener, from, time + sending.length, from + wait, run, slot)
     caught_throughout_run(sending, sender, listening, listener, slot, base, run, time)
   }
 }
@@ -169,7 +165,7 @@ proof fn stays_between(
 ) {
   require sender.tick > 0, from <= time <= to
   require is_in_run(sender, listener, from, run, slot), is_in_run(sender, listener, to, run, slot)
-  claim is_in_run(sender, listener, time, run, slot) by { cases sender.tick >= listener.tick }
+  claim is_in_run(sender, listener, time, run, slot)
   claim sender.at(from) <= sender.at(time) <= sender.at(to)
 }
 
@@ -222,23 +218,16 @@ proof fn caught_within_two_waits(
   first = sender.elapsed / sender.tick + 1
   prove 0 < sender.at(first) <= sender.tick and 0 < first <= max_ticks + 1
   reading = (sender.at(first) + listener.elapsed) / listener.tick
-  prove listener.at(reading) <= sender.at(first) < listener.at(reading + 1)
-  prove 0 <= reading <= max_ticks + 2
 
+  // The run that the offset is in then, and how many instants into it.
   into_run = (reading - first - base).floor_mod(slot)
   first_run = reading - first - into_run
-  prove (first_run - base) % slot == 0
   place = sender.at(first) - listener.at(first + first_run)
   prove 0 <= place < width
 
   stay = first_stay(place, width, slide, wait)
   from = first + stay.delay
   run = first_run + stay.runs * slot
-  prove (run - base) % slot == 0
-  prove -slot <= stay.runs * slot <= slot
-  prove is_in_run(sender, listener, from, run, slot)
-  prove is_in_run(sender, listener, from + wait, run, slot)
-  prove sender.at(from) >= 0 and sender.at(from + wait) <= (2 * wait + 1) * sender.tick
   caught_while_in_run(sending, sender, listening, listener, slot, base, run, from, wait)
 }
 
@@ -261,9 +250,7 @@ proof fn rates_are_close(
   slide = (sender.tick - listener.tick).abs()
   prove 9 * sender.tick <= 10 * true_tick <= 11 * listener.tick
   prove (1_000_000 - ppm) * slide <= 2 * ppm * listener.tick
-  mul_monotonic((1_000_000 - ppm) * slide, 2 * ppm * listener.tick, wait + 1)
   mul_monotonic(2 * ppm * (wait + 1), (1_000_000 - ppm) * slot, listener.tick)
-  prove (wait + 1) * slide <= slot * listener.tick
 }
 
 proof fn caught_within_three_waits(
@@ -312,9 +299,6 @@ proof fn span_slides_within_slot(span: Int, slot: Int, ppm: Int, ticks: Int) {
   require span >= 2, slot >= 0, ppm >= 0, rules.stands_drift(span, ppm)
   require 4 * (ticks - span * slot) <= (span - 2) * slot
   claim slides_within_slot(ticks, slot, ppm)
-
-  mul_monotonic(4 * ticks, (5 * span - 2) * slot, ppm)
-  mul_monotonic(span * ppm, 400_000, slot)
 }
 
 pub proof fn short_span_stands_drift(pair: Pair, radio: Radio, span: Int, slot: Int, base: Tick) {
@@ -325,7 +309,6 @@ pub proof fn short_span_stands_drift(pair: Pair, radio: Radio, span: Int, slot: 
 
   claim at_most_triples_waits(pair, radio, span * slot)
 
-  prove 2 * slot <= span * slot
   prove every wait in 2..span * slot + extra {
     if rules.always_meet_within(pair, wait) {
       rules.meet_despite_drift(pair, radio.drift, 3 * wait)

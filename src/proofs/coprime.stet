@@ -131,11 +131,12 @@ proof fn stands_drift(recipe: Recipe, radio: Radio, pair: Pair) {
     drift.at_most_triples_waits(pair, radio, recipe.between_meetings())
   } by {
     bursts_are_slotted(radio, pair.left.sending, pair.right.listening, p, k * q, slot)
+
+    // The other direction is the same, with the periods swapped.
     bursts_are_slotted(radio, pair.right.sending, pair.left.listening, q, k * p, slot)
-    product_grows(p, p + 1, p, q)
-    product_grows(p * q, 1, p * q, k)
+
+    // Two bursts fit in p - 1 slots, so they add less than a quarter to the span.
     prove 4 * (p - 1) <= p * q * k - 2
-    mul_monotonic(4 * (p - 1), p * q * k - 2, slot)
     drift.short_span_stands_drift(pair, radio, p * q * k, slot, radio.burst_length())
   }
 }
@@ -173,7 +174,6 @@ proof fn rest_are_slower(radio: Radio, left_slots: Int, bursts: Int) {
       other.between_meetings() >= left_slots * bursts * spacing
     }
   } by {
-    prove spacing <= other.right_slots * other.slot
     product_grows(left_slots, bursts, other.left_slots, other.bursts_per_window)
     product_grows(
       left_slots * bursts,
@@ -198,7 +198,6 @@ proof fn rest_have_longer_spans(radio: Radio, left_slots: Int, bursts: Int) {
   } by {
     periods = other.left_slots * other.right_slots
     product_grows(left_slots, left_slots + 1, other.left_slots, other.right_slots)
-    product_grows(left_slots * (left_slots + 1), bursts, periods, other.bursts_per_window)
     mul_monotonic(span, periods * other.bursts_per_window, radio.drift)
   }
 }

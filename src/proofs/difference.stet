@@ -198,15 +198,6 @@ proof fn set_is_slotted(
   require slot >= min_slot, sends_in(sending, radio, set, frame_slots, slot)
   require listens_in(listening, radio, set, frame_slots, slot)
   claim drift.is_slotted(sending, listening, slot, 0)
-
-  prove every beacon in sending.beacons {
-    (beacon.start - beacon.channel * radio.beacon_length) % slot == 0
-  }
-
-  prove every window in listening.windows {
-    (window.start - window.channel * radio.beacon_length) % slot == 0
-      and (window.length - radio.beacon_length) % slot == 0
-  }
 }
 
 proof fn stands_drift(recipe: Recipe, radio: Radio, set: [Int], mirrored: [Int], pair: Pair) {
@@ -223,7 +214,6 @@ proof fn stands_drift(recipe: Recipe, radio: Radio, set: [Int], mirrored: [Int],
   } by {
     set_is_slotted(radio, pair.left.sending, pair.right.listening, set, frame_slots, slot)
     set_is_slotted(radio, pair.right.sending, pair.left.listening, mirrored, frame_slots, slot)
-    mul_monotonic(8, frame_slots - 2, slot)
     drift.short_span_stands_drift(pair, radio, frame_slots, slot, 0)
   }
 }

@@ -43,6 +43,7 @@ proof fn winner_stands_drift(design: Design, radio: Radio, pair: Pair, wait: Int
   require rules.always_meet_within(pair, wait), wait < design.too_slow(radio)
   claim rules.meet_despite_drift(pair, radio.drift, 3 * wait)
 
+  // No design's worst wait is below two ticks.
   prove design.between_meetings() >= 2
 
   can_take_less(
@@ -51,6 +52,4 @@ proof fn winner_stands_drift(design: Design, radio: Radio, pair: Pair, wait: Int
     design.between_meetings() + radio.beacon_length - 1,
     min(wait + 1, 2),
   )
-  prove wait >= 2
-  prove drift.at_most_triples_waits(pair, radio, design.between_meetings())
 }
