@@ -95,3 +95,15 @@ test "a span may last 10^16 ticks, and no longer" {
   expect radio.allows_span(20, 500_000_000_000_000)
   expect not radio.allows_span(20, 500_000_000_000_001)
 }
+
+// A beacon's length doesn't change which spans fit the budget, and the longest makes them last
+// longest.
+test "at 20 ppm, every budget from 0.1% to 2% has a recipe for 1 to 40 channels" {
+  hundredth: schedule.Budget = 0.01
+  for hundredths in 10..=200 {
+    for channels in 1..=40 {
+      budget = hundredth * hundredths
+      expect not recipes(Radio { budget, beacon_length: 100_000, channels, drift: 20 }).is_empty()
+    }
+  }
+}

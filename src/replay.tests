@@ -1,5 +1,5 @@
 import ./model
-import ./planner { Family }
+import ./planner { Design, Family }
 import ./radio { Radio }
 import ./samples { HearingAid, Sketch, Small, SmallRadio, listens, sends }
 import ./schedule { Schedule }
@@ -146,6 +146,41 @@ test "at 20 ppm, every hearing aid meets within three times its worst wait" (
   summary =
     replay(winner.pair, winner.worst_wait(), Conditions { drift: 20, loss: 0, trials: 100, seed })
   expect summary.longest is some(wait) and wait <= 3 * winner.worst_wait()
+}
+
+fn most_drift(design: Design) -> Drift {
+  400_000 / match design {
+    :coprime(recipe) => recipe.left_slots * recipe.right_slots * recipe.bursts_per_window
+    :difference_set(recipe) => recipe.frame_slots()
+  }
+}
+
+// As the drift grows, each winner gives way to one with a shorter span, until none is left.
+test "a design wins up to the most drift that it stands, and meets in time at that drift" (
+  small: SmallRadio,
+  family: Family,
+  seed: Int,
+) {
+  var radio = small.radio(), rng = random.new(seed)
+  loop {
+    chosen = planner.plan(radio, family) catch planner.NoDesign(_) { break }
+    most = most_drift(chosen.design)
+    expect radio.drift <= most
+    expect planner.plan(Radio { ..radio, drift: most }, family).design == chosen.design
+
+    pair = chosen.winner.pair
+    for trial in 0..20 {
+      billionths = if trial % 2 == 0 { 1000 * most } else { -1000 * most }
+      left = Timer { start: rng.below(pair.left.cycle()), rate: true_rate + billionths }
+      right = Timer { start: rng.below(pair.right.cycle()), rate: true_rate - billionths }
+      expect wait_to_meet(pair, left, right, 3 * chosen.winner.worst_wait(), () => false)
+        is not none
+    }
+
+    radio.drift = most + 1
+  }
+
+  expect radio.drift > 0
 }
 
 // Returns both clocks for each of 4,000 trials, in cycles of 400 and 1,200 ticks.

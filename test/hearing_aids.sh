@@ -12,11 +12,20 @@ expect_plan() {
     { echo "with $*, got: $(cat out)"; exit 1; }
 }
 
+ticks_after() { sed -n "s/^ *$1 *\([0-9,]*\) ticks.*/\1/p" out | tr -d ,; }
+
+expect_plan_with_drift() {
+  "$PROGRAM" "$@" --drift 20 --loss 0 --trials 100 > out &&
+    [ "$(ticks_after longest)" -le $((3 * $(ticks_after 'Worst wait:'))) ] ||
+    { echo "with $* at 20 ppm, got: $(cat out)"; exit 1; }
+}
+
 for hundredths in $(seq 10 200); do
   budget=$(printf %d.%02d $((hundredths / 100)) $((hundredths % 100)))
   for channels in $(seq $((1 + hundredths % stride)) "$stride" 40); do
     beacon=$((100 + (37 * hundredths + 101 * channels) % 900))
     expect_plan --budget "$budget" --beacon $beacon --channels "$channels"
+    expect_plan_with_drift --budget "$budget" --beacon $beacon --channels "$channels"
   done
 
   # At low budgets a difference set is only swept if it's asked for, and each channel is slow.
