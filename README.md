@@ -35,21 +35,33 @@ A wait lasts until each aid has heard the other. Add `--csv` to get the schedule
 | `--channels` | The channels to meet on. Any one of them is enough if the rest are jammed | 1 to 100 | 1 |
 | `--family` | Consider only `coprime` or `difference-set` | | both |
 | `--tick-rate` | Ticks in a second, only used to show seconds | 1 or more | 1,000,000 |
-| `--drift` | How far each clock may be off in the replay, in ppm | 0 to 100,000 | 20 |
+| `--drift` | How far each clock may be off, in ppm. It limits the designs, and is used in the replay | 0 to 100,000 | 20 |
 | `--loss` | The percentage of beacons lost in the replay | 0 to 100 | 5 |
 | `--trials` | How many dropouts to replay | 1 to 10,000,000 | 1,000 |
 | `--seed` | Chooses the replay's dropouts | | 1 |
 
-It exits with 2 for a bad option, with 1 if the report or the CSV couldn't be written, and quietly with 141 if a pipe was closed.
+It exits with 2 for a bad option, with 3 if no design stands the drift, with 1 if the report or the CSV couldn't be written, and quietly with 141 if a pipe was closed.
 
-**Read the replay before you use a schedule.** The worst wait is for clocks that don't drift, and drift plays no part in choosing the winner. With the beacons above and 20 ppm clocks, drift alone makes about 2% of dropouts late at a 2% budget, and about 40% at 0.1%, where a few also give up. At 0.1% and 0.2%, some steady errors within 20 ppm keep the aids apart for good.
+## Drift
+The printed waits are exact for clocks that don't drift. With all channels clear and no loss, and each clock steadily off by any amount within `--drift`, the aids hear each other within three times the worst wait. **With channels jammed, the promise is only for clocks that don't drift.**
+
+A design's *span* is its number of slots between meetings. For coprime periods, that's the two periods times the bursts for each window, and for a difference set it's the slots in a frame. A design *stands the drift* if its span times `--drift` is at most 400,000. Only designs that stand the drift, and whose span lasts at most 10^16 ticks, are considered for the winner and the runner-up. This simple rule turns away some designs that would have met.
+
+If the other family has none to consider, the report has no runner-up. If there's none at all, the program prints nothing on standard output, and exits with 3:
+
+```
+$ tmp/main --budget 0.01 --beacon 80
+rendezvous: no design stands this drift. A higher budget or steadier clocks would help.
+```
+
+At 20 ppm, that refuses a budget of 0.01%, some channel counts at budgets up to 0.05%, and `--family difference-set` below 0.72%. No design stands more than 66,666 ppm.
 
 ## How it works
 - **Coprime periods** (src/coprime.stet). The aids send at coprime intervals, so each one's beacons step through the other's period until they land in its window.
 - **Difference sets** (src/difference.stet). One aid sends and the other listens in the slots of a Singer set, which overlaps any shift of itself.
 - **The sweep** (src/hits.stet, src/sweep.stet). A beacon and a window meet over an interval of offsets. The sweep sorts those intervals and jumps from the end of one to the next, so the number of ticks doesn't matter.
 
-Most runs take well under a second on four cores. Sweeping a difference set takes time in proportion to channels / budget², which shows if you force one at a low budget: 0.1% takes 0.5 s with 3 channels and 10 s with 40, and 0.01% takes 24 s with one. At that rate, 0.01% with 100 channels would take the best part of an hour, and gigabytes of memory.
+Most runs take well under a second on four cores. Sweeping a difference set takes time in proportion to channels / budget², which shows if you force one at a low budget with `--drift 0`: 0.1% takes 0.5 s with 3 channels and 10 s with 40, and 0.01% takes 24 s with one. At that rate, 0.01% with 100 channels would take the best part of an hour, and gigabytes of memory. Such a sweep is neither refused nor warned of. Even 1 ppm rules out the large sets, and the longest sweep then takes a few seconds.
 
 ## What's proved
 For every recommendation, with no loss or drift, and counting a beacon only if it falls wholly inside a window on its channel (src/rules.stet has the exact terms):
@@ -57,21 +69,24 @@ For every recommendation, with no loss or drift, and counting a beacon only if i
 - The worst wait is exact: after the dropout that the report names, they haven't both heard each other one tick sooner. Each direction's wait is exact too.
 - With any one channel clear, they hear each other within the wait that's given for that. It's exact as well: on some channel, after some dropout, one tick less isn't enough.
 - Neither aid exceeds the budget, and neither is asked to do two things at once or to use a channel that it doesn't have.
-- The design is of the family that was asked for.
-- No design in that family, or in either if none was asked for, has a shorter worst wait. That includes those that are skipped without a sweep and those that the search never reaches, since a design's worst wait is never below what its arithmetic says.
-- If there's a runner-up, it's of the other family, and its wait is no shorter than the winner's. That wait is exact, or a true lower bound where the report says "at least".
+- The design is of the family that was asked for, it stands the drift, and its span lasts at most 10^16 ticks.
+- No design that's considered in that family, or in either if none was asked for, has a shorter worst wait. That includes those that are skipped without a sweep and those that the search never reaches, since a design's worst wait is never below what its arithmetic says.
+- If there's a runner-up, it's a design that's considered in the other family, and its wait is no shorter than the winner's. That wait is exact, or a true lower bound where the report says "at least".
 
-In the replay, it's proved that no clock is drawn with more error than `--drift`.
+And of drift:
+- With all channels clear and no loss, and each clock steadily off by any amount within `--drift`, each aid hears the other within three times the worst wait, in true ticks. That holds whatever the clocks read at the dropout, down to any fraction of a tick. src/drift.stet says why.
+- The planner refuses when there's no design to consider, and only then.
+- In the replay, no clock is drawn with more error than `--drift`.
 
 ### Where the proofs stop
-- **That a design meets and fits its budget is checked on every run.** Each is checked and swept before it can be recommended, and it's that check and that sweep that are proved to let no bad one through. That its wait is less than a burst (a beacon on each channel) above its arithmetic is checked too, and the proof that nothing is quicker rests on that. If a design failed any of these, or a number overflowed, the program would panic.
+- **That a design meets and fits its budget is checked on every run.** Each is checked and swept before it can be recommended, and it's that check and that sweep that are proved to let no bad one through. That its wait is less than a burst (a beacon on each channel) above its arithmetic is checked too, and the proofs that nothing is quicker and that drift at most triples the wait rest on that. If a design failed any of these, or a number overflowed, the program would panic.
 - **A better schedule may exist outside the two families.** They have a difference set for each odd prime, and any coprime periods that visit every channel, each with the shortest slot that it allows. Both aids have the same slot, and the same number of bursts for each window. `is_eligible` in each family's file has the exact terms.
-- **They're about the planner's numbers,** and not how the options are read or the text that's printed. The plan that's handed to the report or the CSV is proved to be for the budget, beacon and channels that were read.
+- **They're about the planner's numbers,** and not how the options are read or the text that's printed. The plan that's handed to the report or the CSV is proved to be for the budget, beacon, channels and drift that were read.
 
 ## What's only tested
-- That every input gets a recommendation. Generated radios cover the whole range for coprime periods. For hearing aids, test/hearing_aids.sh runs every budget from 0.1% to 2%, with samples of 1 to 40 channels and of beacons from 100 to 999 ticks, and forces a difference set at each budget. slow/every_hearing_aid.sh, which you run by hand, tries all 40 channel counts at each. slow/lowest_budgets.sh sweeps a difference set at each budget below 0.1%, with two channels, and with 100 at 0.09%.
+- That every input gets a recommendation with `--drift 0`, and that at 20 ppm every budget from 0.1% to 2% with 1 to 40 channels does. Generated radios cover the whole range for coprime periods, and a test finds a design for each of those budgets and channel counts. test/hearing_aids.sh runs each of those budgets at 0 and 20 ppm, with samples of the channel counts and of beacons from 100 to 999 ticks, and forces a difference set at each with no drift. slow/every_hearing_aid.sh, which you run by hand, tries all 40 channel counts at each. slow/lowest_budgets.sh sweeps a difference set at each budget below 0.1%, with two channels, and with 100 at 0.09%.
 - That the schedules are those of the design that's named, and that its set is a perfect difference set.
 - That the runner-up is reported and can be built, and that nothing in its family beats the wait that's given for it.
-- That clocks which differ by half a tick meet too.
+- That clocks which differ by half a tick wait less than a tick more than the worst wait.
 - The replay's waits, against a model that steps through every tick. Its random draws are counted: each clock's error is spread evenly over both signs, whatever the other's is, and drift and loss make as many dropouts late as they should.
-- Reading the options, and printing the report and the CSV. test/printed.py plays the printed schedules, at budgets from 0.1% to 40%, and checks the report's design, its worst wait, its dropout, each direction's wait, the one-channel wait and the time on against them.
+- Reading the options, printing the report and the CSV, and the message and exit code of a refusal. test/printed.py plays the printed schedules, at budgets from 0.1% to 40%, and checks the report's design, its worst wait, its dropout, each direction's wait, the one-channel wait and the time on against them.

@@ -8,8 +8,8 @@ import ./report { TickRate }
 import ./schedule { Budget }
 
 // Designs beacon and listening schedules with which two mostly sleeping radios find each other, and
-// prints the worst wait over every offset between their clocks. Only designs that stand the
-// clocks' drift are considered. Then replays the best with drift and loss.
+// prints the worst wait over every offset between their clocks. Then replays the best with drift
+// and loss. Only designs that stand the clocks' drift are considered.
 data Options {
   budget: Budget,  // how much of the time each radio may be on
   beacon: BeaconLength,  // how long a beacon lasts
