@@ -4,21 +4,26 @@
 None.
 
 ## Rules that must always hold
+They hold for any `--wake` and `--hop`.
 1. Without loss or drift, the aids never wait longer than the printed worst wait, whatever their clocks read when the link drops.
 2. The printed worst wait really happens, for some pair of clock readings. So do each direction's wait and the one-channel wait.
 3. A schedule that can miss forever without loss or drift is never recommended, even if only one channel is clear.
-4. A schedule that exceeds the energy budget is never recommended.
+4. A schedule that exceeds the energy budget, with every wake and hop counted, is never recommended.
 5. A beacon counts only when it falls wholly inside a listening window on its own channel.
 6. A radio is never asked to do two things at once, or to use a channel that it doesn't have.
 7. The winner is of the family that was asked for, and no design that's considered has a shorter worst wait, whether it was swept, skipped or never found.
 8. With all channels clear and no loss, and each clock steadily off by any amount within `--drift`, a recommended pair hear each other within three times the printed worst wait, whatever their clocks read at the dropout.
 9. A design is considered, as the winner or the runner-up, only if its span times `--drift` is at most 400,000 and its span lasts at most 10^16 ticks. The program refuses valid options only when there's none to consider.
+10. Every burst and every window has its whole wake just before it, and each later beacon of a burst has its whole hop. None overlaps anything else that the radio does, even across the end of a cycle.
 
 ## Other rules
-- The budget is each radio's own time on. Sending and listening cost the same, and waking up or changing channel costs no time or energy.
+- The budget is each radio's own time on. Sending, listening, waking and hopping all cost the same.
+- A radio sends and hears nothing during a wake or a hop. A window has its wake even if it comes straight after a burst, and needs no hop.
 - Channels guard against jamming, so the aids have to meet on every one. The winner is chosen by its wait when all are clear.
 - The two aids may have different schedules.
-- A wait runs from the dropout to the end of the beacon that's heard. A beacon that began before the dropout doesn't count, but a window that opened before it does.
+- A design's slot is the shortest, of 2 ticks or more, that keeps to the budget and leaves room. A difference set's slot holds a wake and a burst. For coprime periods, the left's period less one slot holds two wakes and two bursts.
+- A burst's wake begins at the start of its slot. On channel 0, a window's wake begins as the burst ends for coprime periods, and at the start of its slot for a difference set. On channel c, it's c × (beacon + hop) ticks later.
+- A wait runs from the dropout to the end of the beacon that's heard. A beacon that began before the dropout doesn't count, but a window that opened before it does, and so does a beacon whose wake or hop began before it.
 - Every window is one tick longer than whole-tick offsets need, so that clocks a fraction of a tick apart can't miss forever.
 - The budget holds over a whole cycle. A shorter stretch, such as one window, can use more.
 - Seconds and the percentage of time that a radio is on are rounded up.
