@@ -1,17 +1,30 @@
 // The spec's rules, a tick at a time. Nothing here calls the code that it's compared with.
 import ./schedule { Listening, Schedule, Sending }
 
+pub type Job = send | listen | wake | hop
+
+// All that the radio is asked to do at this reading of its clock.
+pub fn jobs_at(schedule: Schedule, tick: Int) -> List<Job> {
+  Schedule { sending, listening } = schedule
+  var jobs = List<Job>()
+  for beacon in sending.beacons {
+    if (tick - beacon.start).floor_mod(sending.period) < sending.length { jobs.push(:send) }
+    between = (beacon.start - tick - 1).floor_mod(sending.period)
+    if beacon.channel == 0 and between < sending.wake { jobs.push(:wake) }
+    if beacon.channel > 0 and between < sending.hop { jobs.push(:hop) }
+  }
+
+  for window in listening.windows {
+    if (tick - window.start).floor_mod(listening.period) < window.length { jobs.push(:listen) }
+    if (window.start - tick - 1).floor_mod(listening.period) < listening.wake { jobs.push(:wake) }
+  }
+
+  jobs
+}
+
 // How many things the radio is asked to do in each tick of its listening period.
 pub fn jobs_by_tick(schedule: Schedule) -> List<Int> {
-  sending = schedule.sending
-  List.filled_by(schedule.listening.period, tick => {
-    sending.beacons.count(
-      beacon => (tick - beacon.start).floor_mod(sending.period) < sending.length
-    )
-      + schedule.listening.windows.count(
-        window => window.start <= tick < window.start + window.length
-      )
-  })
+  List.filled_by(schedule.listening.period, tick => jobs_at(schedule, tick).size)
 }
 
 // Which window is open at this reading of the listener's clock.

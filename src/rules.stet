@@ -148,46 +148,60 @@ pub spec fn keeps_to_channels(schedule: Schedule, channels: Int) -> Bool {
     and every window in schedule.listening.windows { window.channel < channels }
 }
 
-// The share of the time that's spent sending, plus the share that's spent listening, is at most
-// the budget, which is in hundredths of a percent. Both sides are multiplied by the two periods.
+// A burst starts on channel 0, after a wake. Each of its other beacons comes after a hop.
+pub spec fn lead_in(sending: Sending, beacon: Beacon) -> Int {
+  if beacon.channel == 0 { sending.wake } else { sending.hop }
+}
+
+// The share of the time that's spent on beacons, plus the share that's spent on windows, each with
+// its wake or hop, is at most the budget, which is in hundredths of a percent. Both sides are
+// multiplied by the two periods.
 pub spec fn is_within_budget(schedule: Schedule, budget: Budget) -> Bool {
   Schedule { sending, listening } = schedule
-  sent = sending.beacons.size * sending.length
-  listened = listening.windows.sum(window => window.length)
+  sent = sending.beacons.sum(beacon => lead_in(sending, beacon) + sending.length)
+  listened = listening.windows.sum(window => listening.wake + window.length)
   10_000 * (sent * listening.period + listened * sending.period)
     <= budget.units * sending.period * listening.period
 }
 
 pub spec fn beacons_are_apart(sending: Sending) -> Bool {
   every i, beacon in sending.beacons {
-    beacon.start + sending.length <= sending.period
-      and every earlier in sending.beacons[..i] { earlier.start + sending.length <= beacon.start }
+    on_from = beacon.start - lead_in(sending, beacon)
+    on_from >= 0
+      and beacon.start + sending.length <= sending.period
+      and every earlier in sending.beacons[..i] { earlier.start + sending.length <= on_from }
   }
 }
 
 pub spec fn windows_are_apart(listening: Listening) -> Bool {
   every i, window in listening.windows {
-    window.start + window.length <= listening.period
-      and every earlier in listening.windows[..i] { earlier.start + earlier.length <= window.start }
+    on_from = window.start - listening.wake
+    on_from >= 0
+      and window.start + window.length <= listening.period
+      and every earlier in listening.windows[..i] { earlier.start + earlier.length <= on_from }
   }
 }
 
-pub spec fn is_on_air(sending: Sending, tick: Int) -> Bool {
+// The radio is sending a beacon, or waking or hopping for one.
+pub spec fn is_busy(sending: Sending, tick: Int) -> Bool {
   any beacon in sending.beacons {
-    beacon.start <= tick % sending.period < beacon.start + sending.length
+    beacon.start - lead_in(sending, beacon) <= tick % sending.period < beacon.start + sending.length
   }
 }
 
-pub spec fn is_silent_during(sending: Sending, window: Window) -> Bool {
-  every tick in window.start..window.start + window.length { not is_on_air(sending, tick) }
+pub spec fn is_idle_during(sending: Sending, from: Int, to: Int) -> Bool {
+  every tick in from..to { not is_busy(sending, tick) }
 }
 
-// No beacon or window overlaps another. The beacons fall in the same places in each of the windows'
-// periods, so it's enough to look at the first.
+// No beacon, window, wake or hop overlaps another. None crosses either end of its period, and the
+// beacons fall in the same places in each of the windows' periods, so it's enough to look at the
+// first.
 pub spec fn does_one_thing_at_a_time(schedule: Schedule) -> Bool {
   Schedule { sending, listening } = schedule
   listening.period % sending.period == 0
     and beacons_are_apart(sending)
     and windows_are_apart(listening)
-    and every window in listening.windows { is_silent_during(sending, window) }
+    and every window in listening.windows {
+      is_idle_during(sending, window.start - listening.wake, window.start + window.length)
+    }
 }

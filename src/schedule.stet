@@ -17,14 +17,31 @@ pub const whole_budget = 10_000
 pub data Beacon { start: Tick, channel: Channel }
 pub data Window { start: Tick, length: Length, channel: Channel }
 
-// Beacons of one length, which repeat every period.
-pub data Sending { period: Length, length: Length, beacons: List<Beacon> }
+// Beacons of one length, which repeat every period. The radio is on for a wake before each burst,
+// and for a hop before each of its later beacons.
+pub data Sending {
+  period: Length,
+  length: Length,
+  beacons: List<Beacon>,
+  wake: Tick = 0,
+  hop: Tick = 0,
+}
 
-// Listening windows, which repeat every period.
-pub data Listening { period: Length, windows: List<Window> }
+// Listening windows, which repeat every period. The radio is on for a wake before each.
+pub data Listening { period: Length, windows: List<Window>, wake: Tick = 0 }
 
 // Beacons may repeat more often than windows do, so each has its own period.
 pub data Schedule { sending: Sending, listening: Listening }
+
+// The ticks that a radio spends on each job in one cycle.
+pub data TimeOn { sending: Int, listening: Int, waking: Int, hopping: Int }
+
+pub fn Beacon.starts_burst(self) -> Bool { @channel == 0 }
+
+// The length of the wake or the hop that's just before this beacon.
+pub fn Sending.lead_in(self, beacon: Beacon) -> Tick {
+  if beacon.starts_burst() { @wake } else { @hop }
+}
 
 // The beacons that get through if every other channel is jammed.
 pub fn Sending.only(self, channel: Channel) -> Sending {
@@ -37,45 +54,52 @@ pub fn Sending.only(self, channel: Channel) -> Sending {
     period: @period,
     length: @length,
     beacons: @beacons.filter(beacon => beacon.channel == channel),
+    wake: @wake,
+    hop: @hop,
   }
 }
 
-// Whether the beacons are in order, don't overlap and end within their period.
+// Whether the beacons, with their wakes and hops, are in order, apart and within their period.
 pub fn Sending.is_orderly(self) -> Bool {
   claim result == rules.beacons_are_apart(self)
 
   var free_from = 0
   for beacon in @beacons {
-    if beacon.start < free_from { return false }
+    if beacon.start - @lead_in(beacon) < free_from { return false }
     free_from = beacon.start + @length
   }
 
   free_from <= @period
 }
 
-// Whether the windows are in order, don't overlap and end within their period.
+// Whether the windows, with their wakes, are in order, apart and within their period.
 pub fn Listening.is_orderly(self) -> Bool {
   claim result == rules.windows_are_apart(self)
 
   var free_from = 0
   for window in @windows {
-    if window.start < free_from { return false }
+    if window.start - @wake < free_from { return false }
     free_from = window.start + window.length
   }
 
   free_from <= @period
 }
 
-// Whether no beacon is on the air during this window.
-fn Sending.is_silent_during(self, window: Window) -> Bool {
+// Whether no beacon, and no beacon's wake or hop, takes up a tick in from..to.
+fn Sending.is_idle_during(self, from: Tick, to: Int) -> Bool {
   proved require rules.beacons_are_apart(self)
-  claim if result { rules.is_silent_during(self, window) }
+  claim if result { rules.is_idle_during(self, from, to) }
 
   first = @beacons.first() else return true
-  start = window.start % @period
+  start = from % @period
   ended = @beacons.partition_point(beacon => beacon.start + @length <= start)
-  next_start = if @beacons.get(ended) is some(next) { next.start } else { first.start + @period }
-  start + window.length <= next_start
+  busy_from = if @beacons.get(ended) is some(next) {
+    next.start - @lead_in(next)
+  } else {
+    first.start - @lead_in(first) + @period
+  }
+
+  start + (to - from) <= busy_from
 }
 
 // The ticks after which a playable schedule repeats.
@@ -93,13 +117,30 @@ pub fn Schedule.is_playable(self) -> Bool {
   @cycle() % @sending.period == 0
     and @sending.is_orderly()
     and @listening.is_orderly()
-    and @listening.windows.all(window => @sending.is_silent_during(window))
+    and @listening.windows.all(
+      window => @sending.is_idle_during(
+        window.start - @listening.wake,
+        window.start + window.length,
+      )
+    )
+}
+
+// Where the energy goes in a playable schedule.
+pub fn Schedule.time_on(self) -> TimeOn {
+  repeats = @cycle() / @sending.period
+  bursts = @sending.beacons.count(beacon => beacon.starts_burst())
+  TimeOn {
+    sending: @sending.beacons.size * @sending.length * repeats,
+    listening: @listening.windows.sum(window => window.length),
+    waking: bursts * @sending.wake * repeats + @listening.windows.size * @listening.wake,
+    hopping: (@sending.beacons.size - bursts) * @sending.hop * repeats,
+  }
 }
 
 // The ticks for which the radio is on in one cycle of a playable schedule.
 pub fn Schedule.awake_ticks(self) -> Int {
-  sending = @sending.beacons.size * @sending.length * (@cycle() / @sending.period)
-  sending + @listening.windows.sum(window => window.length)
+  TimeOn { sending, listening, waking, hopping } = @time_on()
+  sending + listening + waking + hopping
 }
 
 pub fn Schedule.fits(self, budget: Budget) -> Bool {
