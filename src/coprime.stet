@@ -22,15 +22,16 @@ pub spec fn Recipe.suits(self, radio: Radio) -> Bool {
     and @left_slots.gcd(@right_slots) == 1
     and @left_slots.gcd(@bursts_per_window) == 1
     and @slot >= min_slot
-    and radio.channels * radio.beacon_length <= @left_slots * @slot
+    and radio.burst_length() <= @left_slots * @slot
 }
 
 // With this slot, the left aid's windows fit between its bursts, and it keeps to the budget.
 spec fn Recipe.allows_slot(self, radio: Radio, slot: Int) -> Bool {
-  burst = radio.channels * radio.beacon_length
+  burst = rules.burst_length(radio)
+  window = slot + radio.beacon_length
   slot >= min_slot
-    and 2 * burst <= (@left_slots - 1) * slot
-    and 10_000 * (slot + @bursts_per_window * burst + radio.beacon_length)
+    and 2 * (radio.wake + burst) <= (@left_slots - 1) * slot
+    and 10_000 * (@bursts_per_window * (radio.wake + burst) + radio.wake + window)
       <= radio.budget.units * @left_slots * @bursts_per_window * slot
 }
 
@@ -91,15 +92,11 @@ fn Recipe.schedule(self, radio: Radio, slots: Int) -> Schedule {
   between_windows = @bursts_per_window * between_bursts
   windows = List.filled_by(
     radio.channels,
-    channel => radio.window(channel * between_windows + radio.burst_length(), @slot, u8(channel)),
+    channel => radio.window(channel * between_windows + radio.burst_cost(), @slot, u8(channel)),
   )
   Schedule {
-    sending: Sending {
-      period: between_bursts,
-      length: radio.beacon_length,
-      beacons: radio.burst(0),
-    },
-    listening: Listening { period: radio.channels * between_windows, windows },
+    sending: radio.sending(between_bursts, radio.burst(0)),
+    listening: radio.listening(radio.channels * between_windows, windows),
   }
 }
 
@@ -117,11 +114,11 @@ fn recipe_for(radio: Radio, left_slots: Int, bursts_per_window: Int) -> Recipe? 
   }
 
   if left_slots.gcd(bursts_per_window) != 1 or left_slots.gcd(radio.channels) != 1 { return none }
-  fixed_ticks = bursts_per_window * radio.burst_length() + radio.beacon_length
+  fixed_ticks = bursts_per_window * radio.burst_cost() + radio.window_overhead()
   affordable = try radio.shortest_slot(left_slots * bursts_per_window, 1, fixed_ticks)
 
-  // The last channel's window has to close before the next burst.
-  roomy = (2 * radio.burst_length()).ceil_div(left_slots - 1)
+  // The last channel's window has to close before the next burst's wake.
+  roomy = (2 * radio.burst_cost()).ceil_div(left_slots - 1)
 
   var right_slots = left_slots + 1
   while left_slots.gcd(right_slots) != 1
@@ -140,7 +137,7 @@ fn recipe_for(radio: Radio, left_slots: Int, bursts_per_window: Int) -> Recipe? 
 // drift. That ends both of the search's loops soon after the first good recipe, or without one.
 fn is_worth_trying(radio: Radio, left_slots: Int, bursts: Int, too_slow: i128) -> Bool {
   // The budget keeps bursts at least this far apart, so a wait is more than p * k times this.
-  burst_spacing = radio.burst_length() * whole_budget / radio.budget.units
+  burst_spacing = radio.burst_cost() * whole_budget / radio.budget.units
   radio.least_wait(left_slots * bursts, burst_spacing) < too_slow
     and radio.stands_drift(left_slots * (left_slots + 1) * bursts)
 }

@@ -48,6 +48,8 @@ test "the search doesn't stop before a better recipe" {
     beacon_length: each(1, 40),
     channels: each(1, 2, 6),
     drift: 0,
+    wake: each(0, 400),
+    hop: each(0, 140),
   }
 
   best = recipes(radio)[0].least_wait(radio)
@@ -96,14 +98,16 @@ test "a span may last 10^16 ticks, and no longer" {
   expect not radio.allows_span(20, 500_000_000_000_001)
 }
 
-// A beacon's length doesn't change which spans fit the budget, and the longest makes them last
-// longest.
+// The lengths of a beacon, a wake and a hop don't change which spans fit the budget, and the
+// longest make them last longest.
 test "at 20 ppm, every budget from 0.1% to 2% has a recipe for 1 to 40 channels" {
   hundredth: schedule.Budget = 0.01
   for hundredths in 10..=200 {
     for channels in 1..=40 {
       budget = hundredth * hundredths
-      expect not recipes(Radio { budget, beacon_length: 100_000, channels, drift: 20 }).is_empty()
+      radio = Radio { budget, beacon_length: 100_000, channels, drift: 20 }
+      expect not recipes(radio).is_empty()
+      expect not recipes(Radio { ..radio, wake: 100_000, hop: 100_000 }).is_empty()
     }
   }
 }

@@ -23,14 +23,15 @@ pub fn Recipe.frame_slots(self) -> Int { singer.modulus(@order) }
 
 // What `least_wait` takes for granted.
 pub spec fn Recipe.suits(self, radio: Radio) -> Bool {
-  @slot >= min_slot and @slot >= radio.channels * radio.beacon_length
+  @slot >= min_slot and @slot >= radio.burst_length()
 }
 
-// This slot holds a burst, and with it each aid keeps to the budget.
+// This slot holds a wake and a burst, and with it each aid keeps to the budget.
 spec fn Recipe.allows_slot(self, radio: Radio, slot: Int) -> Bool {
-  burst = radio.channels * radio.beacon_length
-  slot >= max(min_slot, burst)
-    and 10_000 * ((@order + 1) * (slot + burst) + @order * radio.beacon_length)
+  burst = rules.burst_length(radio)
+  wakes = 2 * @order + 1
+  slot >= max(min_slot, radio.wake + burst)
+    and 10_000 * ((@order + 1) * (slot + burst) + @order * radio.beacon_length + wakes * radio.wake)
       <= radio.budget.units * @frame_slots() * slot
 }
 
@@ -100,8 +101,8 @@ fn Recipe.schedule(self, radio: Radio, burst_slots: [Int], window_slots: [Int]) 
   }
 
   Schedule {
-    sending: Sending { period: frame, length: radio.beacon_length, beacons },
-    listening: Listening { period: radio.channels * frame, windows },
+    sending: radio.sending(frame, beacons),
+    listening: radio.listening(radio.channels * frame, windows),
   }
 }
 
@@ -132,9 +133,9 @@ fn recipe_for(radio: Radio, order: Order) -> Recipe? {
   if not singer.is_prime(order) { return none }
 
   // There are order + 1 bursts in a frame, and one window fewer.
-  fixed_ticks = (order + 1) * radio.burst_length() + order * radio.beacon_length
+  fixed_ticks = (order + 1) * radio.burst_cost() + order * radio.window_overhead()
   affordable = try radio.shortest_slot(singer.modulus(order), order + 1, fixed_ticks)
-  recipe = Recipe { order, slot: max(affordable, radio.burst_length()) }
+  recipe = Recipe { order, slot: max(affordable, radio.burst_cost()) }
   prove every slot: Int { recipe.allows_slot(radio, slot) == (slot >= recipe.slot) }
   proof one_slot_is_eligible(recipe, radio)
   if radio.allows_span(recipe.frame_slots(), recipe.slot) { recipe } else { none }
@@ -149,9 +150,9 @@ pub fn recipes(radio: Radio) -> List<Recipe> {
     }
   }
 
-  // No slot is shorter than a burst, which ends the search if the drift doesn't.
+  // No slot is shorter than a wake and a burst, which ends the search if the drift doesn't.
   var found = List<Recipe>(), too_slow = radio.too_long_wait(), order: Order = lowest_order
-  while radio.least_wait(singer.modulus(order), radio.burst_length()) < too_slow
+  while radio.least_wait(singer.modulus(order), radio.burst_cost()) < too_slow
       and radio.stands_drift(singer.modulus(order)) {
     invariant is_searched(found, radio, too_slow, order)
 

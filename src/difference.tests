@@ -15,8 +15,8 @@ test "only the smallest set leaves no room for the bursts" {
 fn expect_as_designed(recipe: Recipe, radio: Radio) {
   pair = recipe.build(radio)
 
-  // A meeting on the next channel comes one beacon later in its burst.
-  extra = if radio.channels > 1 { radio.beacon_length } else { 0 }
+  // A meeting on the next channel comes one beacon and one hop later in its burst.
+  extra = if radio.channels > 1 { radio.beacon_length + radio.hop } else { 0 }
   expect vetted.vet(pair, radio).worst_wait() == recipe.least_wait(radio) + extra
 }
 
@@ -45,6 +45,8 @@ test "no order beyond those that are tried is better" {
     beacon_length: each(1, 500),
     channels: each(1, 40),
     drift: 0,
+    wake: each(0, 400),
+    hop: each(0, 140),
   }
 
   best = recipes(radio).first_where(recipe => recipe.order > 2) else panic("no recipe")
@@ -56,7 +58,15 @@ test "no order beyond those that are tried is better" {
 }
 
 test "a slot that's one tick shorter would exceed the budget" {
-  radio = Radio { budget: 10, beacon_length: 50, channels: 2, drift: 0 }
+  radio = Radio {
+    budget: 10,
+    beacon_length: 50,
+    channels: 2,
+    drift: 0,
+    wake: each(0, 40),
+    hop: each(0, 14),
+  }
+
   best = recipes(radio)[0]
   pair = Recipe { ..best, slot: best.slot - 1 }.build(radio)
   expect vetted.vet(pair, radio) fails :over_budget

@@ -70,10 +70,8 @@ test "asking for one family leaves out the other" {
   expect chosen.design.family() == family and chosen.runner_up is none
 }
 
-test "a recommendation keeps every rule when it's stepped through tick by tick" {
-  set_time_limit(120s)
-  radio = Radio { budget: each(60, 100), beacon_length: each(1, 2), channels: each(1, 2), drift: 0 }
-  winner = plan(radio, each(Family.all)).winner
+fn expect_every_rule_by_tick(radio: Radio, family: Family) {
+  winner = plan(radio, family).winner
   Pair { left, right } = winner.pair
   var waits = List<Int>(), jammed_waits = List<Int>()
   for (sender, listener) in [(left, right), (right, left)] {
@@ -96,6 +94,19 @@ test "a recommendation keeps every rule when it's stepped through tick by tick" 
   expect jammed_waits.max() == winner.one_channel_wait
 }
 
+test "a recommendation keeps every rule when it's stepped through tick by tick" {
+  set_time_limit(120s)
+  radio = Radio { budget: each(60, 100), beacon_length: each(1, 2), channels: each(1, 2), drift: 0 }
+  expect_every_rule_by_tick(radio, each(Family.all))
+}
+
+test "so does one with wakes and hops" {
+  set_time_limit(120s)
+  (wake, hop) = each((1, 0), (0, 1), (2, 1), (1, 2))
+  radio = Radio { budget: 100, beacon_length: 1, channels: each(1, 2), drift: 0, wake, hop }
+  expect_every_rule_by_tick(radio, each(Family.all))
+}
+
 fn in_half_ticks(schedule: Schedule) -> Schedule {
   Schedule {
     sending: samples.stretch_sending(schedule.sending, 2),
@@ -110,6 +121,31 @@ test "clocks that are half a tick apart meet too, in less than a tick more" (
   radio = small.radio()
   winner = plan(radio, family).winner
   finer = Pair { left: in_half_ticks(winner.pair.left), right: in_half_ticks(winner.pair.right) }
-  wait = vet(finer, Radio { ..radio, beacon_length: 2 * radio.beacon_length }).worst_wait()
+  wait = vet(finer, Radio {
+    ..radio,
+    beacon_length: 2 * radio.beacon_length,
+    wake: 2 * radio.wake,
+    hop: 2 * radio.hop,
+  }).worst_wait()
+
   expect wait == 2 * winner.worst_wait() + 1
+}
+
+// A higher budget, or a shorter beacon, wake or hop, only makes a design's slot shorter.
+test "with no drift, each family has a design for the slowest radio, on any number of channels" {
+  set_time_limit(120s)
+  slowest = Radio {
+    budget: 0.01,
+    beacon_length: 100_000,
+    channels: 1,
+    drift: 0,
+    wake: 100_000,
+    hop: 100_000,
+  }
+
+  for channels in 1..=100 {
+    for family in Family.all {
+      expect not family.designs(Radio { ..slowest, channels }).is_empty()
+    }
+  }
 }

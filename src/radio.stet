@@ -1,14 +1,18 @@
 // What the user asks for, and the two building blocks that every design is made of.
 //
-// A design divides time into slots. A burst is one beacon on each channel, back to back, and a
-// window catches its own channel's beacon from any burst that starts within one slot.
+// A design divides time into slots. A burst is one beacon on each channel, with a hop between each
+// and the next, and a window catches its own channel's beacon from any burst that starts within one
+// slot. Each burst and each window comes just after a wake.
 part proofs/radio
 
-import ./schedule { Beacon, Budget, Length, Schedule, Tick, Window }
+import ./schedule { Beacon, Budget, Length, Listening, Schedule, Sending, Tick, Window }
 
 // With these limits and no drift, each family has a design whose span is within max_span_ticks.
 pub type BeaconLength = Int where 1 <= it <= 100_000, "has to be from 1 to 100,000 ticks"
 pub type ChannelCount = Int where 1 <= it <= 100, "has to be from 1 to 100"
+
+// How long the radio takes to wake, or to change channel.
+pub type Delay = Int where 0 <= it <= 100_000, "has to be from 0 to 100,000 ticks"
 
 // How far each clock may be fast or slow.
 pub type Drift = Int where 0 <= it <= 100_000, "has to be from 0 to 100,000 parts per million"
@@ -25,28 +29,54 @@ const max_span_drift = 400_000
 // On 100 channels, a design whose span lasts this long still repeats within schedule.max_ticks.
 const max_span_ticks = 10_000_000_000_000_000
 
-pub data Radio { budget: Budget, beacon_length: BeaconLength, channels: ChannelCount, drift: Drift }
+pub data Radio {
+  budget: Budget,
+  beacon_length: BeaconLength,
+  channels: ChannelCount,
+  drift: Drift,
+  wake: Delay = 0,
+  hop: Delay = 0,
+}
 
 pub data Pair { left: Schedule, right: Schedule }
 
-pub fn Radio.burst_length(self) -> Int { @channels * @beacon_length }
+// The ticks from the start of a burst to its beacon on this channel.
+pub fn Radio.place_in_burst(self, channel: u8) -> Int { channel * (@beacon_length + @hop) }
 
+// This includes the burst's hops, and not its wake.
+pub fn Radio.burst_length(self) -> Int { @channels * @beacon_length + (@channels - 1) * @hop }
+
+// The ticks for which the radio is on to send a burst.
+pub fn Radio.burst_cost(self) -> Int { @wake + @burst_length() }
+
+// The ticks for which the radio is on for a window, beyond its slots.
+pub fn Radio.window_overhead(self) -> Int { @wake + @beacon_length }
+
+// Returns the burst whose wake begins at `start`.
 pub fn Radio.burst(self, start: Tick) -> List<Beacon> {
   claim every beacon in result {
-    beacon.channel < @channels and beacon.start == start + beacon.channel * @beacon_length
+    beacon.channel < @channels and beacon.start == start + @wake + @place_in_burst(beacon.channel)
   }
 
   List.filled_by(@channels, channel => Beacon {
-    start: start + channel * @beacon_length,
+    start: start + @wake + @place_in_burst(u8(channel)),
     channel: u8(channel),
   })
 }
 
-// Returns the window for bursts that start in the `span` ticks from `start`. It's one tick longer
-// than whole-tick offsets need. Real clocks differ by fractions of a tick, and without that tick a
-// beacon could straddle the edge of every window.
+// Returns the window for bursts whose wakes begin in the `span` ticks from `start`. It's one tick
+// longer than whole-tick offsets need. Real clocks differ by fractions of a tick, and without that
+// tick a beacon could straddle the edge of every window.
 pub fn Radio.window(self, start: Tick, span: Length, channel: u8) -> Window {
-  Window { start: start + channel * @beacon_length, length: span + @beacon_length, channel }
+  Window { start: start + @wake + @place_in_burst(channel), length: span + @beacon_length, channel }
+}
+
+pub fn Radio.sending(self, period: Length, take beacons: List<Beacon>) -> Sending {
+  Sending { period, length: @beacon_length, beacons, wake: @wake, hop: @hop }
+}
+
+pub fn Radio.listening(self, period: Length, take windows: List<Window>) -> Listening {
+  Listening { period, windows, wake: @wake }
 }
 
 // Returns the shortest slot with which a radio stays within its budget, if every `slots` slots it's

@@ -1,6 +1,6 @@
 // The spec's rules, in the terms that the claims use. None of this runs, and it calls none of the
 // code that it judges.
-import ./radio { Pair }
+import ./radio { Pair, Radio }
 import ./schedule { Beacon, Budget, Listening, Schedule, Sending, Window, max_ticks }
 
 pub spec fn starts_at(beacon: Beacon, period: Int, clock: Int) -> Bool {
@@ -146,6 +146,11 @@ pub spec fn meet_on_one_channel(pair: Pair, channel: Int, wait: Int) -> Bool {
 pub spec fn keeps_to_channels(schedule: Schedule, channels: Int) -> Bool {
   (every beacon in schedule.sending.beacons { beacon.channel < channels })
     and every window in schedule.listening.windows { window.channel < channels }
+}
+
+// A beacon on each channel, and a hop between each and the next.
+pub spec fn burst_length(radio: Radio) -> Int {
+  radio.channels * (radio.beacon_length + radio.hop) - radio.hop
 }
 
 // A burst starts on channel 0, after a wake. Each of its other beacons comes after a hop.

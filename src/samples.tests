@@ -1,6 +1,6 @@
 // Small schedules for tests to generate. The numbers are small so that beacons and windows often
 // meet, and so that a model can step through every tick.
-import ./radio { Radio }
+import ./radio { Delay, Radio }
 import ./schedule { Beacon, Budget, Listening, Sending, Window }
 
 pub type Small = Int where 0 <= it <= 7
@@ -46,15 +46,24 @@ pub fn listens(period: Int, windows: [(Int, Int)]) -> Listening {
   }
 }
 
-// A radio whose schedules are quick to sweep.
+// A radio whose schedules are quick to sweep, and whose lengths are still in range if doubled.
 pub data SmallRadio {
   budget: Budget where it >= 3,
   beacon_length: Int where 1 <= it <= 200,
   channels: Int where 1 <= it <= 6,
+  wake: Delay where it <= 50_000,
+  hop: Delay where it <= 50_000,
 }
 
 pub fn SmallRadio.radio(self) -> Radio {
-  Radio { budget: @budget, beacon_length: @beacon_length, channels: @channels, drift: 0 }
+  Radio {
+    budget: @budget,
+    beacon_length: @beacon_length,
+    channels: @channels,
+    drift: 0,
+    wake: @wake,
+    hop: @hop,
+  }
 }
 
 // A radio such as hearing aids have.
@@ -62,22 +71,34 @@ pub data HearingAid {
   budget: Budget where 0.1 <= it <= 2,
   beacon_length: Int where 100 <= it <= 1000,
   channels: Int where 1 <= it <= 40,
+  wake: Delay,
+  hop: Delay,
 }
 
 pub fn HearingAid.radio(self) -> Radio {
-  Radio { budget: @budget, beacon_length: @beacon_length, channels: @channels, drift: 0 }
+  Radio {
+    budget: @budget,
+    beacon_length: @beacon_length,
+    channels: @channels,
+    drift: 0,
+    wake: @wake,
+    hop: @hop,
+  }
 }
 
 // The same beacons, in ticks that are `factor` times as short.
 pub fn stretch_sending(take sending: Sending, factor: Int) -> Sending {
   sending.period *= factor
   sending.length *= factor
+  sending.wake *= factor
+  sending.hop *= factor
   for edit beacon in sending.beacons { beacon.start *= factor }
   sending
 }
 
 pub fn stretch_listening(take listening: Listening, factor: Int) -> Listening {
   listening.period *= factor
+  listening.wake *= factor
   for edit window in listening.windows {
     window.start *= factor
     window.length *= factor
