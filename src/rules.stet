@@ -158,6 +158,22 @@ pub spec fn lead_in(sending: Sending, beacon: Beacon) -> Int {
   if beacon.channel == 0 { sending.wake } else { sending.hop }
 }
 
+// The schedule's wakes and hops are as long as the radio's. A hop begins as the beacon before it
+// ends, so it never stands in for a wake.
+pub spec fn has_wakes_and_hops(schedule: Schedule, radio: Radio) -> Bool {
+  Schedule { sending, listening } = schedule
+  sending.wake == radio.wake == listening.wake
+    and sending.hop == radio.hop
+    and hops_follow_beacons(sending)
+}
+
+pub spec fn hops_follow_beacons(sending: Sending) -> Bool {
+  every i, beacon in sending.beacons {
+    beacon.channel == 0
+      or (i > 0 and sending.beacons[i - 1].start + sending.length == beacon.start - sending.hop)
+  }
+}
+
 // The share of the time that's spent on beacons, plus the share that's spent on windows, each with
 // its wake or hop, is at most the budget, which is in hundredths of a percent. Both sides are
 // multiplied by the two periods.

@@ -72,6 +72,18 @@ pub fn Sending.is_orderly(self) -> Bool {
   free_from <= @period
 }
 
+// Whether each hop begins as a beacon ends, so that the radio is awake for it.
+pub fn Sending.has_unbroken_bursts(self) -> Bool {
+  claim result == rules.hops_follow_beacons(self)
+
+  for at, beacon in @beacons {
+    if beacon.starts_burst() { continue }
+    if at == 0 or @beacons[at - 1].start + @length + @hop != beacon.start { return false }
+  }
+
+  true
+}
+
 // Whether the windows, with their wakes, are in order, apart and within their period.
 pub fn Listening.is_orderly(self) -> Bool {
   claim result == rules.windows_are_apart(self)

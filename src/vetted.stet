@@ -9,7 +9,10 @@ import ./sweep { WorstCase }
 
 pub type Rejection =
   | wrong_beacon_length
+  | wrong_wake
+  | wrong_hop
   | no_such_channel
+  | broken_burst
   | unplayable
   | over_budget
   | misses_forever
@@ -25,6 +28,8 @@ pub type Vetted {
   claim rules.is_within_budget(@pair.left, @radio.budget)
   claim rules.is_within_budget(@pair.right, @radio.budget)
   claim rules.does_one_thing_at_a_time(@pair.left) and rules.does_one_thing_at_a_time(@pair.right)
+  claim rules.has_wakes_and_hops(@pair.left, @radio)
+  claim rules.has_wakes_and_hops(@pair.right, @radio)
   claim rules.keeps_to_channels(@pair.left, @radio.channels)
   claim rules.keeps_to_channels(@pair.right, @radio.channels)
   claim @pair.left.sending.length == @radio.beacon_length == @pair.right.sending.length
@@ -92,8 +97,12 @@ pub fn vet(take pair: Pair, radio: Radio) -> Vetted {
 }
 
 fn vet_schedule(schedule: Schedule, radio: Radio) {
-  if schedule.sending.length != radio.beacon_length { fail Rejection.wrong_beacon_length }
+  Schedule { sending, listening } = schedule
+  if sending.length != radio.beacon_length { fail Rejection.wrong_beacon_length }
+  if sending.wake != radio.wake or listening.wake != radio.wake { fail Rejection.wrong_wake }
+  if sending.hop != radio.hop { fail Rejection.wrong_hop }
   if not schedule.keeps_to(radio.channels) { fail Rejection.no_such_channel }
+  if not sending.has_unbroken_bursts() { fail Rejection.broken_burst }
   if not schedule.is_playable() { fail Rejection.unplayable }
   if not schedule.fits(radio.budget) { fail Rejection.over_budget }
 }

@@ -4,6 +4,7 @@ import ./schedule { Window }
 
 const one_channel = Radio { budget: 100, beacon_length: 2, channels: 1, drift: 0 }
 const three_channels = Radio { budget: 50, beacon_length: 2, channels: 3, drift: 0 }
+const sluggish = Radio { ..three_channels, budget: 10, wake: 5, hop: 3 }
 
 fn good_pair(radio: Radio) -> Pair { coprime.recipes(radio)[0].build(radio) }
 
@@ -88,4 +89,31 @@ test "a channel that the radio doesn't have is refused" {
   pair.left.listening.windows.retain(window => window.channel < 2 or kept == 2)
   pair.right.listening.windows.retain(window => window.channel < 2 or kept == 3)
   expect vet(pair, two_channels) fails :no_such_channel
+}
+
+test "a wake or a hop that's cut short is refused" {
+  var pair = good_pair(sluggish)
+  expect vet(pair, sluggish) succeeds
+  edit side = if each(true, false) { pair.left } else { pair.right }
+  if each(true, false) {
+    side.sending.hop -= 1
+    expect vet(pair, sluggish) fails :wrong_hop
+  } else {
+    if each(true, false) { side.sending.wake -= 1 } else { side.listening.wake -= 1 }
+    expect vet(pair, sluggish) fails :wrong_wake
+  }
+}
+
+test "a hop that starts while the radio is asleep is refused" {
+  var pair = good_pair(sluggish)
+  edit side = if each(true, false) { pair.left } else { pair.right }
+  _ = side.sending.beacons.remove(each(0, 1))
+  expect vet(pair, sluggish) fails :broken_burst
+}
+
+test "waking for a window while sending is refused" {
+  var pair = good_pair(sluggish)
+  edit side = if each(true, false) { pair.left } else { pair.right }
+  side.listening.windows[0].start -= 1
+  expect vet(pair, sluggish) fails :unplayable
 }
