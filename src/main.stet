@@ -2,18 +2,21 @@
 import cli
 import io
 import ./planner { Family }
-import ./radio { BeaconLength, ChannelCount, Drift, Radio }
+import ./radio { BeaconLength, ChannelCount, Delay, Drift, Radio }
 import ./replay { Conditions, Loss, TrialCount }
 import ./report { TickRate }
 import ./schedule { Budget }
 
 // Designs beacon and listening schedules with which two mostly sleeping radios find each other, and
 // prints the worst wait over every offset between their clocks. Then replays the best with drift
-// and loss. Only designs that stand the clocks' drift are considered.
+// and loss. Only designs that stand the clocks' drift are considered. A burst is one beacon on each
+// channel. While a radio wakes or hops, it's on, but it sends and hears nothing.
 data Options {
   budget: Budget,  // how much of the time each radio may be on
   beacon: BeaconLength,  // how long a beacon lasts
   channels: ChannelCount = 1,  // how many channels the radios have to meet on
+  wake: Delay = 0,  // how long a radio takes to wake before each burst or window
+  hop: Delay = 0,  // how long a radio takes to change channel within a burst
   family: Family?,  // only consider this kind of design
   tick_rate: TickRate = 1_000_000,  // ticks in a second, for showing waits in seconds
   drift: Drift = 20,  // how far each clock may be fast or slow
@@ -26,6 +29,8 @@ data Options {
 Options is cli.Cli {
   budget as "--budget PERCENT",
   beacon as "--beacon TICKS",
+  wake as "--wake TICKS",
+  hop as "--hop TICKS",
   family as "--family",
   tick_rate as "--tick-rate HZ",
   drift as "--drift PPM",
@@ -37,6 +42,8 @@ spec fn Options.describe(self, radio: Radio) -> Bool {
     and radio.beacon_length == @beacon
     and radio.channels == @channels
     and radio.drift == @drift
+    and radio.wake == @wake
+    and radio.hop == @hop
 }
 
 fn output_for(options: Options) -> Text {
@@ -52,6 +59,8 @@ fn output_for(options: Options) -> Text {
     beacon_length: options.beacon,
     channels: options.channels,
     drift: options.drift,
+    wake: options.wake,
+    hop: options.hop,
   }
 
   plan = planner.plan(radio, options.family)
@@ -80,8 +89,17 @@ fn refuse(family: Family?) -> u8 {
   io.report(3, "rendezvous: no design stands this drift. {remedies} would help.")
 }
 
+// If a number doesn't even fit in an Int, cli says that it's out of range without giving the range.
+fn with_delay_range(take error: cli.Error) -> cli.Error {
+  if error.reason is :invalid and "{error.name}" is "--wake" | "--hop" {
+    cli.invalid("rendezvous", "{error.name}: has to be from 0 to 100,000 ticks")
+  } else {
+    error
+  }
+}
+
 fn main() -> u8 {
-  options = cli.read<Options>("rendezvous") catch e { return cli.report(e) }
+  options = cli.read<Options>("rendezvous") catch e { return cli.report(with_delay_range(e)) }
   output = output_for(options) catch planner.NoDesign(_) { return refuse(options.family) }
   io.with_stdout(add => add(output)) catch e {
     return io.report(1, "rendezvous: output was lost: {e}")

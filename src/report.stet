@@ -3,7 +3,7 @@
 import unicode
 import ./planner { Candidate, Design, Plan }
 import ./replay { Conditions, Summary }
-import ./schedule { Schedule }
+import ./schedule { Beacon, Listening, Schedule, Window }
 import ./vetted { Vetted }
 
 // Ticks in a second.
@@ -101,17 +101,30 @@ pub fn replay_text(summary: Summary, conditions: Conditions, rate: TickRate) -> 
   text
 }
 
-// Lists every beacon and window of both aids. Each starts again after its period.
+// Lists every beacon and window of both aids, each below its wake or hop unless that takes no time.
+// Each starts again after its period.
 pub fn schedules_csv(winner: Vetted) -> Text {
   pair = winner.pair
   var csv = "aid,action,period,start,length,channel\n"
   for (aid, Schedule { sending, listening }) in [("left", pair.left), ("right", pair.right)] {
     for beacon in sending.beacons {
-      csv.add("{aid},send,{sending.period},{beacon.start},{sending.length},{beacon.channel}\n")
+      Beacon { start, channel } = beacon
+      lead_in = sending.lead_in(beacon)
+      if lead_in > 0 {
+        action = if beacon.starts_burst() { "wake" } else { "hop" }
+        csv.add("{aid},{action},{sending.period},{start - lead_in},{lead_in},{channel}\n")
+      }
+
+      csv.add("{aid},send,{sending.period},{start},{sending.length},{channel}\n")
     }
 
-    for window in listening.windows {
-      csv.add("{aid},listen,{listening.period},{window.start},{window.length},{window.channel}\n")
+    Listening { period, windows, wake } = listening
+    for Window { start, length, channel } in windows {
+      if wake > 0 {
+        csv.add("{aid},wake,{period},{start - wake},{wake},{channel}\n")
+      }
+
+      csv.add("{aid},listen,{period},{start},{length},{channel}\n")
     }
   }
 
