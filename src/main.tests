@@ -456,6 +456,44 @@ test "at a high budget, a difference set's slot is a wake and a burst" with scen
   })
 }
 
+test "with a wake and a hop, the report shows where the energy goes" with scenarios {
+  beginning = """
+    Recommended: coprime periods of 16 and 17 slots of 5,581 ticks
+      left   on for 2.000%  3 beacons every 89,296 ticks  3 windows every 1,875,216 ticks
+      right  on for 1.883%  3 beacons every 94,877 ticks  3 windows every 1,992,417 ticks
+
+    Time on:
+      left   sending 0.269%  listening 0.906%  waking 0.512%  hopping 0.314%
+      right  sending 0.253%  listening 0.853%  waking 0.482%  hopping 0.296%
+
+    Worst wait: 10,626,743 ticks (10.627 s)
+
+    """
+  with_tool(() => {
+    expect run_command("--budget 2 --beacon 80 --channels 3 --wake 400 --hop 140").stdout
+      .starts_with(beginning)
+  })
+}
+
+test "either option alone shows the time on, in columns that line up" with scenarios {
+  only_wake = """
+    Time on:
+      left   sending 6.061%  listening 11.213%  waking 12.728%  hopping 0.000%
+      right  sending 4.041%  listening 7.475%   waking 8.485%   hopping 0.000%
+
+    """
+  unused_hop = """
+    Time on:
+      left   sending 11.696%  listening 12.232%  waking 0.000%  hopping 0.000%
+      right  sending 9.357%   listening 9.786%   waking 0.000%  hopping 0.000%
+
+    """
+  with_tool(() => {
+    expect run_command("--budget 30 --beacon 80 --wake 140").stdout.contains(only_wake)
+    expect run_command("--budget 24 --beacon 80 --hop 140").stdout.contains(unused_hop)
+  })
+}
+
 test "a replay that never ends says so" with scenarios {
   ending = """
     Replay: 3 dropouts, each clock within 0 ppm, 100% of beacons lost

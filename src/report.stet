@@ -38,13 +38,26 @@ fn design_text(design: Design) -> Text {
   }
 }
 
+fn share_text(ticks: Int, cycle: Int) -> Text { "{ratio_text(i128(ticks) * 100, cycle)}%" }
+
 fn schedule_row(side: Str, schedule: Schedule) -> List<Text> {
   Schedule { sending, listening } = schedule
   [
     side,
-    "on for {ratio_text(i128(schedule.awake_ticks()) * 100, schedule.cycle())}%",
+    "on for {share_text(schedule.awake_ticks(), schedule.cycle())}",
     "{sending.beacons.size.with_noun("beacon", "beacons")} every {ticks_text(sending.period)}",
     "{listening.windows.size.with_noun("window", "windows")} every {ticks_text(listening.period)}",
+  ]
+}
+
+fn time_on_row(side: Str, schedule: Schedule) -> List<Text> {
+  ticks = schedule.time_on()
+  [
+    side,
+    "sending {share_text(ticks.sending, schedule.cycle())}",
+    "listening {share_text(ticks.listening, schedule.cycle())}",
+    "waking {share_text(ticks.waking, schedule.cycle())}",
+    "hopping {share_text(ticks.hopping, schedule.cycle())}",
   ]
 }
 
@@ -73,8 +86,13 @@ pub fn plan_text(plan: Plan, rate: TickRate) -> Text {
   var sections: List<Text> = [
     "Recommended: {design_text(plan.design)}\n"
       + indented_table([schedule_row("left", pair.left), schedule_row("right", pair.right)], []),
-    waits_text(plan.winner, rate),
   ]
+  if plan.winner.radio.wake > 0 or plan.winner.radio.hop > 0 {
+    rows = [time_on_row("left", pair.left), time_on_row("right", pair.right)]
+    sections.push("Time on:\n" + indented_table(rows, []))
+  }
+
+  sections.push(waits_text(plan.winner, rate))
   if plan.runner_up is some(other) { sections.push(runner_up_text(other, rate)) }
   sections.join("\n")
 }
