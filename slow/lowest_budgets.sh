@@ -14,3 +14,7 @@ for hundredths in $(seq 1 9); do
 done
 
 expect_plan --budget 0.09 --channels 100
+
+# With long hops, the largest set wins without being asked for.
+"$program" --budget 0.01 --beacon 1 --channels 2 --hop 100000 --drift 0 |
+  grep -qF 'Recommended: a difference set' || { echo "failed with long hops"; exit 1; }

@@ -10,6 +10,12 @@ expect_line() {
 expect_line 'Worst wait: 4,008,003,000,399,999 ticks'
 expect_line '20 gave up'
 
+# The longest wake and hop double that wait.
+"$PROGRAM" --budget 0.01 --beacon 100000 --channels 100 --wake 100000 --hop 100000 \
+  --drift 0 --loss 100 --trials 20 > out
+expect_line 'Worst wait: 8,016,006,000,699,999 ticks'
+expect_line '20 gave up'
+
 # With drift, a span can come close to its limit of 10^16 ticks.
 "$PROGRAM" --budget 0.01 --beacon 89926 --channels 100 --drift 4 --loss 100 --trials 20 > out
 expect_line 'Worst wait: 9,999,9'
@@ -22,11 +28,20 @@ expect_line '20 gave up'
 for budget in 0.01 100; do
   for beacon in 1 100000; do
     for channels in 1 100; do
-      "$PROGRAM" --budget $budget --beacon $beacon --channels $channels --drift 0 --loss 0 > out
-      expect_line '  0 took longer than the worst wait'
+      for delays in '' '--wake 100000' '--wake 100000 --hop 100000'; do
+        "$PROGRAM" --budget $budget --beacon $beacon --channels $channels $delays \
+          --drift 0 --loss 0 > out
+        expect_line '  0 took longer than the worst wait'
+      done
     done
   done
 done
+
+# If a burst is nearly all hops, a difference set wins even at a low budget, and has to be swept.
+# slow/lowest_budgets.sh tries lower ones.
+"$PROGRAM" --budget 0.3 --beacon 1 --channels 100 --hop 100000 --drift 0 --loss 0 > out
+expect_line 'Recommended: a difference set'
+expect_line '  0 took longer than the worst wait'
 
 # This sweeps about 50 million intervals, in many blocks.
 "$PROGRAM" --budget 0.1 --beacon 80 --channels 3 --family difference-set --drift 0 > out

@@ -10,10 +10,13 @@ import re
 import subprocess
 from fractions import Fraction
 
-# A row of the CSV, which is a beacon or a window.
+# A row of the CSV, which is a beacon, a window, a wake or a hop.
 Job = collections.namedtuple("Job", "period start length channel")
 
 TICK_RATE = 32_768
+
+# Each action of the CSV, and what the report calls it.
+ACTIONS = {"send": "sending", "listen": "listening", "wake": "waking", "hop": "hopping"}
 
 
 def run(*arguments):
@@ -21,12 +24,12 @@ def run(*arguments):
     return subprocess.run(command, check=True, capture_output=True, text=True).stdout
 
 
-def jobs(rows, aid, action):
-    return [
-        Job(*(int(row[column]) for column in Job._fields))
-        for row in rows
-        if (row["aid"], row["action"]) == (aid, action)
-    ]
+def job_of(row):
+    return Job(*(int(row[column]) for column in Job._fields))
+
+
+def jobs(rows, aid, *actions):
+    return [job_of(row) for row in rows if row["aid"] == aid and row["action"] in actions]
 
 
 def heard_by_tick(beacons, windows):
@@ -101,12 +104,28 @@ def wait_after(beacons, sender_clock, windows, listener_clock):
             return min(ends)
 
 
-def percent_on(beacons, windows):
-    cycle = windows[0].period
-    assert cycle % beacons[0].period == 0, "the beacons move from one cycle to the next"
+def check_wakes_and_hops(rows, aid, wake, hop):
+    """Puts a wake or a hop above each beacon and window, which has to give the rows as printed."""
+    printed = [(row["action"], job_of(row)) for row in rows if row["aid"] == aid]
+    expected, last_end = [], None
+    for action, job in printed:
+        if action in ["wake", "hop"]:
+            continue
+        lead, length = ("hop", hop) if action == "send" and job.channel > 0 else ("wake", wake)
+        assert lead == "wake" or job.start - hop == last_end, "an aid hops in its sleep"
+        assert job.start >= length, "a wake or a hop begins before its period"
+        if length > 0:
+            expected.append((lead, job._replace(start=job.start - length, length=length)))
+        expected.append((action, job))
+        last_end = job.start + job.length
+    assert printed == expected, "a wake or a hop is missing or misplaced"
+
+
+def percent_on(all_jobs, cycle):
+    assert all(cycle % job.period == 0 for job in all_jobs), "a job moves from cycle to cycle"
     awake = sorted(
         (base + job.start, base + job.start + job.length)
-        for job in beacons + windows
+        for job in all_jobs
         for base in range(0, cycle, job.period)
     )
     for (_, end), (start, _) in zip(awake, awake[1:] + [(cycle, None)]):
@@ -144,9 +163,9 @@ def wait_row(label, wait):
     return f"{label} {wait:,} ticks {rounded_up(Fraction(wait, TICK_RATE))} s"
 
 
-def check(play, family, budget, beacon, channels, drift=0):
+def check(play, family, budget, beacon, channels, drift=0, wake=0, hop=0):
     options = ["--family", family, "--budget", budget, "--beacon", beacon, "--channels", channels]
-    options += ["--drift", drift]
+    options += ["--drift", drift, "--wake", wake, "--hop", hop]
     print(*options)
     rows = list(csv.DictReader(run(*options, "--csv").splitlines()))
     sends = {aid: jobs(rows, aid, "send") for aid in ["left", "right"]}
@@ -162,10 +181,18 @@ def check(play, family, budget, beacon, channels, drift=0):
         for kind in [sends[aid], listens[aid]]:
             assert {job.channel for job in kind} == set(range(channels))
             assert len({job.period for job in kind}) == 1
-        percent = percent_on(sends[aid], listens[aid])
+        check_wakes_and_hops(rows, aid, wake, hop)
+        cycle = listens[aid][0].period
+        percent = percent_on(jobs(rows, aid, *ACTIONS), cycle)
         assert percent <= Fraction(budget), f"{aid} is over its budget"
         counts = f"{repeating('beacon', sends[aid])} {repeating('window', listens[aid])}"
         expect_line(f"{aid} on for {rounded_up(percent)}% {counts}")
+        if wake or hop:
+            shares = (
+                f"{label} {rounded_up(percent_on(jobs(rows, aid, action), cycle))}%"
+                for action, label in ACTIONS.items()
+            )
+            expect_line(" ".join([aid, *shares]))
 
     directions = [(sends["left"], listens["right"]), (sends["right"], listens["left"])]
     to_right, to_left = (worst_wait(play, *direction) for direction in directions)
@@ -201,3 +228,13 @@ for case in itertools.product(["0.1", "0.37", "1", "2"], [128, 625], [1, 3, 37, 
 
 for case in [("0.5", 625, 1), ("1", 376, 3), ("2", 128, 40)]:
     check(heard_by_edge, "difference-set", *case)
+
+for case in itertools.product(["coprime", "difference-set"], [40, 100], [2], [1, 3], [0]):
+    for wake, hop in [(3, 0), (0, 3), (5, 1)]:
+        check(heard_by_tick, *case, wake, hop)
+
+for wake, hop in [(400, 140), (100_000, 1), (1, 100_000)]:
+    for case in itertools.product(["0.1", "2", "100"], [80], [1, 3, 40], [0, 20]):
+        check(heard_by_edge, "coprime", *case, wake, hop)
+    for case in [("1", 376, 3, 20), ("100", 128, 40, 20)]:
+        check(heard_by_edge, "difference-set", *case, wake, hop)
