@@ -1,7 +1,7 @@
 // The spec's rules, in the terms that the claims use. None of this runs, and it calls none of the
 // code that it judges.
 import ./radio { Pair, Radio }
-import ./schedule { Beacon, Budget, Listening, Schedule, Sending, Window, max_ticks }
+import ./schedule { Beacon, Budget, Length, Listening, Schedule, Sending, Window, max_ticks }
 
 pub spec fn starts_at(beacon: Beacon, period: Int, clock: Int) -> Bool {
   (clock - beacon.start) % period == 0
@@ -174,14 +174,20 @@ pub spec fn hops_follow_beacons(sending: Sending) -> Bool {
   }
 }
 
+pub spec fn beacon_ticks(sending: Sending) -> Int {
+  sending.beacons.sum(beacon => lead_in(sending, beacon) + sending.length)
+}
+
+pub spec fn window_ticks(listening: Listening) -> Int {
+  listening.windows.sum(window => listening.wake + window.length)
+}
+
 // The share of the time that's spent on beacons, plus the share that's spent on windows, each with
 // its wake or hop, is at most the budget, which is in hundredths of a percent. Both sides are
 // multiplied by the two periods.
 pub spec fn is_within_budget(schedule: Schedule, budget: Budget) -> Bool {
   Schedule { sending, listening } = schedule
-  sent = sending.beacons.sum(beacon => lead_in(sending, beacon) + sending.length)
-  listened = listening.windows.sum(window => listening.wake + window.length)
-  10_000 * (sent * listening.period + listened * sending.period)
+  10_000 * (beacon_ticks(sending) * listening.period + window_ticks(listening) * sending.period)
     <= budget.units * sending.period * listening.period
 }
 
@@ -225,4 +231,40 @@ pub spec fn does_one_thing_at_a_time(schedule: Schedule) -> Bool {
     and every window in listening.windows {
       is_idle_during(sending, window.start - listening.wake, window.start + window.length)
     }
+}
+
+// The tick is in from..to, or a whole number of periods from one that is.
+pub spec fn is_during(tick: Int, from: Int, to: Int, period: Length) -> Bool {
+  opaque
+  (tick - from).floor_mod(period) < to - from
+}
+
+pub spec fn is_on_for_beacon(sending: Sending, beacon: Beacon, tick: Int) -> Bool {
+  from = beacon.start - lead_in(sending, beacon)
+  is_during(tick, from, beacon.start + sending.length, sending.period)
+}
+
+pub spec fn is_on_for_window(listening: Listening, window: Window, tick: Int) -> Bool {
+  is_during(tick, window.start - listening.wake, window.start + window.length, listening.period)
+}
+
+// Two of the beacons and windows need this tick, for themselves or for their wakes or hops.
+pub spec fn has_two_jobs(schedule: Schedule, tick: Int) -> Bool {
+  Schedule { sending, listening } = schedule
+  (any i, beacon in sending.beacons {
+    is_on_for_beacon(sending, beacon, tick)
+      and ((any other in sending.beacons[..i] { is_on_for_beacon(sending, other, tick) })
+        or any window in listening.windows { is_on_for_window(listening, window, tick) })
+  })
+    or any i, window in listening.windows {
+      is_on_for_window(listening, window, tick)
+        and any other in listening.windows[..i] { is_on_for_window(listening, other, tick) }
+    }
+}
+
+// This is the harm that `does_one_thing_at_a_time` is there to prevent, in any cycle and from each
+// to the next.
+pub spec fn never_has_two_jobs(schedule: Schedule) -> Bool {
+  opaque
+  every tick: Int { not has_two_jobs(schedule, tick) }
 }

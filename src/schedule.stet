@@ -1,4 +1,6 @@
 // What one radio does with its time. All times are whole ticks of that radio's own clock.
+part proofs/schedule
+
 import ./rules
 
 // This leaves room to add a few times together in an Int.
@@ -125,6 +127,7 @@ pub fn Schedule.keeps_to(self, channels: Int) -> Bool {
 // Whether one radio can do all of this, given that it can only do one thing at a time.
 pub fn Schedule.is_playable(self) -> Bool {
   claim if result { rules.does_one_thing_at_a_time(self) }
+  claim if result { rules.never_has_two_jobs(self) } by { jobs_stay_apart(self) }
 
   @cycle() % @sending.period == 0
     and @sending.is_orderly()
@@ -151,6 +154,11 @@ pub fn Schedule.time_on(self) -> TimeOn {
 
 // The ticks for which the radio is on in one cycle of a playable schedule.
 pub fn Schedule.awake_ticks(self) -> Int {
+  claim result
+    == rules.beacon_ticks(@sending) * (@cycle() / @sending.period) + rules.window_ticks(@listening)
+
+  proof lead_ins_add_up(@sending, @sending.beacons)
+  proof wakes_add_up(@listening, @listening.windows)
   TimeOn { sending, listening, waking, hopping } = @time_on()
   sending + listening + waking + hopping
 }

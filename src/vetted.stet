@@ -28,6 +28,7 @@ pub type Vetted {
   claim rules.is_within_budget(@pair.left, @radio.budget)
   claim rules.is_within_budget(@pair.right, @radio.budget)
   claim rules.does_one_thing_at_a_time(@pair.left) and rules.does_one_thing_at_a_time(@pair.right)
+  claim rules.never_has_two_jobs(@pair.left) and rules.never_has_two_jobs(@pair.right)
   claim rules.has_wakes_and_hops(@pair.left, @radio)
   claim rules.has_wakes_and_hops(@pair.right, @radio)
   claim rules.keeps_to_channels(@pair.left, @radio.channels)

@@ -6,13 +6,17 @@ spec fn sends_bursts(sending: Sending, radio: Radio, period: Int) -> Bool {
   sending.period == period
     and sending.length == radio.beacon_length
     and every beacon in sending.beacons {
-      beacon.channel < radio.channels and beacon.start == beacon.channel * radio.beacon_length
+      beacon.channel < radio.channels
+        and beacon.start == radio.wake + radio.place_in_burst(beacon.channel)
     }
 }
 
 spec fn is_in_turn(window: Window, radio: Radio, slots: Int, slot: Int) -> Bool {
   window.start
-      == window.channel * slots * slot + (radio.channels + window.channel) * radio.beacon_length
+      == window.channel * slots * slot
+        + radio.burst_cost()
+        + radio.wake
+        + radio.place_in_burst(window.channel)
     and window.length == slot + radio.beacon_length
 }
 
@@ -53,17 +57,17 @@ proof fn meeting_is_late(recipe: Recipe, radio: Radio, beacon: Beacon, window: W
   spec slots = recipe.bursts_per_window * recipe.right_slots
 
   require recipe.suits(radio), window.channel == beacon.channel < radio.channels
-  require beacon.start == beacon.channel * radio.beacon_length,
+  require beacon.start == radio.wake + radio.place_in_burst(beacon.channel),
     is_in_turn(window, radio, slots, recipe.slot)
   require rules.starts_at(beacon, recipe.left_slots * recipe.slot, time)
   require rules.is_inside(
     window,
     radio.channels * slots * recipe.slot,
     radio.beacon_length,
-    time + radio.channels * radio.beacon_length + 1,
+    time + radio.burst_cost() + 1,
   )
 
-  claim time <= 0 or time >= recipe.left_slots * slots * recipe.slot
+  claim time <= radio.wake or time >= radio.wake + recipe.left_slots * slots * recipe.slot
 
   laps = (time - beacon.start) / (recipe.left_slots * recipe.slot)
   prove time == beacon.start + laps * recipe.left_slots * recipe.slot
@@ -74,7 +78,7 @@ proof fn meeting_is_late(recipe: Recipe, radio: Radio, beacon: Beacon, window: W
   prove if laps == 0 { beacon.channel == 0 }
 }
 
-// At this offset, the beacon at tick 0 starts one tick into a window. A dropout at tick 1 misses
+// At this offset, the first beacon starts one tick into a window. A dropout one tick later misses
 // it.
 proof fn one_wait_is_long(recipe: Recipe, radio: Radio, sending: Sending, listening: Listening) {
   spec slots = recipe.bursts_per_window * recipe.right_slots
@@ -85,8 +89,9 @@ proof fn one_wait_is_long(recipe: Recipe, radio: Radio, sending: Sending, listen
 
   claim not rules.always_hears_within(sending, listening, silence + radio.beacon_length - 2)
 
-  offset = radio.channels * radio.beacon_length + 1
-  prove every time in 1..silence {
+  offset = radio.burst_cost() + 1
+  dropout = radio.wake + 1
+  prove every time in dropout..radio.wake + silence {
     every beacon in sending.beacons {
       every window in listening.windows {
         if window.channel == beacon.channel
@@ -100,7 +105,13 @@ proof fn one_wait_is_long(recipe: Recipe, radio: Radio, sending: Sending, listen
     meeting_is_late(recipe, radio, beacon, window, time)
   }
 
-  prove not rules.hears_within(sending, listening, offset, 1, silence + radio.beacon_length - 2)
+  prove not rules.hears_within(
+    sending,
+    listening,
+    offset,
+    dropout,
+    silence + radio.beacon_length - 2,
+  )
 }
 
 proof fn bursts_are_slotted(
@@ -113,7 +124,7 @@ proof fn bursts_are_slotted(
 ) {
   require slot >= min_slot, sends_bursts(sending, radio, burst_slots * slot)
   require listens_in_turn(listening, radio, window_slots, slot)
-  claim drift.is_slotted(sending, listening, slot, radio.burst_length())
+  claim drift.is_slotted(sending, listening, slot, radio.burst_cost())
 }
 
 proof fn stands_drift(recipe: Recipe, radio: Radio, pair: Pair) {
@@ -137,7 +148,7 @@ proof fn stands_drift(recipe: Recipe, radio: Radio, pair: Pair) {
 
     // Two bursts fit in p - 1 slots, so they add less than a quarter to the span.
     prove 4 * (p - 1) <= p * q * k - 2
-    drift.short_span_stands_drift(pair, radio, p * q * k, slot, radio.burst_length())
+    drift.short_span_stands_drift(pair, radio, p * q * k, slot, radio.burst_cost())
   }
 }
 
@@ -163,7 +174,7 @@ spec fn is_searched(
 }
 
 proof fn rest_are_slower(radio: Radio, left_slots: Int, bursts: Int) {
-  spec spacing = radio.burst_length() * whole_budget / radio.budget.units
+  spec spacing = radio.burst_cost() * whole_budget / radio.budget.units
 
   require left_slots >= 2, bursts >= 1
 

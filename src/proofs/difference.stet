@@ -5,7 +5,8 @@
 part of difference
 
 spec fn is_in_burst(beacon: Beacon, radio: Radio, start: Int) -> Bool {
-  beacon.channel < radio.channels and beacon.start == start + beacon.channel * radio.beacon_length
+  beacon.channel < radio.channels
+    and beacon.start == start + radio.wake + radio.place_in_burst(beacon.channel)
 }
 
 spec fn are_shifted_bursts(
@@ -41,7 +42,9 @@ spec fn opens_at(
   slot: Int,
 ) -> Bool {
   window.start
-      == (window.channel * frame_slots + place) * slot + window.channel * radio.beacon_length
+      == (window.channel * frame_slots + place) * slot
+        + radio.wake
+        + radio.place_in_burst(window.channel)
     and window.length == open_slots * slot + radio.beacon_length
 }
 
@@ -98,16 +101,21 @@ proof fn meets_next_place(
   opened: Int,
   open_slots: Int,
 ) {
-  require slot >= min_slot, slot >= radio.channels * radio.beacon_length, 0 <= shift < frame_slots
+  require slot >= min_slot, slot >= radio.burst_length(), 0 <= shift < frame_slots
   require 0 <= sent < frame_slots - 1, 0 <= opened < frame_slots - 1, 1 <= open_slots <= 2
   require is_in_burst(beacon, radio, (sent + shift) % frame_slots * slot)
   require opens_at(window, radio, opened, open_slots, frame_slots, slot)
   require is_meeting(beacon, window, radio, shift, frame_slots, slot, time)
   claim opened <= sent + 1 < opened + open_slots
-  claim if sent == 0 { time <= shift * slot or time >= (shift + frame_slots) * slot }
+  claim if sent == 0 {
+    not 0 < time - radio.wake - shift * slot < frame_slots * slot
+  }
 
   frames = (time - beacon.start) / (frame_slots * slot) - (sent + shift) / frame_slots
-  prove time == (frames * frame_slots + sent + shift) * slot + beacon.channel * radio.beacon_length
+  prove time
+    == (frames * frame_slots + sent + shift) * slot
+      + radio.wake
+      + radio.place_in_burst(beacon.channel)
   at = (frames - beacon.channel) * frame_slots + sent + 1 - opened
   lands_in_slot(at, slot, radio.channels * frame_slots, open_slots)
   prove if frames == 0 { beacon.channel == 0 }
@@ -123,7 +131,7 @@ proof fn meeting_is_late(
   time: Int,
   set: [Int],
 ) {
-  require slot >= min_slot, slot >= radio.channels * radio.beacon_length, 0 <= shift < frame_slots
+  require slot >= min_slot, slot >= radio.burst_length(), 0 <= shift < frame_slots
   require singer.has_one_pair_of_neighbors(set, frame_slots)
   require any place in set {
     is_in_burst(beacon, radio, (place + shift) % frame_slots * slot)
@@ -131,7 +139,7 @@ proof fn meeting_is_late(
 
   require is_in_set(window, radio, set, frame_slots, slot)
   require is_meeting(beacon, window, radio, shift, frame_slots, slot, time)
-  claim time <= shift * slot or time >= (shift + frame_slots) * slot
+  claim not 0 < time - radio.wake - shift * slot < frame_slots * slot
 
   if set.first_where(place => is_in_burst(beacon, radio, (place + shift) % frame_slots * slot))
       is some(sent) {
@@ -167,7 +175,8 @@ proof fn one_wait_is_long(
       not rules.always_hears_within(sending, listening, too_short)
     }
   } by {
-    prove every time in shift * slot + 1..(shift + frame_slots) * slot {
+    heard = shift * slot + radio.wake
+    prove every time in heard + 1..heard + frame_slots * slot {
       every beacon in sending.beacons {
         every window in listening.windows {
           if is_meeting(beacon, window, radio, shift, frame_slots, slot, time) { false }
@@ -177,13 +186,7 @@ proof fn one_wait_is_long(
       meeting_is_late(beacon, window, radio, shift, frame_slots, slot, time, set)
     }
 
-    prove not rules.hears_within(
-      sending,
-      listening,
-      offset_for(shift, slot),
-      shift * slot + 1,
-      too_short,
-    )
+    prove not rules.hears_within(sending, listening, offset_for(shift, slot), heard + 1, too_short)
   }
 }
 
@@ -234,9 +237,14 @@ spec fn is_searched(found: [Recipe], radio: Radio, too_slow: Int, order: Int) ->
 proof fn rest_are_slower(radio: Radio, order: Order) {
   claim every other: Recipe {
     if other.is_eligible(radio) and other.order >= order {
-      other.between_meetings() >= singer.modulus(order) * radio.burst_length()
+      other.between_meetings() >= singer.modulus(order) * radio.burst_cost()
         and rules.stands_drift(singer.modulus(order), radio.drift)
     }
+  } by {
+    product_grows(order, order, other.order, other.order)
+    prove other.slot >= radio.burst_cost() > 0
+    product_grows(singer.modulus(order), radio.burst_cost(), other.frame_slots(), other.slot)
+    mul_monotonic(singer.modulus(order), other.frame_slots(), radio.drift)
   }
 }
 
