@@ -158,7 +158,6 @@ pub fn Schedule.awake_ticks(self) -> Int {
     == rules.beacon_ticks(@sending) * (@cycle() / @sending.period) + rules.window_ticks(@listening)
 
   proof lead_ins_add_up(@sending, @sending.beacons)
-  proof wakes_add_up(@listening, @listening.windows)
   TimeOn { sending, listening, waking, hopping } = @time_on()
   sending + listening + waking + hopping
 }

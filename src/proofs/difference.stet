@@ -243,8 +243,6 @@ proof fn rest_are_slower(radio: Radio, order: Order) {
   } by {
     product_grows(order, order, other.order, other.order)
     prove other.slot >= radio.burst_cost() > 0
-    product_grows(singer.modulus(order), radio.burst_cost(), other.frame_slots(), other.slot)
-    mul_monotonic(singer.modulus(order), other.frame_slots(), radio.drift)
   }
 }
 
