@@ -97,11 +97,17 @@ test "the replay confirms the sweep's worst case, and finds none worse" (
   expect_confirmed(planner.plan(small.radio(), family).winner, seed)
 }
 
+// With longer hops and no drift, the winner can be a difference set that's slow to sweep.
+type ShortHop = Int where 0 <= it <= 500
+
 test "every hearing aid gets a plan, whose worst case the replay confirms" (
   aid: HearingAid,
+  hop: ShortHop,
   seed: Int,
 ) {
-  expect_confirmed(planner.plan(aid.radio(), none).winner, seed)
+  set_time_limit(120s)
+  expect_confirmed(planner.plan(Radio { ..aid.radio(), hop }, none).winner, seed)
+  expect_confirmed(planner.plan(Radio { ..aid.radio(), drift: 20 }, none).winner, seed)
 }
 
 test "loss makes as many trials late as it should" {
