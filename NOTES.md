@@ -1,7 +1,7 @@
 # Notes
 
 ## Open questions
-- Should a very long sweep be warned of? With `--drift 0`, a low budget and a long `--hop`, a large difference set can win by a fraction of a percent, and its exact wait can take tens of minutes to work out. Today the program works it out without a word. README.md gives the times.
+- Should a very long sweep be warned of? With `--drift 0`, a low budget and a long `--hop`, a large difference set can win by a fraction of a percent, and its exact wait can take up to half an hour to work out. Today the program works it out without a word. README.md gives the times.
 
 ## Rules that must always hold
 They hold for any `--wake` and `--hop`.

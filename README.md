@@ -84,7 +84,7 @@ At 20 ppm, that refuses a budget of 0.01%, some channel counts at budgets up to 
 - **Difference sets** (src/difference.stet). One aid sends and the other listens in the slots of a Singer set, which overlaps any shift of itself.
 - **The sweep** (src/hits.stet, src/sweep.stet). A beacon and a window meet over an interval of offsets. The sweep sorts those intervals and jumps from the end of one to the next, so the number of ticks doesn't matter.
 
-Most runs take well under a second on four cores. Sweeping a difference set takes time in proportion to channels / budget², which shows if you force one at a low budget with `--drift 0`: 0.1% takes 0.5 s with 3 channels and 10 s with 40, and 0.01% takes 24 s with one. At that rate, 0.01% with 100 channels would take the best part of an hour, and gigabytes of memory. **A long `--hop` can bring on the same sweep without `--family`,** since a difference set wins even at low budgets if a burst is many times as long as a wake and a beacon: about 500 times at 0.1%, and 5,000 times at 0.01%. `--family coprime` then answers at once, with a slightly longer wait. Such a sweep is neither refused nor warned of. Even 1 ppm rules out the large sets, and the longest sweep then takes a few seconds.
+Most runs take well under a second on four cores. Sweeping a difference set takes time in proportion to channels / budget², which shows if you force one at a low budget with `--drift 0`: 0.1% takes 0.5 s with 3 channels and 10 s with 40, and 0.01% takes 24 s with one. The largest, 0.01% with 100 channels, takes about half an hour and 3.3 GB of memory. **A long `--hop` can bring on the same sweep without `--family`,** since a difference set wins even at low budgets if a burst is many times as long as a wake and a beacon: about 500 times at 0.1%, and 5,000 times at 0.01%. `--family coprime` then answers at once, with a slightly longer wait. Such a sweep is neither refused nor warned of. Even 1 ppm rules out the large sets, and the longest sweep then takes a few seconds.
 
 ## What's proved
 For every recommendation, with any wake and hop, with no loss or drift, and counting a beacon only if it falls wholly inside a window on its channel (src/rules.stet has the exact terms):
