@@ -1,10 +1,10 @@
 # Notes
 
 ## Open questions
-- Should a very long sweep be warned of? With `--drift 0`, a low budget and a long `--hop`, a large difference set can win by a fraction of a percent, and its exact wait can take up to half an hour to work out. Today the program works it out without a word. README.md gives the times.
+- May a design count on its margin to meet? The ticket asks for "the shortest slot that will do". Today a slot will do only if it's at least 2 ticks longer than the margin, so the margin is always spare. Shorter slots could fit the budget and give a shorter wait, but only by using the margin up. `--budget 5 --beacon 80 --margin 200` gets 212,819 ticks. Slots of 96 ticks would give 189,967, but 544,975 if late timers took the margin. With a margin of 100,000, today's wait can be about five times as long as such a design's.
 
 ## Rules that must always hold
-They hold for any `--wake` and `--hop`.
+They hold for any `--wake`, `--hop` and `--margin`.
 1. Without loss or drift, the aids never wait longer than the printed worst wait, whatever their clocks read when the link drops.
 2. The printed worst wait really happens, for some pair of clock readings. So do each direction's wait and the one-channel wait.
 3. A schedule that can miss forever without loss or drift is never recommended, even if only one channel is clear.
@@ -15,16 +15,18 @@ They hold for any `--wake` and `--hop`.
 8. With all channels clear and no loss, and each clock steadily off by any amount within `--drift`, a recommended pair hear each other within three times the printed worst wait, whatever their clocks read at the dropout.
 9. A design is considered, as the winner or the runner-up, only if its span times `--drift` is at most 400,000 and its span lasts at most 10^16 ticks. The program refuses valid options only when there's none to consider.
 10. Every burst and every window has its whole wake just before it, and each later beacon of a burst has its whole hop. None overlaps anything else that the radio does, even across the end of a cycle.
+11. Every window of a recommended schedule has its whole margin. A difference set's double window is one window, with one margin.
+12. A margin of 0 changes no report, CSV or refusal.
 
 ## Other rules
 - The budget is each radio's own time on. Sending, listening, waking and hopping all cost the same.
 - A radio sends and hears nothing during a wake or a hop. A window has its wake even if it comes straight after a burst, and needs no hop.
 - Channels guard against jamming, so the aids have to meet on every one. The winner is chosen by its wait when all are clear.
 - The two aids may have different schedules.
-- A design's slot is the shortest, of 2 ticks or more, that keeps to the budget and leaves room. A difference set's slot holds a wake and a burst. For coprime periods, the left's period less one slot holds two wakes and two bursts.
+- A design's slot is the shortest that's at least 2 ticks longer than the margin, keeps to the budget and leaves room. A difference set's slot holds a wake, a burst and a margin. For coprime periods, the left's period less one slot holds two wakes, two bursts and a margin.
 - A burst's wake begins at the start of its slot. On channel 0, a window's wake begins as the burst ends for coprime periods, and at the start of its slot for a difference set. On channel c, it's c × (beacon + hop) ticks later.
 - A wait runs from the dropout to the end of the beacon that's heard. A beacon that began before the dropout doesn't count, but a window that opened before it does, and so does a beacon whose wake or hop began before it.
-- Every window is one tick longer than whole-tick offsets need, so that clocks a fraction of a tick apart can't miss forever.
+- Apart from its margin, every window is one tick longer than whole-tick offsets need, so that clocks a fraction of a tick apart can't miss forever.
 - The budget holds over a whole cycle. A shorter stretch, such as one window, can use more.
 - Seconds and the percentage of time that a radio is on are rounded up.
 - A design that can't beat the leader isn't swept, so its wait is shown as "at least".
