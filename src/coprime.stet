@@ -8,7 +8,7 @@
 part proofs/coprime
 
 import ./drift
-import ./radio { Pair, Radio, lands_in_slot, min_slot }
+import ./radio { Pair, Radio, lands_in_slot }
 import ./rules
 import ./schedule { Beacon, Listening, Schedule, Sending, Window, whole_budget }
 
@@ -21,16 +21,17 @@ pub spec fn Recipe.suits(self, radio: Radio) -> Bool {
     and @bursts_per_window > 0
     and @left_slots.gcd(@right_slots) == 1
     and @left_slots.gcd(@bursts_per_window) == 1
-    and @slot >= min_slot
+    and @slot >= radio.min_slot()
     and radio.burst_length() <= @left_slots * @slot
 }
 
-// With this slot, the left aid's windows fit between its bursts, and it keeps to the budget.
+// This slot is longer than a window's margin and spare tick. With it, the left aid's windows fit
+// between its bursts, and it keeps to the budget.
 spec fn Recipe.allows_slot(self, radio: Radio, slot: Int) -> Bool {
   burst = rules.burst_length(radio)
-  window = slot + radio.beacon_length
-  slot >= min_slot
-    and 2 * (radio.wake + burst) <= (@left_slots - 1) * slot
+  window = slot + radio.beacon_length + radio.margin
+  slot >= radio.margin + 2
+    and 2 * (radio.wake + burst) + radio.margin <= (@left_slots - 1) * slot
     and 10_000 * (@bursts_per_window * (radio.wake + burst) + radio.wake + window)
       <= radio.budget.units * @left_slots * @bursts_per_window * slot
 }
@@ -118,7 +119,7 @@ fn recipe_for(radio: Radio, left_slots: Int, bursts_per_window: Int) -> Recipe? 
   affordable = try radio.shortest_slot(left_slots * bursts_per_window, 1, fixed_ticks)
 
   // The last channel's window has to close before the next burst's wake.
-  roomy = (2 * radio.burst_cost()).ceil_div(left_slots - 1)
+  roomy = (2 * radio.burst_cost() + radio.margin).ceil_div(left_slots - 1)
 
   var right_slots = left_slots + 1
   while left_slots.gcd(right_slots) != 1
@@ -136,8 +137,10 @@ fn recipe_for(radio: Radio, left_slots: Int, bursts_per_window: Int) -> Recipe? 
 // If this is false, every recipe with these numbers or larger ones is too slow or can't stand the
 // drift. That ends both of the search's loops soon after the first good recipe, or without one.
 fn is_worth_trying(radio: Radio, left_slots: Int, bursts: Int, too_slow: i128) -> Bool {
-  // The budget keeps bursts at least this far apart, so a wait is more than p * k times this.
-  burst_spacing = radio.burst_cost() * whole_budget / radio.budget.units
+  // The budget and the shortest slot keep bursts at least this far apart, so a wait is more than
+  // p * k times this.
+  burst_spacing =
+    max(radio.burst_cost() * whole_budget / radio.budget.units, left_slots * radio.min_slot())
   radio.least_wait(left_slots * bursts, burst_spacing) < too_slow
     and radio.stands_drift(left_slots * (left_slots + 1) * bursts)
 }

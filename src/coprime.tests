@@ -11,6 +11,21 @@ test "periods of 2 and 3 slots, on one channel" {
   }
 }
 
+test "a margin needs room before the next burst, and a slot that's 2 ticks longer" {
+  radio = Radio { budget: 100, beacon_length: 10, channels: 3, drift: 0, margin: 7 }
+  roomy = recipe_for(radio, 2, 1) else panic("no recipe")
+  expect roomy.slot == 67
+  expect vetted.vet(Recipe { ..roomy, slot: 66 }.build(radio), radio) fails :unplayable
+  expect recipe_for(radio, 20, 1)?.slot == 9
+}
+
+test "with a slot any shorter, the margin would bring the wait below `least_wait`" {
+  radio = Radio { budget: 100, beacon_length: 1, channels: 1, drift: 0, margin: 7 }
+  recipe = Recipe { left_slots: 4, right_slots: 5, bursts_per_window: 3, slot: 8 }
+  expect vetted.vet(recipe.build(radio), radio).worst_wait() < recipe.least_wait(radio)
+  expect_as_designed(Recipe { ..recipe, slot: 9 }, radio)
+}
+
 fn expect_as_designed(recipe: Recipe, radio: Radio) {
   checked = vetted.vet(recipe.build(radio), radio)
   for direction in [checked.left_to_right, checked.right_to_left] {
@@ -50,6 +65,7 @@ test "the search doesn't stop before a better recipe" {
     drift: 0,
     wake: each(0, 400),
     hop: each(0, 140),
+    margin: each(0, 5000),
   }
 
   best = recipes(radio)[0].least_wait(radio)
@@ -98,8 +114,8 @@ test "a span may last 10^16 ticks, and no longer" {
   expect not radio.allows_span(20, 500_000_000_000_001)
 }
 
-// The lengths of a beacon, a wake and a hop don't change which spans fit the budget, and the
-// longest make them last longest.
+// The lengths of a beacon, a wake, a hop and a margin don't change which spans fit the budget, and
+// the longest make them last longest.
 test "at 20 ppm, every budget from 0.1% to 2% has a recipe for 1 to 40 channels" {
   hundredth: schedule.Budget = 0.01
   for hundredths in 10..=200 {
@@ -107,7 +123,9 @@ test "at 20 ppm, every budget from 0.1% to 2% has a recipe for 1 to 40 channels"
       budget = hundredth * hundredths
       radio = Radio { budget, beacon_length: 100_000, channels, drift: 20 }
       expect not recipes(radio).is_empty()
-      expect not recipes(Radio { ..radio, wake: 100_000, hop: 100_000 }).is_empty()
+      for margin in [0, 100_000] {
+        expect not recipes(Radio { ..radio, wake: 100_000, hop: 100_000, margin }).is_empty()
+      }
     }
   }
 }

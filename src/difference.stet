@@ -9,7 +9,7 @@
 part proofs/difference
 
 import ./drift
-import ./radio { Pair, Radio, lands_in_slot, min_slot }
+import ./radio { Pair, Radio, lands_in_slot }
 import ./rules
 import ./schedule { Beacon, Listening, Schedule, Sending, Window }
 import ./singer { Order }
@@ -23,15 +23,17 @@ pub fn Recipe.frame_slots(self) -> Int { singer.modulus(@order) }
 
 // What `least_wait` takes for granted.
 pub spec fn Recipe.suits(self, radio: Radio) -> Bool {
-  @slot >= min_slot and @slot >= radio.burst_length()
+  @slot >= radio.min_slot() and @slot >= radio.burst_length()
 }
 
-// This slot holds a wake and a burst, and with it each aid keeps to the budget.
+// This slot is longer than a window's margin and spare tick, and holds a wake, a burst and a
+// margin. With it, each aid keeps to the budget.
 spec fn Recipe.allows_slot(self, radio: Radio, slot: Int) -> Bool {
   burst = rules.burst_length(radio)
   wakes = 2 * @order + 1
-  slot >= max(min_slot, radio.wake + burst)
-    and 10_000 * ((@order + 1) * (slot + burst) + @order * radio.beacon_length + wakes * radio.wake)
+  overrun = radio.beacon_length + radio.margin
+  slot >= max(2, radio.wake + burst) + radio.margin
+    and 10_000 * ((@order + 1) * (slot + burst) + @order * overrun + wakes * radio.wake)
       <= radio.budget.units * @frame_slots() * slot
 }
 
@@ -121,6 +123,9 @@ fn shift_clear_of(burst_slots: [Int], window_slots: [Int], frame_slots: Int) -> 
   none
 }
 
+// The last channel's window runs this far into the next slot, and has to close within it.
+fn roomy_slot(radio: Radio) -> Int { radio.burst_cost() + radio.margin }
+
 // Returns none if the order isn't prime, its windows alone would use up the budget, or its frame is
 // too long a span.
 fn recipe_for(radio: Radio, order: Order) -> Recipe? {
@@ -135,7 +140,7 @@ fn recipe_for(radio: Radio, order: Order) -> Recipe? {
   // There are order + 1 bursts in a frame, and one window fewer.
   fixed_ticks = (order + 1) * radio.burst_cost() + order * radio.window_overhead()
   affordable = try radio.shortest_slot(singer.modulus(order), order + 1, fixed_ticks)
-  recipe = Recipe { order, slot: max(affordable, radio.burst_cost()) }
+  recipe = Recipe { order, slot: max(affordable, roomy_slot(radio)) }
   prove every slot: Int { recipe.allows_slot(radio, slot) == (slot >= recipe.slot) }
   proof one_slot_is_eligible(recipe, radio)
   if radio.allows_span(recipe.frame_slots(), recipe.slot) { recipe } else { none }
@@ -150,9 +155,9 @@ pub fn recipes(radio: Radio) -> List<Recipe> {
     }
   }
 
-  // No slot is shorter than a wake and a burst, which ends the search if the drift doesn't.
+  // No slot is shorter than `roomy_slot`, which ends the search if the drift doesn't.
   var found = List<Recipe>(), too_slow = radio.too_long_wait(), order: Order = lowest_order
-  while radio.least_wait(singer.modulus(order), radio.burst_cost()) < too_slow
+  while radio.least_wait(singer.modulus(order), roomy_slot(radio)) < too_slow
       and radio.stands_drift(singer.modulus(order)) {
     invariant is_searched(found, radio, too_slow, order)
 

@@ -47,6 +47,7 @@ test "no order beyond those that are tried is better" {
     drift: 0,
     wake: each(0, 400),
     hop: each(0, 140),
+    margin: each(0, 5000),
   }
 
   best = recipes(radio).first_where(recipe => recipe.order > 2) else panic("no recipe")
@@ -65,9 +66,18 @@ test "a slot that's one tick shorter would exceed the budget" {
     drift: 0,
     wake: each(0, 40),
     hop: each(0, 14),
+    margin: each(0, 32),
   }
 
   best = recipes(radio)[0]
   pair = Recipe { ..best, slot: best.slot - 1 }.build(radio)
   expect vetted.vet(pair, radio) fails :over_budget
+}
+
+test "a slot has to hold a wake, a burst and a margin, and needs no more" {
+  radio = Radio { budget: 100, beacon_length: 10, channels: 3, drift: 0, wake: 5, margin: 7 }
+  recipe = recipe_for(radio, each(3, 5, 7, 11, 13)) else panic("no recipe")
+  expect recipe.slot == 42
+  expect_as_designed(recipe, radio)
+  expect vetted.vet(Recipe { ..recipe, slot: 41 }.build(radio), radio) fails :unplayable
 }

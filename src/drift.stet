@@ -4,32 +4,48 @@
 // and the same beacons are heard throughout a run. If the offset slides by less than a slot in one
 // worst wait, then either it stays in its first run for that long, or it moves to the next run and
 // stays there for that long. So a beacon is heard within about two worst waits.
-import ./radio { Pair, Radio, min_slot }
+import ./radio { Delay, Pair, Radio }
 import ./rules { Clocks, SteadyClock }
 import ./schedule { Beacon, Listening, Sending, Tick, Window, max_ticks }
 
-// The beacon enters and leaves the window at offsets that are a whole number of slots from `base`.
-pub spec fn lines_up(beacon: Beacon, window: Window, length: Int, slot: Int, base: Tick) -> Bool {
-  slot >= min_slot
+// The beacon enters the window, and reaches its margin, at offsets that are a whole number of slots
+// from `base`.
+pub spec fn lines_up(
+  beacon: Beacon,
+  window: Window,
+  length: Int,
+  slot: Int,
+  base: Tick,
+  margin: Delay,
+) -> Bool {
+  slot >= margin + 2
     and (window.start - beacon.start - base) % slot == 0
-    and (window.length - length) % slot == 0
+    and (window.length - margin - length) % slot == 0
 }
 
 // A run of offsets starts at `base`, and at each whole number of slots from it.
-pub spec fn is_slotted(sending: Sending, listening: Listening, slot: Int, base: Tick) -> Bool {
-  slot >= min_slot
+pub spec fn is_slotted(
+  sending: Sending,
+  listening: Listening,
+  slot: Int,
+  base: Tick,
+  margin: Delay,
+) -> Bool {
+  slot >= margin + 2
     and sending.period % slot == 0
     and listening.period % slot == 0
     and every beacon in sending.beacons {
       every window in listening.windows {
-        if window.channel == beacon.channel { lines_up(beacon, window, sending.length, slot, base) }
+        if window.channel == beacon.channel {
+          lines_up(beacon, window, sending.length, slot, base, margin)
+        }
       }
     }
 }
 
-pub spec fn both_are_slotted(pair: Pair, slot: Int, base: Tick) -> Bool {
-  is_slotted(pair.left.sending, pair.right.listening, slot, base)
-    and is_slotted(pair.right.sending, pair.left.listening, slot, base)
+pub spec fn both_are_slotted(pair: Pair, slot: Int, base: Tick, margin: Delay) -> Bool {
+  is_slotted(pair.left.sending, pair.right.listening, slot, base, margin)
+    and is_slotted(pair.right.sending, pair.left.listening, slot, base, margin)
 }
 
 // If true clocks always meet within a wait that's less than a burst above the design's least, then
@@ -59,7 +75,8 @@ spec fn is_in_run(
   listener.at(time + run) <= sender.at(time) <= listener.at(time + run + slot)
 }
 
-// A beacon that's inside a window one tick into a run has room there for the whole run.
+// A beacon that's inside a window a margin and a tick into a run has room there for the whole run,
+// without using the margin.
 proof fn has_room_for_run(
   beacon: Beacon,
   window: Window,
@@ -67,20 +84,21 @@ proof fn has_room_for_run(
   period: Int,
   slot: Int,
   base: Tick,
+  margin: Delay,
   run: Int,
   time: Int,
 ) {
-  spec place = (time + run + 1 - window.start).floor_mod(period)
+  spec place = (time + run + margin + 1 - window.start).floor_mod(period)
 
-  require period > 0, lines_up(beacon, window, sending.length, slot, base)
+  require period > 0, lines_up(beacon, window, sending.length, slot, base, margin)
   require sending.period % slot == 0, period % slot == 0, (run - base) % slot == 0
   require rules.starts_at(beacon, sending.period, time)
-  require rules.is_inside(window, period, sending.length, time + run + 1)
+  require rules.is_inside(window, period, sending.length, time + run + margin + 1)
 
-  claim place >= 1 and place - 1 + slot + sending.length <= window.length
+  claim place > margin and place - 1 + slot + sending.length <= window.length
 
   prove (time + run - window.start) % slot == 0
-  prove (place - 1) % slot == 0
+  prove (place - margin - 1) % slot == 0
 }
 
 proof fn caught_throughout_run(
@@ -90,12 +108,13 @@ proof fn caught_throughout_run(
   listener: SteadyClock,
   slot: Int,
   base: Tick,
+  margin: Delay,
   run: Int,
   time: Int,
 ) {
-  require is_slotted(sending, listening, slot, base), (run - base) % slot == 0
+  require is_slotted(sending, listening, slot, base, margin), (run - base) % slot == 0
   require listener.tick > 0, -max_ticks <= time + run <= 6 * max_ticks
-  require rules.is_heard(sending, listening, run + 1, time)
+  require rules.is_heard(sending, listening, run + margin + 1, time)
   require is_in_run(sender, listener, time, run, slot)
   require is_in_run(sender, listener, time + sending.length, run, slot)
   claim any opens: Int {
@@ -106,15 +125,16 @@ proof fn caught_throughout_run(
     every window in listening.windows {
       if window.channel == beacon.channel
           and rules.starts_at(beacon, sending.period, time)
-          and rules.is_inside(window, listening.period, sending.length, time + run + 1) {
+          and rules.is_inside(window, listening.period, sending.length, time + run + margin + 1) {
         any opens: Int {
           rules.is_caught(sending, sender, listening, listener, time, opens)
         }
       }
     }
   } by {
-    has_room_for_run(beacon, window, sending, listening.period, slot, base, run, time)
-    opened = time + run + 1 - (time + run + 1 - window.start).floor_mod(listening.period)
+    has_room_for_run(beacon, window, sending, listening.period, slot, base, margin, run, time)
+    opened =
+      time + run + margin + 1 - (time + run + margin + 1 - window.start).floor_mod(listening.period)
     prove (opened - window.start) % listening.period == 0
     prove rules.is_caught(sending, sender, listening, listener, time, opened)
   }
@@ -128,11 +148,12 @@ proof fn caught_while_in_run(
   listener: SteadyClock,
   slot: Int,
   base: Tick,
+  margin: Delay,
   run: Int,
   from: Int,
   wait: Int,
 ) {
-  require is_slotted(sending, listening, slot, base), (run - base) % slot == 0
+  require is_slotted(sending, listening, slot, base, margin), (run - base) % slot == 0
   require sender.tick > 0, listener.tick > 0
   require 0 <= wait <= max_ticks,
     0 <= from <= 3 * max_ticks,
@@ -143,14 +164,14 @@ proof fn caught_while_in_run(
   require sender.at(from) >= 0
   claim rules.catches_within(sending, sender, listening, listener, sender.at(from + wait))
 
-  prove rules.hears_within(sending, listening, run + 1, from, wait)
+  prove rules.hears_within(sending, listening, run + margin + 1, from, wait)
   prove every time in from..from + wait - sending.length + 1 {
-    if rules.is_heard(sending, listening, run + 1, time) {
+    if rules.is_heard(sending, listening, run + margin + 1, time) {
       rules.catches_within(sending, sender, listening, listener, sender.at(from + wait))
     }
   } by {
     stays_between(sender, listener, from, time, from + wait, run, slot)
-    caught_throughout_run(sending, sender, listening, listener, slot, base, run, time)
+    caught_throughout_run(sending, sender, listening, listener, slot, base, margin, run, time)
   }
 }
 
@@ -200,12 +221,13 @@ proof fn caught_within_two_waits(
   listener: SteadyClock,
   slot: Int,
   base: Tick,
+  margin: Delay,
   wait: Int,
 ) {
   spec slide = sender.tick - listener.tick
   spec width = slot * listener.tick
 
-  require is_slotted(sending, listening, slot, base),
+  require is_slotted(sending, listening, slot, base, margin),
     rules.always_hears_within(sending, listening, wait)
   require 0 <= wait <= max_ticks, 2 * slot <= max_ticks, 0 < sender.tick <= 2 * listener.tick
   require 0 <= sender.elapsed <= max_ticks * sender.tick,
@@ -228,7 +250,7 @@ proof fn caught_within_two_waits(
   stay = first_stay(place, width, slide, wait)
   from = first + stay.delay
   run = first_run + stay.runs * slot
-  caught_while_in_run(sending, sender, listening, listener, slot, base, run, from, wait)
+  caught_while_in_run(sending, sender, listening, listener, slot, base, margin, run, from, wait)
 }
 
 proof fn rates_are_close(
@@ -261,10 +283,11 @@ proof fn caught_within_three_waits(
   true_tick: Int,
   slot: Int,
   base: Tick,
+  margin: Delay,
   ppm: Int,
   wait: Int,
 ) {
-  require is_slotted(sending, listening, slot, base)
+  require is_slotted(sending, listening, slot, base, margin)
   require rules.always_hears_within(sending, listening, wait)
   require 0 <= ppm <= 100_000, 2 <= wait <= max_ticks, 2 * slot <= max_ticks
   require slides_within_slot(wait + 1, slot, ppm)
@@ -272,11 +295,18 @@ proof fn caught_within_three_waits(
   claim rules.catches_within(sending, sender, listening, listener, 3 * wait * true_tick)
 
   rates_are_close(sender, listener, true_tick, slot, ppm, wait)
-  caught_within_two_waits(sending, sender, listening, listener, slot, base, wait)
+  caught_within_two_waits(sending, sender, listening, listener, slot, base, margin, wait)
 }
 
-proof fn meets_within_three_waits(pair: Pair, slot: Int, base: Tick, ppm: Int, wait: Int) {
-  require both_are_slotted(pair, slot, base), rules.always_meet_within(pair, wait)
+proof fn meets_within_three_waits(
+  pair: Pair,
+  slot: Int,
+  base: Tick,
+  margin: Delay,
+  ppm: Int,
+  wait: Int,
+) {
+  require both_are_slotted(pair, slot, base, margin), rules.always_meet_within(pair, wait)
   require 0 <= ppm <= 100_000, 2 <= wait <= max_ticks, 2 * slot <= max_ticks
   require slides_within_slot(wait + 1, slot, ppm)
   claim rules.meet_despite_drift(pair, ppm, 3 * wait)
@@ -286,10 +316,12 @@ proof fn meets_within_three_waits(pair: Pair, slot: Int, base: Tick, ppm: Int, w
   } by {
     Clocks { left, right, true_tick } = clocks
     caught_within_three_waits(
-      pair.left.sending, left, pair.right.listening, right, true_tick, slot, base, ppm, wait,
+      pair.left.sending, left, pair.right.listening, right, true_tick, slot, base, margin, ppm,
+      wait,
     )
     caught_within_three_waits(
-      pair.right.sending, right, pair.left.listening, left, true_tick, slot, base, ppm, wait,
+      pair.right.sending, right, pair.left.listening, left, true_tick, slot, base, margin, ppm,
+      wait,
     )
   }
 }
@@ -304,7 +336,8 @@ proof fn span_slides_within_slot(span: Int, slot: Int, ppm: Int, ticks: Int) {
 pub proof fn short_span_stands_drift(pair: Pair, radio: Radio, span: Int, slot: Int, base: Tick) {
   spec extra = radio.beacon_length - 1 + radio.burst_length()
 
-  require both_are_slotted(pair, slot, base), rules.is_allowed_span(span, slot, radio.drift)
+  require both_are_slotted(pair, slot, base, radio.margin),
+    rules.is_allowed_span(span, slot, radio.drift)
   require span >= 2, 4 * extra <= (span - 2) * slot
 
   claim at_most_triples_waits(pair, radio, span * slot)
@@ -315,6 +348,6 @@ pub proof fn short_span_stands_drift(pair: Pair, radio: Radio, span: Int, slot: 
     }
   } by {
     span_slides_within_slot(span, slot, radio.drift, wait + 1)
-    meets_within_three_waits(pair, slot, base, radio.drift, wait)
+    meets_within_three_waits(pair, slot, base, radio.margin, radio.drift, wait)
   }
 }

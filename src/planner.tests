@@ -107,6 +107,27 @@ test "so does one with wakes and hops" {
   expect_every_rule_by_tick(radio, each(Family.all))
 }
 
+test "so does one with a margin" {
+  set_time_limit(120s)
+  (wake, hop, margin) = each((0, 0, 1), (0, 0, 3), (1, 1, 2))
+  radio = Radio { budget: 100, beacon_length: 1, channels: each(1, 2), drift: 0, wake, hop, margin }
+  expect_every_rule_by_tick(radio, each(Family.all))
+}
+
+test "the margin is all spare, so the waits are the same with it cut off" (
+  small: SmallRadio,
+  family: Family,
+) {
+  radio = small.radio()
+  winner = plan(radio, family).winner
+  var pair = copy winner.pair
+  for edit window in pair.left.listening.windows { window.length -= radio.margin }
+  for edit window in pair.right.listening.windows { window.length -= radio.margin }
+  cut = vet(pair, Radio { ..radio, margin: 0 })
+  expect cut.worst_wait() == winner.worst_wait()
+  expect cut.one_channel_wait == winner.one_channel_wait
+}
+
 fn in_half_ticks(schedule: Schedule) -> Schedule {
   Schedule {
     sending: samples.stretch_sending(schedule.sending, 2),
@@ -126,12 +147,13 @@ test "clocks that are half a tick apart meet too, in less than a tick more" (
     beacon_length: 2 * radio.beacon_length,
     wake: 2 * radio.wake,
     hop: 2 * radio.hop,
+    margin: 2 * radio.margin,
   }).worst_wait()
 
   expect wait == 2 * winner.worst_wait() + 1
 }
 
-// A higher budget, or a shorter beacon, wake or hop, only makes a design's slot shorter.
+// A higher budget, or a shorter beacon, wake, hop or margin, only makes a design's slot shorter.
 test "with no drift, each family has a design for the slowest radio, on any number of channels" {
   set_time_limit(120s)
   slowest = Radio {
@@ -141,6 +163,7 @@ test "with no drift, each family has a design for the slowest radio, on any numb
     drift: 0,
     wake: 100_000,
     hop: 100_000,
+    margin: 100_000,
   }
 
   for channels in 1..=100 {

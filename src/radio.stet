@@ -2,7 +2,7 @@
 //
 // A design divides time into slots. A burst is one beacon on each channel, with a hop between each
 // and the next, and a window catches its own channel's beacon from any burst that starts within one
-// slot. Each burst and each window comes just after a wake.
+// slot. It then stays open for a margin. Each burst and each window comes just after a wake.
 part proofs/radio
 
 import ./schedule { Beacon, Budget, Length, Listening, Schedule, Sending, Tick, Window }
@@ -11,15 +11,11 @@ import ./schedule { Beacon, Budget, Length, Listening, Schedule, Sending, Tick, 
 pub type BeaconLength = Int where 1 <= it <= 100_000, "has to be from 1 to 100,000 ticks"
 pub type ChannelCount = Int where 1 <= it <= 100, "has to be from 1 to 100"
 
-// How long the radio takes to wake, or to change channel.
+// How long the radio takes to wake or to change channel, or how much later a window closes.
 pub type Delay = Int where 0 <= it <= 100_000, "has to be from 0 to 100,000 ticks"
 
 // How far each clock may be fast or slow.
 pub type Drift = Int where 0 <= it <= 100_000, "has to be from 0 to 100,000 parts per million"
-
-// A window's spare tick would make up a whole slot of one tick, and the designs' arithmetic assumes
-// that it doesn't.
-pub const min_slot = 2
 
 // A design's span is its number of slots between meetings. If that times the drift is within this
 // limit, two clocks slide apart by about four-fifths of a slot at most from one meeting to the
@@ -36,6 +32,7 @@ pub data Radio {
   drift: Drift,
   wake: Delay = 0,
   hop: Delay = 0,
+  margin: Delay = 0,
 }
 
 pub data Pair { left: Schedule, right: Schedule }
@@ -50,7 +47,11 @@ pub fn Radio.burst_length(self) -> Int { @channels * @beacon_length + (@channels
 pub fn Radio.burst_cost(self) -> Int { @wake + @burst_length() }
 
 // The ticks for which the radio is on for a window, beyond its slots.
-pub fn Radio.window_overhead(self) -> Int { @wake + @beacon_length }
+pub fn Radio.window_overhead(self) -> Int { @wake + @beacon_length + @margin }
+
+// With a shorter slot, a window's margin and its spare tick would make up a whole extra one. The
+// worst wait would then rely on them, and could be below the design's `least_wait`.
+pub fn Radio.min_slot(self) -> Int { @margin + 2 }
 
 // Returns the burst whose wake begins at `start`.
 pub fn Radio.burst(self, start: Tick) -> List<Beacon> {
@@ -64,11 +65,15 @@ pub fn Radio.burst(self, start: Tick) -> List<Beacon> {
   })
 }
 
-// Returns the window for bursts whose wakes begin in the `span` ticks from `start`. It's one tick
-// longer than whole-tick offsets need. Real clocks differ by fractions of a tick, and without that
-// tick a beacon could straddle the edge of every window.
+// Returns the window for bursts whose wakes begin in the `span` ticks from `start`. Apart from its
+// margin, it's one tick longer than whole-tick offsets need. Real clocks differ by fractions of a
+// tick, and without that tick a beacon could straddle the edge of every window.
 pub fn Radio.window(self, start: Tick, span: Length, channel: u8) -> Window {
-  Window { start: start + @wake + @place_in_burst(channel), length: span + @beacon_length, channel }
+  Window {
+    start: start + @wake + @place_in_burst(channel),
+    length: span + @beacon_length + @margin,
+    channel,
+  }
 }
 
 pub fn Radio.sending(self, period: Length, take beacons: List<Beacon>) -> Sending {
@@ -85,14 +90,14 @@ pub fn Radio.shortest_slot(self, slots: Int, open_slots: Int, fixed_ticks: Int) 
   claim every slot: Int {
     if fixed_ticks > 0 {
       (result is some(shortest) and shortest <= slot)
-        == (slot >= min_slot
+        == (slot >= @min_slot()
           and 10_000 * (open_slots * slot + fixed_ticks) <= @budget.units * slots * slot)
     }
   }
 
   spare = @budget.units * slots - schedule.whole_budget * open_slots
   if spare <= 0 { return none }
-  max((schedule.whole_budget * fixed_ticks).ceil_div(spare), min_slot)
+  max((schedule.whole_budget * fixed_ticks).ceil_div(spare), @min_slot())
 }
 
 // The least that the worst wait can be, if at some offset one beacon is heard in every `slots`

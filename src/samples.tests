@@ -53,6 +53,7 @@ pub data SmallRadio {
   channels: Int where 1 <= it <= 6,
   wake: Delay where it <= 50_000,
   hop: Delay where it <= 50_000,
+  margin: Delay where it <= 50_000,
 }
 
 pub fn SmallRadio.radio(self) -> Radio {
@@ -63,6 +64,7 @@ pub fn SmallRadio.radio(self) -> Radio {
     drift: 0,
     wake: @wake,
     hop: @hop,
+    margin: @margin,
   }
 }
 
@@ -73,6 +75,7 @@ pub data HearingAid {
   channels: Int where 1 <= it <= 40,
   wake: Delay,
   hop: Delay,
+  margin: Delay,
 }
 
 pub fn HearingAid.radio(self) -> Radio {
@@ -83,6 +86,7 @@ pub fn HearingAid.radio(self) -> Radio {
     drift: 0,
     wake: @wake,
     hop: @hop,
+    margin: @margin,
   }
 }
 

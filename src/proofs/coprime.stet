@@ -17,7 +17,7 @@ spec fn is_in_turn(window: Window, radio: Radio, slots: Int, slot: Int) -> Bool 
         + radio.burst_cost()
         + radio.wake
         + radio.place_in_burst(window.channel)
-    and window.length == slot + radio.beacon_length
+    and window.length == slot + radio.beacon_length + radio.margin
 }
 
 // There's a window every `slots` slots, on each channel in turn.
@@ -64,7 +64,7 @@ proof fn meeting_is_late(recipe: Recipe, radio: Radio, beacon: Beacon, window: W
     window,
     radio.channels * slots * recipe.slot,
     radio.beacon_length,
-    time + radio.burst_cost() + 1,
+    time + radio.burst_cost() + radio.margin + 1,
   )
 
   claim time <= radio.wake or time >= radio.wake + recipe.left_slots * slots * recipe.slot
@@ -72,14 +72,14 @@ proof fn meeting_is_late(recipe: Recipe, radio: Radio, beacon: Beacon, window: W
   laps = (time - beacon.start) / (recipe.left_slots * recipe.slot)
   prove time == beacon.start + laps * recipe.left_slots * recipe.slot
   at = laps * recipe.left_slots - beacon.channel * slots
-  lands_in_slot(at, recipe.slot, radio.channels * slots, 1)
+  lands_in_slot(at, recipe.slot, radio.channels * slots, 1, radio.margin)
   prove at % slots == 0
   meetings_are_apart(recipe.left_slots, recipe.right_slots, recipe.bursts_per_window, laps)
   prove if laps == 0 { beacon.channel == 0 }
 }
 
-// At this offset, the first beacon starts one tick into a window. A dropout one tick later misses
-// it.
+// At this offset, the first beacon starts a margin and a tick into a window. A dropout one tick
+// later misses it.
 proof fn one_wait_is_long(recipe: Recipe, radio: Radio, sending: Sending, listening: Listening) {
   spec slots = recipe.bursts_per_window * recipe.right_slots
   spec silence = recipe.left_slots * slots * recipe.slot
@@ -89,7 +89,7 @@ proof fn one_wait_is_long(recipe: Recipe, radio: Radio, sending: Sending, listen
 
   claim not rules.always_hears_within(sending, listening, silence + radio.beacon_length - 2)
 
-  offset = radio.burst_cost() + 1
+  offset = radio.burst_cost() + radio.margin + 1
   dropout = radio.wake + 1
   prove every time in dropout..radio.wake + silence {
     every beacon in sending.beacons {
@@ -122,9 +122,9 @@ proof fn bursts_are_slotted(
   window_slots: Int,
   slot: Int,
 ) {
-  require slot >= min_slot, sends_bursts(sending, radio, burst_slots * slot)
+  require slot >= radio.min_slot(), sends_bursts(sending, radio, burst_slots * slot)
   require listens_in_turn(listening, radio, window_slots, slot)
-  claim drift.is_slotted(sending, listening, slot, radio.burst_cost())
+  claim drift.is_slotted(sending, listening, slot, radio.burst_cost(), radio.margin)
 }
 
 proof fn stands_drift(recipe: Recipe, radio: Radio, pair: Pair) {
@@ -174,7 +174,8 @@ spec fn is_searched(
 }
 
 proof fn rest_are_slower(radio: Radio, left_slots: Int, bursts: Int) {
-  spec spacing = radio.burst_cost() * whole_budget / radio.budget.units
+  spec spacing =
+    max(radio.burst_cost() * whole_budget / radio.budget.units, left_slots * radio.min_slot())
 
   require left_slots >= 2, bursts >= 1
 

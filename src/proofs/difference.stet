@@ -45,7 +45,7 @@ spec fn opens_at(
       == (window.channel * frame_slots + place) * slot
         + radio.wake
         + radio.place_in_burst(window.channel)
-    and window.length == open_slots * slot + radio.beacon_length
+    and window.length == open_slots * slot + radio.beacon_length + radio.margin
 }
 
 spec fn is_in_set(window: Window, radio: Radio, set: [Int], frame_slots: Int, slot: Int) -> Bool {
@@ -64,8 +64,11 @@ spec fn listens_in(
     and every window in listening.windows { is_in_set(window, radio, set, frame_slots, slot) }
 }
 
-// At this offset, the burst from each place of the set starts one tick into the next place.
-spec fn offset_for(shift: Int, slot: Int) -> Int { (1 - shift) * slot + 1 }
+// At this offset, the burst from each place of the set starts a margin and a tick into the next
+// place.
+spec fn offset_for(radio: Radio, shift: Int, slot: Int) -> Int {
+  (1 - shift) * slot + radio.margin + 1
+}
 
 spec fn is_meeting(
   beacon: Beacon,
@@ -84,7 +87,7 @@ spec fn is_meeting(
       window,
       radio.channels * frame_slots * slot,
       radio.beacon_length,
-      time + offset_for(shift, slot),
+      time + offset_for(radio, shift, slot),
     )
 }
 
@@ -101,7 +104,7 @@ proof fn meets_next_place(
   opened: Int,
   open_slots: Int,
 ) {
-  require slot >= min_slot, slot >= radio.burst_length(), 0 <= shift < frame_slots
+  require slot >= radio.min_slot(), slot >= radio.burst_length(), 0 <= shift < frame_slots
   require 0 <= sent < frame_slots - 1, 0 <= opened < frame_slots - 1, 1 <= open_slots <= 2
   require is_in_burst(beacon, radio, (sent + shift) % frame_slots * slot)
   require opens_at(window, radio, opened, open_slots, frame_slots, slot)
@@ -117,7 +120,7 @@ proof fn meets_next_place(
       + radio.wake
       + radio.place_in_burst(beacon.channel)
   at = (frames - beacon.channel) * frame_slots + sent + 1 - opened
-  lands_in_slot(at, slot, radio.channels * frame_slots, open_slots)
+  lands_in_slot(at, slot, radio.channels * frame_slots, open_slots, radio.margin)
   prove if frames == 0 { beacon.channel == 0 }
 }
 
@@ -131,7 +134,7 @@ proof fn meeting_is_late(
   time: Int,
   set: [Int],
 ) {
-  require slot >= min_slot, slot >= radio.burst_length(), 0 <= shift < frame_slots
+  require slot >= radio.min_slot(), slot >= radio.burst_length(), 0 <= shift < frame_slots
   require singer.has_one_pair_of_neighbors(set, frame_slots)
   require any place in set {
     is_in_burst(beacon, radio, (place + shift) % frame_slots * slot)
@@ -186,7 +189,13 @@ proof fn one_wait_is_long(
       meeting_is_late(beacon, window, radio, shift, frame_slots, slot, time, set)
     }
 
-    prove not rules.hears_within(sending, listening, offset_for(shift, slot), heard + 1, too_short)
+    prove not rules.hears_within(
+      sending,
+      listening,
+      offset_for(radio, shift, slot),
+      heard + 1,
+      too_short,
+    )
   }
 }
 
@@ -198,9 +207,9 @@ proof fn set_is_slotted(
   frame_slots: Int,
   slot: Int,
 ) {
-  require slot >= min_slot, sends_in(sending, radio, set, frame_slots, slot)
+  require slot >= radio.min_slot(), sends_in(sending, radio, set, frame_slots, slot)
   require listens_in(listening, radio, set, frame_slots, slot)
-  claim drift.is_slotted(sending, listening, slot, 0)
+  claim drift.is_slotted(sending, listening, slot, 0, radio.margin)
 }
 
 proof fn stands_drift(recipe: Recipe, radio: Radio, set: [Int], mirrored: [Int], pair: Pair) {
@@ -237,12 +246,12 @@ spec fn is_searched(found: [Recipe], radio: Radio, too_slow: Int, order: Int) ->
 proof fn rest_are_slower(radio: Radio, order: Order) {
   claim every other: Recipe {
     if other.is_eligible(radio) and other.order >= order {
-      other.between_meetings() >= singer.modulus(order) * radio.burst_cost()
+      other.between_meetings() >= singer.modulus(order) * roomy_slot(radio)
         and rules.stands_drift(singer.modulus(order), radio.drift)
     }
   } by {
     product_grows(order, order, other.order, other.order)
-    prove other.slot >= radio.burst_cost() > 0
+    prove other.slot >= roomy_slot(radio) > 0
   }
 }
 
