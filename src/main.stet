@@ -10,13 +10,16 @@ import ./schedule { Budget }
 // Designs beacon and listening schedules with which two mostly sleeping radios find each other, and
 // prints the worst wait over every offset between their clocks. Then replays the best with drift
 // and loss. Only designs that stand the clocks' drift are considered. A burst is one beacon on each
-// channel. While a radio wakes or hops, it's on, but it sends and hears nothing.
+// channel. While a radio wakes or hops, it's on, but it sends and hears nothing. A margin keeps
+// each window open longer, for timers that fire early or late. It's ordinary listening, and counts
+// against the budget.
 data Options {
   budget: Budget,  // how much of the time each radio may be on
   beacon: BeaconLength,  // how long a beacon lasts
   channels: ChannelCount = 1,  // how many channels the radios have to meet on
   wake: Delay = 0,  // how long a radio takes to wake before each burst or window
   hop: Delay = 0,  // how long a radio takes to change channel within a burst
+  margin: Delay = 0,  // how much longer each listening window stays open
   family: Family?,  // only consider this kind of design
   tick_rate: TickRate = 1_000_000,  // ticks in a second, for showing waits in seconds
   drift: Drift = 20,  // how far each clock may be fast or slow
@@ -31,6 +34,7 @@ Options is cli.Cli {
   beacon as "--beacon TICKS",
   wake as "--wake TICKS",
   hop as "--hop TICKS",
+  margin as "--margin TICKS",
   family as "--family",
   tick_rate as "--tick-rate HZ",
   drift as "--drift PPM",
@@ -44,6 +48,7 @@ spec fn Options.describe(self, radio: Radio) -> Bool {
     and radio.drift == @drift
     and radio.wake == @wake
     and radio.hop == @hop
+    and radio.margin == @margin
 }
 
 fn output_for(options: Options) -> Text {
@@ -61,6 +66,7 @@ fn output_for(options: Options) -> Text {
     drift: options.drift,
     wake: options.wake,
     hop: options.hop,
+    margin: options.margin,
   }
 
   plan = planner.plan(radio, options.family)
@@ -91,7 +97,7 @@ fn refuse(family: Family?) -> u8 {
 
 // If a number doesn't even fit in an Int, cli says that it's out of range without giving the range.
 fn with_delay_range(take error: cli.Error) -> cli.Error {
-  if error.reason is :invalid and "{error.name}" is "--wake" | "--hop" {
+  if error.reason is :invalid and "{error.name}" is "--wake" | "--hop" | "--margin" {
     cli.invalid("rendezvous", "{error.name}: has to be from 0 to 100,000 ticks")
   } else {
     error
