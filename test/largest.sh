@@ -16,6 +16,12 @@ expect_line '20 gave up'
 expect_line 'Worst wait: 8,016,006,000,699,999 ticks'
 expect_line '20 gave up'
 
+# The longest margin adds a little more.
+"$PROGRAM" --budget 0.01 --beacon 100000 --channels 100 --wake 100000 --hop 100000 \
+  --margin 100000 --drift 0 --loss 100 --trials 20 > out
+expect_line 'Worst wait: 8,019,610,431,483,243 ticks'
+expect_line '20 gave up'
+
 # With drift, a span can come close to its limit of 10^16 ticks.
 "$PROGRAM" --budget 0.01 --beacon 89926 --channels 100 --drift 4 --loss 100 --trials 20 > out
 expect_line 'Worst wait: 9,999,9'
@@ -28,7 +34,7 @@ expect_line '20 gave up'
 for budget in 0.01 100; do
   for beacon in 1 100000; do
     for channels in 1 100; do
-      for delays in '' '--wake 100000' '--wake 100000 --hop 100000'; do
+      for delays in '' '--wake 100000' '--wake 100000 --hop 100000' '--margin 100000'; do
         "$PROGRAM" --budget $budget --beacon $beacon --channels $channels $delays \
           --drift 0 --loss 0 > out
         expect_line '  0 took longer than the worst wait'

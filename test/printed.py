@@ -134,7 +134,7 @@ def percent_on(all_jobs, cycle):
 
 
 def check_named_design(family, headline, sendings):
-    numbers = [int(number.replace(",", "")) for number in re.findall(r"\d[\d,]*", headline)]
+    numbers = numbers_in(headline)
     if family == "coprime":
         assert headline.startswith("Recommended: coprime periods")
         left, right, slot = numbers
@@ -151,6 +151,21 @@ def check_named_design(family, headline, sendings):
         assert distances == list(range(slot, slots * slot, slot)), "it isn't a difference set"
 
 
+def check_windows(family, slot, windows, beacon, channels, wake, hop, margin):
+    """Each window opens at its channel's place in a slot, and has one whole margin."""
+    burst_end = wake + channels * (beacon + hop) - hop if family == "coprime" else 0
+    for channel in range(channels):
+        for at, window in enumerate(job for job in windows if job.channel == channel):
+            place = burst_end + wake + channel * (beacon + hop)
+            assert (window.start - place) % slot == 0, "a window opens in the wrong place"
+            slots = 2 if family == "difference-set" and at == 0 else 1
+            assert window.length == slots * slot + beacon + margin, "a window has the wrong margin"
+
+
+def numbers_in(line):
+    return [int(number.replace(",", "")) for number in re.findall(r"\d[\d,]*", line)]
+
+
 def rounded_up(fraction):
     return "{}.{:03}".format(*divmod(math.ceil(1000 * fraction), 1000))
 
@@ -163,9 +178,9 @@ def wait_row(label, wait):
     return f"{label} {wait:,} ticks {rounded_up(Fraction(wait, TICK_RATE))} s"
 
 
-def check(play, family, budget, beacon, channels, drift=0, wake=0, hop=0):
+def check(play, family, budget, beacon, channels, drift=0, wake=0, hop=0, margin=0):
     options = ["--family", family, "--budget", budget, "--beacon", beacon, "--channels", channels]
-    options += ["--drift", drift, "--wake", wake, "--hop", hop]
+    options += ["--drift", drift, "--wake", wake, "--hop", hop, "--margin", margin]
     print(*options)
     rows = list(csv.DictReader(run(*options, "--csv").splitlines()))
     sends = {aid: jobs(rows, aid, "send") for aid in ["left", "right"]}
@@ -175,13 +190,16 @@ def check(play, family, budget, beacon, channels, drift=0, wake=0, hop=0):
     def expect_line(line):
         assert line.split() in map(str.split, report.splitlines()), f"no '{line}' in:\n{report}"
 
-    check_named_design(family, report.splitlines()[0], [sends["left"], sends["right"]])
+    headline = report.splitlines()[0]
+    slot = numbers_in(headline)[-1]
+    check_named_design(family, headline, [sends["left"], sends["right"]])
     for aid in ["left", "right"]:
         assert {job.length for job in sends[aid]} == {beacon}
         for kind in [sends[aid], listens[aid]]:
             assert {job.channel for job in kind} == set(range(channels))
             assert len({job.period for job in kind}) == 1
         check_wakes_and_hops(rows, aid, wake, hop)
+        check_windows(family, slot, listens[aid], beacon, channels, wake, hop, margin)
         cycle = listens[aid][0].period
         percent = percent_on(jobs(rows, aid, *ACTIONS), cycle)
         assert percent <= Fraction(budget), f"{aid} is over its budget"
@@ -238,3 +256,13 @@ for wake, hop in [(400, 140), (100_000, 1), (1, 100_000)]:
         check(heard_by_edge, "coprime", *case, wake, hop)
     for case in [("1", 376, 3, 20), ("100", 128, 40, 20)]:
         check(heard_by_edge, "difference-set", *case, wake, hop)
+
+for case in itertools.product(["coprime", "difference-set"], [40, 100], [1, 2], [1, 3], [0]):
+    for wake, hop, margin in [(0, 0, 1), (0, 0, 20), (3, 1, 5)]:
+        check(heard_by_tick, *case, wake, hop, margin)
+
+for wake, hop, margin in [(0, 0, 32), (400, 140, 200), (1, 0, 100_000)]:
+    for case in itertools.product(["0.1", "5", "100"], [80], [1, 3, 40], [0, 20]):
+        check(heard_by_edge, "coprime", *case, wake, hop, margin)
+    for case in [("2", 376, 3, 20), ("100", 128, 40, 20)]:
+        check(heard_by_edge, "difference-set", *case, wake, hop, margin)
