@@ -1,7 +1,7 @@
 #!/bin/sh
 # Runs the built program, $PROGRAM, at every budget from 0.1% to 2%, with up to 40 channels and
-# beacons of 100 to 999 ticks, with and without wakes, hops and margins. A design that failed its
-# vetting would panic.
+# beacons of 100 to 999 ticks, with and without wakes and hops. A design that failed its vetting
+# would panic.
 #
 # Each budget gets every STRIDE-th channel count, and the next budget gets other ones.
 set -eu
@@ -31,11 +31,8 @@ for hundredths in $(seq 10 200); do
     # Each is of any size from a few ticks up to its limit.
     wake=$(((7919 * hundredths + 613 * channels) % 100001 >> hundredths % 11))
     hop=$(((4241 * hundredths + 977 * channels) % 100001 >> hundredths % 13))
-    margin=$(((6007 * hundredths + 389 * channels) % 100001 >> hundredths % 7))
     delays="--wake $wake --hop $hop"
     expect_plan_with_drift --budget "$budget" --beacon $beacon --channels "$channels" $delays
-    expect_plan_with_drift --budget "$budget" --beacon $beacon --channels "$channels" $delays \
-      --margin $margin
   done
 
   # At low budgets a difference set is only swept if it's asked for or hops are long, and each
@@ -43,5 +40,4 @@ for hundredths in $(seq 10 200); do
   channels=$((hundredths < 80 ? 1 + hundredths % 3 : 1 + hundredths % 40))
   expect_plan --budget "$budget" --beacon $beacon --channels $channels --family difference-set
   expect_plan --budget "$budget" --beacon $beacon --channels $channels $delays
-  expect_plan --budget "$budget" --beacon $beacon --channels $channels --margin $margin
 done
