@@ -173,6 +173,17 @@ spec fn is_searched(
     }
 }
 
+proof fn bursts_are_spaced(recipe: Recipe, radio: Radio, left_slots: Int) {
+  require recipe.allows_slot(radio, recipe.slot), recipe.bursts_per_window >= 1
+  require 2 <= left_slots <= recipe.left_slots < recipe.right_slots
+  claim recipe.right_slots * recipe.slot >= radio.burst_cost() * whole_budget / radio.budget.units
+  claim recipe.right_slots * recipe.slot >= left_slots * radio.min_slot()
+
+  prove radio.burst_cost() * whole_budget <= radio.budget.units * recipe.left_slots * recipe.slot
+
+  product_grows(left_slots, radio.min_slot(), recipe.right_slots, recipe.slot)
+}
+
 proof fn rest_are_slower(radio: Radio, left_slots: Int, bursts: Int) {
   spec spacing =
     max(radio.burst_cost() * whole_budget / radio.budget.units, left_slots * radio.min_slot())
@@ -186,6 +197,7 @@ proof fn rest_are_slower(radio: Radio, left_slots: Int, bursts: Int) {
       other.between_meetings() >= left_slots * bursts * spacing
     }
   } by {
+    bursts_are_spaced(other, radio, left_slots)
     product_grows(left_slots, bursts, other.left_slots, other.bursts_per_window)
     product_grows(
       left_slots * bursts,
