@@ -8,6 +8,7 @@
 part proofs/coprime
 
 import ./drift
+import ./margin
 import ./radio { Pair, Radio, lands_in_slot }
 import ./rules
 import ./schedule { Beacon, Listening, Schedule, Sending, Window, whole_budget }
@@ -71,6 +72,9 @@ pub fn Recipe.build(self, radio: Radio) -> Pair {
     drift.at_most_triples_waits(result, radio, @between_meetings())
   }
 
+  claim rules.has_margins(result, radio, @slot)
+  claim if @is_eligible(radio) { margin.is_spare(result, radio.margin) }
+
   pair = Pair { left: @schedule(radio, @left_slots), right: @schedule(radio, @right_slots) }
   prove if @suits(radio) {
     not rules.always_meet_within(
@@ -81,7 +85,7 @@ pub fn Recipe.build(self, radio: Radio) -> Pair {
     one_wait_is_long(self, radio, pair.left.sending, pair.right.listening)
   }
 
-  proof stands_drift(self, radio, pair)
+  proof stands_bad_timing(self, radio, pair)
   pair
 }
 

@@ -9,6 +9,7 @@
 part proofs/difference
 
 import ./drift
+import ./margin
 import ./radio { Pair, Radio, lands_in_slot }
 import ./rules
 import ./schedule { Beacon, Listening, Schedule, Sending, Window }
@@ -65,6 +66,9 @@ pub fn Recipe.build(self, radio: Radio) -> Pair {
     drift.at_most_triples_waits(result, radio, @between_meetings())
   }
 
+  claim rules.has_margins(result, radio, @slot)
+  claim if @is_eligible(radio) { margin.is_spare(result, radio.margin) }
+
   // Both have slots 0 and 1. No other two are neighbors, so neither has a frame's last slot, and a
   // window that runs over its slot still ends within its frame.
   set = singer.difference_set(@order)
@@ -72,7 +76,7 @@ pub fn Recipe.build(self, radio: Radio) -> Pair {
   left = @schedule(radio, set, mirrored)
   right = @schedule(radio, mirrored, set)
   proof one_wait_is_long(self, radio, set, left.sending, right.listening)
-  proof stands_drift(self, radio, set, mirrored, Pair { left, right })
+  proof stands_bad_timing(self, radio, set, mirrored, Pair { left, right })
   Pair { left, right }
 }
 

@@ -77,7 +77,7 @@ spec fn is_in_run(
 
 // A beacon that's inside a window a margin and a tick into a run has room there for the whole run,
 // without using the margin.
-proof fn has_room_for_run(
+pub proof fn has_room_for_run(
   beacon: Beacon,
   window: Window,
   sending: Sending,

@@ -5,6 +5,7 @@ part proofs/planner
 import ./coprime
 import ./difference
 import ./drift
+import ./margin
 import ./radio { Pair, Radio }
 import ./rules
 import ./vetted { Vetted, vet }
@@ -65,6 +66,9 @@ fn Design.build(self, radio: Radio) -> Pair {
   claim if @is_eligible(radio) {
     drift.at_most_triples_waits(result, radio, @between_meetings())
   }
+
+  claim rules.has_margins(result, radio, @slot())
+  claim if @is_eligible(radio) { margin.is_spare(result, radio.margin) }
 
   match self {
     :coprime(recipe) => recipe.build(radio)
@@ -130,6 +134,15 @@ pub fn plan(radio: Radio, only: Family?) -> Plan {
     rules.meet_despite_drift(result.winner.pair, radio.drift, 3 * result.winner.worst_wait())
   }
 
+  // Every window has its whole margin, and the worst wait uses up none of it.
+  claim if succeeds {
+    rules.has_margins(result.winner.pair, radio, result.design.slot())
+  }
+
+  claim if succeeds {
+    rules.meet_before_margin(result.winner.pair, radio.margin, result.winner.worst_wait())
+  }
+
   // No design is better, whether it was swept, skipped or never found.
   claim every design: Design {
     if succeeds and design.is_considered(radio, only) {
@@ -150,6 +163,7 @@ pub fn plan(radio: Radio, only: Family?) -> Plan {
   chosen = choose(designs, radio)
   proof unlisted_are_no_quicker(designs, radio, chosen.winner.worst_wait())
   proof winner_stands_drift(chosen.design, radio, chosen.winner.pair, chosen.winner.worst_wait())
+  proof winner_keeps_margin(chosen.design, radio, chosen.winner.pair, chosen.winner.worst_wait())
   chosen
 }
 

@@ -53,6 +53,56 @@ pub spec fn always_meet_within(pair: Pair, wait: Int) -> Bool {
     and always_hears_within(pair.right.sending, pair.left.listening, wait)
 }
 
+// A beacon is heard, and its window stays open for at least `margin` ticks after it ends.
+pub spec fn is_heard_before_margin(
+  sending: Sending,
+  listening: Listening,
+  margin: Int,
+  offset: Int,
+  time: Int,
+) -> Bool {
+  any beacon in sending.beacons {
+    starts_at(beacon, sending.period, time) and any window in listening.windows {
+      window.channel == beacon.channel
+        and is_inside(window, listening.period, sending.length + margin, time + offset)
+    }
+  }
+}
+
+pub spec fn hears_before_margin(
+  sending: Sending,
+  listening: Listening,
+  margin: Int,
+  offset: Int,
+  dropout: Int,
+  wait: Int,
+) -> Bool {
+  any time in dropout..dropout + wait - sending.length + 1 {
+    is_heard_before_margin(sending, listening, margin, offset, time)
+  }
+}
+
+// Each aid would hear the other in time even if every window closed `margin` ticks early.
+pub spec fn meet_before_margin(pair: Pair, margin: Int, wait: Int) -> Bool {
+  opaque
+  Pair { left, right } = pair
+  every offset: Int {
+    every dropout: Int {
+      hears_before_margin(left.sending, right.listening, margin, offset, dropout, wait)
+        and hears_before_margin(right.sending, left.listening, margin, offset, dropout, wait)
+    }
+  }
+}
+
+// Each window lasts for its slot, or a double window's two, and then a beacon and one whole margin.
+pub spec fn has_margins(pair: Pair, radio: Radio, slot: Int) -> Bool {
+  opaque
+  every window in pair.left.listening.windows + pair.right.listening.windows {
+    rest = window.length - radio.beacon_length - radio.margin
+    rest == slot or rest == 2 * slot
+  }
+}
+
 // A clock that keeps a steady rate. Each of its ticks lasts `tick` instants, and it has run for
 // `elapsed` instants at the dropout. An instant can be as short as you like, so this covers any
 // fraction of a ppm in its rate, and of a tick in its reading.

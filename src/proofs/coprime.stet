@@ -127,7 +127,8 @@ proof fn bursts_are_slotted(
   claim drift.is_slotted(sending, listening, slot, radio.burst_cost(), radio.margin)
 }
 
-proof fn stands_drift(recipe: Recipe, radio: Radio, pair: Pair) {
+// It stands the drift and leaves its margin spare, both because it keeps to its slots.
+proof fn stands_bad_timing(recipe: Recipe, radio: Radio, pair: Pair) {
   spec p = recipe.left_slots
   spec q = recipe.right_slots
   spec k = recipe.bursts_per_window
@@ -140,6 +141,7 @@ proof fn stands_drift(recipe: Recipe, radio: Radio, pair: Pair) {
 
   claim if recipe.is_eligible(radio) {
     drift.at_most_triples_waits(pair, radio, recipe.between_meetings())
+      and margin.is_spare(pair, radio.margin)
   } by {
     bursts_are_slotted(radio, pair.left.sending, pair.right.listening, p, k * q, slot)
 
@@ -149,6 +151,7 @@ proof fn stands_drift(recipe: Recipe, radio: Radio, pair: Pair) {
     // Two bursts fit in p - 1 slots, so they add less than a quarter to the span.
     prove 4 * (p - 1) <= p * q * k - 2
     drift.short_span_stands_drift(pair, radio, p * q * k, slot, radio.burst_cost())
+    margin.slots_leave_it_spare(pair, slot, radio.burst_cost(), radio.margin)
   }
 }
 

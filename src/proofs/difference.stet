@@ -212,7 +212,8 @@ proof fn set_is_slotted(
   claim drift.is_slotted(sending, listening, slot, 0, radio.margin)
 }
 
-proof fn stands_drift(recipe: Recipe, radio: Radio, set: [Int], mirrored: [Int], pair: Pair) {
+// It stands the drift and leaves its margin spare, both because it keeps to its slots.
+proof fn stands_bad_timing(recipe: Recipe, radio: Radio, set: [Int], mirrored: [Int], pair: Pair) {
   spec frame_slots = recipe.frame_slots()
   spec slot = recipe.slot
 
@@ -223,10 +224,12 @@ proof fn stands_drift(recipe: Recipe, radio: Radio, set: [Int], mirrored: [Int],
 
   claim if recipe.is_eligible(radio) {
     drift.at_most_triples_waits(pair, radio, recipe.between_meetings())
+      and margin.is_spare(pair, radio.margin)
   } by {
     set_is_slotted(radio, pair.left.sending, pair.right.listening, set, frame_slots, slot)
     set_is_slotted(radio, pair.right.sending, pair.left.listening, mirrored, frame_slots, slot)
     drift.short_span_stands_drift(pair, radio, frame_slots, slot, 0)
+    margin.slots_leave_it_spare(pair, slot, 0, radio.margin)
   }
 }
 

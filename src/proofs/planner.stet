@@ -1,6 +1,13 @@
 // Why a design that isn't swept can't beat the winner.
 part of planner
 
+spec fn Design.slot(self) -> Int {
+  match self {
+    :coprime(recipe) => recipe.slot
+    :difference_set(recipe) => recipe.slot
+  }
+}
+
 spec fn Design.between_meetings(self) -> Int {
   match self {
     :coprime(recipe) => recipe.between_meetings()
@@ -52,4 +59,11 @@ proof fn winner_stands_drift(design: Design, radio: Radio, pair: Pair, wait: Int
     design.between_meetings() + radio.beacon_length - 1,
     min(wait + 1, 2),
   )
+}
+
+proof fn winner_keeps_margin(design: Design, radio: Radio, pair: Pair, wait: Int) {
+  require design.is_eligible(radio), design.build(radio) returns _, design.build(radio) == pair
+  require rules.always_meet_within(pair, wait)
+  claim rules.has_margins(pair, radio, design.slot())
+  claim rules.meet_before_margin(pair, radio.margin, wait)
 }
