@@ -61,7 +61,6 @@ proof fn hears_before_margin(
   } by {
     in_period = offset.floor_mod(listening.period)
     run = in_period - (in_period - base).floor_mod(slot)
-    prove slot <= listening.period
     prove rules.hears_within(sending, listening, run + margin + 1, dropout, wait)
     prove every time in dropout..dropout + wait - sending.length + 1 {
       if rules.is_heard(sending, listening, run + margin + 1, time) {

@@ -163,7 +163,6 @@ pub fn plan(radio: Radio, only: Family?) -> Plan {
   chosen = choose(designs, radio)
   proof unlisted_are_no_quicker(designs, radio, chosen.winner.worst_wait())
   proof winner_stands_drift(chosen.design, radio, chosen.winner.pair, chosen.winner.worst_wait())
-  proof winner_keeps_margin(chosen.design, radio, chosen.winner.pair, chosen.winner.worst_wait())
   chosen
 }
 

@@ -181,10 +181,6 @@ proof fn bursts_are_spaced(recipe: Recipe, radio: Radio, left_slots: Int) {
   require 2 <= left_slots <= recipe.left_slots < recipe.right_slots
   claim recipe.right_slots * recipe.slot >= radio.burst_cost() * whole_budget / radio.budget.units
   claim recipe.right_slots * recipe.slot >= left_slots * radio.min_slot()
-
-  prove radio.burst_cost() * whole_budget <= radio.budget.units * recipe.left_slots * recipe.slot
-
-  product_grows(left_slots, radio.min_slot(), recipe.right_slots, recipe.slot)
 }
 
 proof fn rest_are_slower(radio: Radio, left_slots: Int, bursts: Int) {

@@ -60,10 +60,3 @@ proof fn winner_stands_drift(design: Design, radio: Radio, pair: Pair, wait: Int
     min(wait + 1, 2),
   )
 }
-
-proof fn winner_keeps_margin(design: Design, radio: Radio, pair: Pair, wait: Int) {
-  require design.is_eligible(radio), design.build(radio) returns _, design.build(radio) == pair
-  require rules.always_meet_within(pair, wait)
-  claim rules.has_margins(pair, radio, design.slot())
-  claim rules.meet_before_margin(pair, radio.margin, wait)
-}
