@@ -1,7 +1,7 @@
 # Notes
 
 ## Open questions
-- May a design count on its margin to meet? The ticket asks for "the shortest slot that will do". Today a slot will do only if it's at least 2 ticks longer than the margin, so the margin is always spare. Shorter slots could fit the budget and give a shorter wait, but only by using the margin up. `--budget 5 --beacon 80 --margin 200` gets 212,819 ticks. Slots of 96 ticks would give 189,967, but 544,975 if late timers took the margin. With a margin of 100,000, today's wait can be about five times as long as such a design's.
+- May a design count on its margin to meet? The ticket asks for "the shortest slot that will do". Today a slot will do only if it's at least 2 ticks longer than the margin, so the margin is always spare. Shorter slots could fit the budget and give a shorter wait, but only by using the margin up. `--budget 5 --beacon 80 --margin 200` gets 212,819 ticks. Slots of 96 ticks would give 189,967, but 544,975 if late timers took the margin. The gap grows with the margin: `--budget 2 --beacon 80 --channels 3 --margin 100000` gets 53 s, where such a design would give 12 s, or 134 s without its margin.
 
 ## Rules that must always hold
 They hold for any `--wake`, `--hop` and `--margin`.

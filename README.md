@@ -35,6 +35,7 @@ A wait lasts until each aid has heard the other. Add `--csv` to get the schedule
 | `--channels` | The channels to meet on. Any one of them is enough if the rest are jammed | 1 to 100 | 1 |
 | `--wake` | The ticks that a radio takes to wake, before each burst and each window | 0 to 100,000 | 0 |
 | `--hop` | The ticks that it takes to change channel, between the beacons of a burst | 0 to 100,000 | 0 |
+| `--margin` | The extra ticks for which each window stays open | 0 to 100,000 | 0 |
 | `--family` | Consider only `coprime` or `difference-set` | | both |
 | `--tick-rate` | Ticks in a second, only used to show seconds | 1 or more | 1,000,000 |
 | `--drift` | How far each clock may be off, in ppm. It limits the designs, and is used in the replay | 0 to 100,000 | 20 |
@@ -65,6 +66,23 @@ Worst wait: 10,626,743 ticks (10.627 s)
 
 In the CSV, each `wake` or `hop` row is directly above the beacon or window that it leads to, and has that row's period and channel. Rows of length 0 are left out.
 
+## A margin on each window
+A real timer fires a little early or late. With `--margin`, every window opens at the same place in its slot, and closes that many ticks later. A difference set's double window is one window, with one margin.
+
+The margin is ordinary listening. A beacon can be heard in it, and it counts against the budget, in "on for" and in the "listening" share. In the CSV, it's part of each `listen` row's length. The replay plays the longer windows, with timers that fire on time. The designs are chosen with this cost, so the winner may change:
+
+```
+$ tmp/main --budget 2 --beacon 80 --channels 3 --margin 32
+Recommended: coprime periods of 16 and 17 slots of 1,446 ticks
+  left   on for 2.000%  3 beacons every 23,136 ticks  3 windows every 485,856 ticks
+  right  on for 1.882%  3 beacons every 24,582 ticks  3 windows every 516,222 ticks
+
+Worst wait: 2,753,423 ticks (2.754 s)
+...
+```
+
+**A slot is always at least 2 ticks longer than the margin.** That keeps the whole margin spare, since with a shorter slot the worst wait could rely on it. So a very long margin makes for long slots, and a long wait.
+
 ## Drift
 The printed waits are exact for clocks that don't drift. With all channels clear and no loss, and each clock steadily off by any amount within `--drift`, the aids hear each other within three times the worst wait. **With channels jammed, the promise is only for clocks that don't drift.**
 
@@ -84,15 +102,17 @@ At 20 ppm, that refuses a budget of 0.01%, some channel counts at budgets up to 
 - **Difference sets** (src/difference.stet). One aid sends and the other listens in the slots of a Singer set, which overlaps any shift of itself.
 - **The sweep** (src/hits.stet, src/sweep.stet). A beacon and a window meet over an interval of offsets. The sweep sorts those intervals and jumps from the end of one to the next, so the number of ticks doesn't matter.
 
-Most runs take well under a second on four cores. Sweeping a difference set takes time in proportion to channels / budget², which shows if you force one at a low budget with `--drift 0`: 0.1% takes 0.5 s with 3 channels and 10 s with 40, and 0.01% takes 24 s with one. The largest, 0.01% with 100 channels, takes about half an hour and 3.3 GB of memory. **A long `--hop` can bring on the same sweep without `--family`,** since a difference set wins even at low budgets if a burst is many times as long as a wake and a beacon: about 500 times at 0.1%, and 5,000 times at 0.01%. `--family coprime` then answers at once, with a slightly longer wait. Such a sweep is neither refused nor warned of. Even 1 ppm rules out the large sets, and the longest sweep then takes a few seconds.
+Most runs take well under a second on four cores. Sweeping a difference set takes time in proportion to channels / budget², which shows if you force one at a low budget with `--drift 0`: 0.1% takes 0.5 s with 3 channels and 10 s with 40, and 0.01% takes 24 s with one. The largest, 0.01% with 100 channels, takes about half an hour and 3.3 GB of memory. **A long `--hop` can bring on the same sweep without `--family`,** since a difference set wins even at low budgets if a burst is many times as long as a wake, a beacon and a margin: about 500 times at 0.1%, and 5,000 times at 0.01%. `--family coprime` then answers at once, with a slightly longer wait. Such a sweep is neither refused nor warned of. Even 1 ppm rules out the large sets, and the longest sweep then takes a few seconds.
 
 ## What's proved
-For every recommendation, with any wake and hop, with no loss or drift, and counting a beacon only if it falls wholly inside a window on its channel (src/rules.stet has the exact terms):
+For every recommendation, with any wake, hop and margin, with no loss or drift, and counting a beacon only if it falls wholly inside a window on its channel (src/rules.stet has the exact terms):
 - Whatever the two clocks read at the dropout, each aid hears the other within the worst wait. So it can't miss forever.
 - The worst wait is exact: after the dropout that the report names, they haven't both heard each other one tick sooner. Each direction's wait is exact too.
 - With any one channel clear, they hear each other within the wait that's given for that. It's exact as well: on some channel, after some dropout, one tick less isn't enough.
-- Neither aid exceeds the budget, with every wake and hop counted, or is asked to use a channel that it doesn't have.
+- Neither aid exceeds the budget, with every wake, hop and margin counted, or is asked to use a channel that it doesn't have.
 - Every window, and every beacon on channel 0, has its whole wake just before it. Every other beacon starts a whole hop after the one before it ends.
+- Every window has its whole margin. It lasts for one or two of the design's slots, plus a beacon, plus the margin.
+- The worst wait doesn't rely on the margin. It would hold even if every window closed that much early.
 - Neither aid is asked to do two things at once. No beacon, window, wake or hop overlaps another, even across the end of a cycle.
 - The design is of the family that was asked for, it stands the drift, and its span lasts at most 10^16 ticks.
 - No design that's considered in that family, or in either if none was asked for, has a shorter worst wait. That includes those that are skipped without a sweep and those that the search never reaches, since a design's worst wait is never below what its arithmetic says.
@@ -104,14 +124,15 @@ And of drift:
 - In the replay, no clock is drawn with more error than `--drift`.
 
 ### Where the proofs stop
-- **That a design meets, has room for its wakes and hops, and fits its budget is checked on every run.** Each is checked and swept before it can be recommended, and it's that check and that sweep that are proved to let no bad one through. That its wait is less than a burst (with its hops) above its arithmetic is checked too, and the proofs that nothing is quicker and that drift at most triples the wait rest on that. If a design failed any of these, or a number overflowed, the program would panic.
-- **A better schedule may exist outside the two families.** They have a difference set for each odd prime, and any coprime periods that visit every channel, each with the shortest slot that it allows. Both aids have the same slot, and the same number of bursts for each window. `is_eligible` in each family's file has the exact terms.
-- **They're about the planner's numbers,** and not how the options are read or the text that's printed. The plan that's handed to the report or the CSV is proved to be for the budget, beacon, channels, wake, hop and drift that were read.
+- **That a design meets, has room for its wakes, hops and margins, and fits its budget is checked on every run.** Each is checked and swept before it can be recommended, and it's that check and that sweep that are proved to let no bad one through. That its wait is less than a burst (with its hops) above its arithmetic is checked too, and the proofs that nothing is quicker and that drift at most triples the wait rest on that. If a design failed any of these, or a number overflowed, the program would panic.
+- **A better schedule may exist outside the two families.** They have a difference set for each odd prime, and any coprime periods that visit every channel, each with the shortest slot that it allows, of at least 2 ticks more than the margin. Both aids have the same slot, and the same number of bursts for each window. `is_eligible` in each family's file has the exact terms.
+- **They're about the planner's numbers,** and not how the options are read or the text that's printed. The plan that's handed to the report or the CSV is proved to be for the budget, beacon, channels, wake, hop, margin and drift that were read.
 
 ## What's only tested
-- That every input gets a recommendation with `--drift 0`, and that at 20 ppm every budget from 0.1% to 2% with 1 to 40 channels does, for any wake and hop. Generated radios cover the whole range for coprime periods. With the longest beacon, wake and hop, tests find a design for each of those budgets and channel counts, and one in each family for every channel count at 0.01% with no drift. test/hearing_aids.sh runs each of those budgets at 0 and 20 ppm, with samples of the channel counts, of wakes and hops, and of beacons from 100 to 999 ticks, and forces a difference set at each with no drift. slow/every_hearing_aid.sh, which you run by hand, tries all 40 channel counts at each. slow/lowest_budgets.sh sweeps a difference set at each budget below 0.1%, with two channels, and with 100 at 0.09%.
-- That the schedules are those of the design that's named, and that its set is a perfect difference set.
+- That every input gets a recommendation with `--drift 0`, and that at 20 ppm every budget from 0.1% to 2% with 1 to 40 channels does, for any wake, hop and margin. Generated radios cover the whole range for coprime periods. With the longest beacon, wake, hop and margin, tests find a design for each of those budgets and channel counts, and one in each family for every channel count at 0.01% with no drift. test/hearing_aids.sh runs each of those budgets at 0 and 20 ppm, with samples of the channel counts, of wakes and hops, and of beacons from 100 to 999 ticks, and forces a difference set at each with no drift. test/margins.sh runs each of those budgets with samples of margins too. slow/every_hearing_aid.sh, which you run by hand, tries all 40 channel counts at each. slow/lowest_budgets.sh sweeps a difference set at each budget below 0.1%, with two channels, and with 100 at 0.09%.
+- That the schedules are those of the design that's named, with each window opening at its place in its slot, and that its set is a perfect difference set.
 - That the runner-up is reported and can be built, and that nothing in its family beats the wait that's given for it.
+- That a margin of 0 changes no report, CSV or refusal, and that the one-channel wait doesn't rely on the margin either.
 - That clocks which differ by half a tick wait less than a tick more than the worst wait.
 - The replay's waits, against a model that steps through every tick. Its random draws are counted: each clock's error is spread evenly over both signs, whatever the other's is, and drift and loss make as many dropouts late as they should.
-- Reading the options, printing the report and the CSV, and the message and exit code of a refusal. test/printed.py plays the printed schedules, at budgets from 0.1% to 100%, and checks the report's design, its worst wait, its dropout, each direction's wait, the one-channel wait and the time on, with each of its shares, against them. It also checks each `wake` and `hop` row.
+- Reading the options, printing the report and the CSV, and the message and exit code of a refusal. test/printed.py plays the printed schedules, at budgets from 0.1% to 100%, and checks the report's design, its worst wait, its dropout, each direction's wait, the one-channel wait and the time on, with each of its shares, against them. It also checks each `wake` and `hop` row, and each `listen` row's place and length.
