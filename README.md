@@ -105,28 +105,35 @@ At 20 ppm, that refuses a budget of 0.01%, some channel counts at budgets up to 
 Most runs take well under a second on four cores. Sweeping a difference set takes time in proportion to channels / budget², which shows if you force one at a low budget with `--drift 0`: 0.1% takes 0.5 s with 3 channels and 10 s with 40, and 0.01% takes 24 s with one. The largest, 0.01% with 100 channels, takes about half an hour and 3.3 GB of memory. **A long `--hop` can bring on the same sweep without `--family`,** since a difference set wins even at low budgets if a burst is many times as long as a wake, a beacon and a margin: about 500 times at 0.1%, and 5,000 times at 0.01%. `--family coprime` then answers at once, with a slightly longer wait. Such a sweep is neither refused nor warned of. Even 1 ppm rules out the large sets, and the longest sweep then takes a few seconds.
 
 ## What's proved
-For every recommendation, with any wake, hop and margin, with no loss or drift, and counting a beacon only if it falls wholly inside a window on its channel (src/rules.stet has the exact terms):
-- Whatever the two clocks read at the dropout, each aid hears the other within the worst wait. So it can't miss forever.
-- The worst wait is exact: after the dropout that the report names, they haven't both heard each other one tick sooner. Each direction's wait is exact too.
-- With any one channel clear, they hear each other within the wait that's given for that. It's exact as well: on some channel, after some dropout, one tick less isn't enough.
-- Neither aid exceeds the budget, with every wake, hop and margin counted, or is asked to use a channel that it doesn't have.
-- Every window, and every beacon on channel 0, has its whole wake just before it. Every other beacon starts a whole hop after the one before it ends.
-- Every window has its whole margin. It lasts for one or two of the design's slots, plus a beacon, plus the margin.
-- The worst wait doesn't rely on the margin. It would hold even if every window closed that much early.
-- Neither aid is asked to do two things at once. No beacon, window, wake or hop overlaps another, even across the end of a cycle.
-- The design is of the family that was asked for, it stands the drift, and its span lasts at most 10^16 ticks.
-- No design that's considered in that family, or in either if none was asked for, has a shorter worst wait. That includes those that are skipped without a sweep and those that the search never reaches, since a design's worst wait is never below what its arithmetic says.
-- If there's a runner-up, it's a design that's considered in the other family, and its wait is no shorter than the winner's. That wait is exact, or a true lower bound where the report says "at least".
+These hold for every recommendation, with any wake, hop and margin. A beacon counts only if it falls wholly inside a window on its channel. src/rules.stet has the exact terms.
 
-And of drift:
-- With all channels clear and no loss, and each clock steadily off by any amount within `--drift`, each aid hears the other within three times the worst wait, in true ticks. That holds whatever the clocks read at the dropout, down to any fraction of a tick. src/drift.stet says why.
+**The waits,** if no beacon is lost and every timer fires on time:
+- With all channels clear and no drift, each aid hears the other within the worst wait, whatever whole ticks the two clocks read at the dropout.
+- The worst wait is exact: the dropout that the report names takes that long. Each direction's wait is exact too.
+- The worst wait doesn't rely on the margin. It would hold even if every window closed that much early.
+- With just one channel clear and no drift, they hear each other within the report's one-channel wait, whichever channel it is. On some channel, some dropout takes that long.
+- With all channels clear, and each clock steadily off by any amount within `--drift`, they hear each other within three times the worst wait, as timed by a true clock. That holds whatever the clocks read at the dropout, down to any fraction of a tick. src/drift.stet says why.
+
+**The schedules:**
+- Over its whole cycle, neither aid exceeds the budget, with every wake, hop and margin counted. A shorter stretch can use more.
+- Neither aid is asked to use a channel that it doesn't have, or to do two things at once. No beacon, window, wake or hop overlaps another, even across the end of a cycle.
+- Every window, and every beacon on channel 0, has its whole wake just before it. Every other beacon starts a whole hop after the one before it ends.
+- Every window has its whole margin. The window lasts for one or two of the design's slots, plus a beacon, plus the margin.
+
+**The choice of design:**
+- The winner is of the family that was asked for, it stands the drift, and its span lasts at most 10^16 ticks.
+- No design that's considered has a shorter worst wait. That includes those that are skipped without a sweep, and those that the search never reaches.
+- If there's a runner-up, it's a design that's considered in the other family, and its wait is no shorter than the winner's. That wait is exact, or a true lower bound where the report says "at least".
 - The planner refuses when there's no design to consider, and only then.
-- In the replay, no clock is drawn with more error than `--drift`.
+
+**The replay** draws no clock with more error than the drift that it's given. That it's given `--drift` is only tested.
 
 ### Where the proofs stop
-- **That a design meets, has room for its wakes, hops and margins, and fits its budget is checked on every run.** Each is checked and swept before it can be recommended, and it's that check and that sweep that are proved to let no bad one through. That its wait is less than a burst (with its hops) above its arithmetic is checked too, and the proofs that nothing is quicker and that drift at most triples the wait rest on that. If a design failed any of these, or a number overflowed, the program would panic.
-- **A better schedule may exist outside the two families.** They have a difference set for each odd prime, and any coprime periods that visit every channel, each with the shortest slot that it allows, of at least 2 ticks more than the margin. Both aids have the same slot, and the same number of bursts for each window. `is_eligible` in each family's file has the exact terms.
-- **They're about the planner's numbers,** and not how the options are read or the text that's printed. The plan that's handed to the report or the CSV is proved to be for the budget, beacon, channels, wake, hop, margin and drift that were read.
+- **With jamming and drift together, the aids can miss forever,** even within the default 20 ppm. REVIEWS.md has an example.
+- **Nothing is proved about a window that opens early or late.** Choose a margin that covers both ways together, such as 64 for a timer that may be 32 ticks early or late. The promise under drift is proved only for windows that keep their whole margin.
+- **Some rules are checked on every run.** Before a design can be recommended, the program checks that its aids meet, that it fits the budget, and that it has room for its wakes, hops and margins. That check is proved to let no bad design through. The program also checks that the worst wait is shorter than the span, a beacon and a burst together. The proofs that no design is quicker, and that drift at most triples the wait, rest on that. If a design failed a check, or a number overflowed, the program would panic and recommend nothing.
+- **A better schedule may exist outside the designs that are considered.** Those come from a difference set for each odd prime, and from any coprime periods that visit every channel. Each gets the shortest slot that fits the budget, leaves room, and is at least 2 ticks longer than the margin. Both aids have the same slot, and the same number of bursts for each window. `is_eligible` in each family's file has the exact terms.
+- **The proofs are about the planner's numbers,** and not how the options are read or the text that's printed. The plan that's handed to the report or the CSV is proved to be for the budget, beacon, channels, wake, hop, margin and drift that were read.
 
 ## What's only tested
 - That every input gets a recommendation with `--drift 0`, and that at 20 ppm every budget from 0.1% to 2% with 1 to 40 channels does, for any wake, hop and margin. Generated radios cover the whole range for coprime periods. With the longest beacon, wake, hop and margin, tests find a design for each of those budgets and channel counts, and one in each family for every channel count at 0.01% with no drift. test/hearing_aids.sh runs each of those budgets at 0 and 20 ppm, with samples of the channel counts, of wakes and hops, and of beacons from 100 to 999 ticks, and forces a difference set at each with no drift. test/margins.sh runs each of those budgets with samples of margins too. slow/every_hearing_aid.sh, which you run by hand, tries all 40 channel counts at each. slow/lowest_budgets.sh sweeps a difference set at each budget below 0.1%, with two channels, and with 100 at 0.09%.
