@@ -18,3 +18,22 @@ None of these breaks a stated rule, but each could hurt a user. The worst is fir
 4. **May a slot be shorter than the margin?** This is the open question in NOTES.md, and its first example is right. `--budget 5 --beacon 80 --margin 200` waits 212,819 ticks. Periods of 43 and 44 slots of 96 ticks, with three bursts for each window, would wait 189,967, but 544,975 with the margin cut off.
 5. **A refusal can give advice that can't help.** `--budget 100 --beacon 80 --drift 66667` suggests a higher budget, though no budget stands that drift.
 6. **A replay in which every dropout gives up is slow, and README.md gives no time for it.** `--budget 2 --beacon 80 --channels 3 --trials 10000000` takes 2 s, and 94 s with `--loss 100`. With that loss, a forced difference set at 1% took 9 s for just 100,000 trials.
+
+## 2027-01-08, a second review, of what the first left out (e32fdfa)
+**No bug found.**
+
+### What was tried
+- Large schedules, by a separate sweep of the CSV over every offset: 3,582 from coprime periods, with waits of up to 6.7 × 10^15 ticks, and 192 from difference sets of up to 3,360 places. The report's waits, dropout, shares of time on and seconds were all exact, with tick rates and seeds up to the ends of their ranges. Cutting the margin off changed no wait. For 500 smaller ones, half-tick offsets added just half a tick, even with one channel clear.
+- The long sweeps. Both scripts in slow/ pass, and README.md's times are fair. The largest sweep, with the longest beacon, wake, hop and margin, answered in 34 minutes with 3.3 GB.
+- 5,000 radios against builds from before `--margin` and before `--wake` and `--hop`, and those with `--drift 0` against one from before the drift rule. With the newer options at 0, every report, CSV and refusal was the same. The reports were also the same on fewer cores.
+- The same radios with one option raised by a step. More budget never lengthened the wait, and more beacon, wake, hop, margin or drift never shortened it. More channels often did, as in 2 below.
+- Drift with the margin cut off, which isn't proved. In 500 dropouts for each of 373 radios, none took twice the worst wait.
+- That the printed sets of 111 orders from 3 to 631 are perfect, and what README.md says is refused at 20 ppm, for every channel count at budgets up to 0.15%.
+
+### For the owner to decide
+The first review's six are still open. These four break no stated rule either. The worst is first.
+
+1. **README.md's advice on the margin is too low by half if bursts also start early or late. Should it say 128?** It suggests 64 for a timer that may be 32 ticks off either way, but the first review moved only the windows. `--budget 5 --beacon 80 --margin 64` has a worst wait of 187,959 ticks. With each window and each beacon moved 32 ticks early or late at random, 1% of 50,000 dropouts took longer, and the longest took 874,174 ticks. With `--margin 128`, none was more than 50 ticks over the printed wait.
+2. **One more channel can shorten the wait, or turn a refusal into a plan. Should the refusal or README.md say so?** `--budget 0.05 --beacon 80` is refused with 30 channels, and gets a plan with 31. `--budget 0.1 --beacon 80` waits 15,805 s with 40 channels, and 14,580 s with 41. One more channel helped 537 of the 5,000 radios. Counts with small factors do worst, since they rule out many periods.
+3. **A single window can last for seconds, and the report doesn't show its length. Should it, or should there be a limit?** `--budget 0.1 --beacon 80 --channels 40 --wake 400 --hop 140` says "on for 0.100%", and its CSV has the radio listen for 2.2 s without a break, against 0.07 s with `--drift 0`. That could matter to a small battery.
+4. **The bound of three waits does need steady clocks. Is that enough?** For `--budget 0.1 --beacon 80 --channels 3`, with all channels clear and no loss, draw each clock's error afresh within 20 ppm once a minute. Then 10 of 100,000 dropouts took over three times the worst wait, and the longest took 3.9 times. That's a harsh model of a wandering clock, and every dropout did end.
