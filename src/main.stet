@@ -59,6 +59,14 @@ fn output_for(options: Options) -> Text {
   // A refusal is about that radio too, and the family that the user asked for.
   claim before planner.plan(planned, only) { options.describe(planned) and only == options.family }
 
+  // A report warns of jamming, unless the aids stand it.
+  claim if succeeds {
+    every report.plan_text(shown, _) returned _ {
+      result.contains("  With only one channel clear, drift may keep the aids apart.\n")
+        or shown.winner.stands_jamming(options.drift)
+    }
+  }
+
   radio = Radio {
     budget: options.budget,
     beacon_length: options.beacon,

@@ -193,6 +193,20 @@ pub spec fn meet_on_one_channel(pair: Pair, channel: Int, wait: Int) -> Bool {
     and always_hears_within(on_channel(pair.right.sending, channel), pair.left.listening, wait)
 }
 
+// What's left of both schedules if every other channel is jammed.
+pub spec fn with_only(pair: Pair, channel: Int) -> Pair {
+  Pair {
+    left: Schedule { ..pair.left, sending: on_channel(pair.left.sending, channel) },
+    right: Schedule { ..pair.right, sending: on_channel(pair.right.sending, channel) },
+  }
+}
+
+// Each aid hears the other in time whichever one channel is clear, even if the clocks drift too.
+pub spec fn meet_despite_jamming(pair: Pair, channels: Int, ppm: Int, wait: Int) -> Bool {
+  opaque
+  every channel in 0..channels { meet_despite_drift(with_only(pair, channel), ppm, wait) }
+}
+
 pub spec fn keeps_to_channels(schedule: Schedule, channels: Int) -> Bool {
   (every beacon in schedule.sending.beacons { beacon.channel < channels })
     and every window in schedule.listening.windows { window.channel < channels }

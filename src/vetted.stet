@@ -70,6 +70,11 @@ pub fn Vetted.worst_dropout(self) -> (Int, Int) {
   (left % @pair.left.cycle(), right % @pair.right.cycle())
 }
 
+// With any one channel clear, this much drift at most triples the one-channel wait.
+pub spec fn Vetted.stands_jamming(self, ppm: Int) -> Bool {
+  rules.meet_despite_jamming(@pair, @radio.channels, ppm, 3 * @one_channel_wait)
+}
+
 pub fn vet(take pair: Pair, radio: Radio) -> Vetted {
   claim if succeeds { result.radio == radio and result.pair == old pair }
 
