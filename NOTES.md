@@ -17,6 +17,7 @@ They hold for any `--wake`, `--hop` and `--margin`.
 10. Every burst and every window has its whole wake just before it, and each later beacon of a burst has its whole hop. None overlaps anything else that the radio does, even across the end of a cycle.
 11. Every window of a recommended schedule has its whole margin. A difference set's double window is one window, with one margin.
 12. A margin of 0 changes no report, CSV or refusal.
+13. If a report has no jamming warning, then with any one channel clear, no loss, and each clock steadily off by any amount within `--drift`, the aids hear each other within three times the one-channel wait, whatever their clocks read at the dropout.
 
 ## Other rules
 - The budget is each radio's own time on. Sending, listening, waking and hopping all cost the same.

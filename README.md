@@ -84,7 +84,7 @@ Worst wait: 2,753,423 ticks (2.754 s)
 **A slot is always at least 2 ticks longer than the margin.** That keeps the whole margin spare, since with a shorter slot the worst wait could rely on it. So a very long margin makes for long slots, and a long wait.
 
 ## Drift
-The printed waits are exact for clocks that don't drift. With all channels clear and no loss, and each clock steadily off by any amount within `--drift`, the aids hear each other within three times the worst wait. **With channels jammed, the promise is only for clocks that don't drift.**
+The printed waits are exact for clocks that don't drift. With all channels clear and no loss, and each clock steadily off by any amount within `--drift`, the aids hear each other within three times the worst wait. Jammed channels need steadier clocks, as the next section says.
 
 A design's *span* is its number of slots between meetings. For coprime periods, that's the two periods times the bursts for each window, and for a difference set it's the slots in a frame. A design *stands the drift* if its span times `--drift` is at most 400,000. Only designs that stand the drift, and whose span lasts at most 10^16 ticks, are considered for the winner and the runner-up. This simple rule turns away some designs that would have met.
 
@@ -96,6 +96,21 @@ rendezvous: no design stands this drift. A higher budget or steadier clocks woul
 ```
 
 At 20 ppm, that refuses a budget of 0.01%, some channel counts at budgets up to 0.05%, and `--family difference-set` below 0.72%. No design stands more than 66,666 ppm.
+
+## Jamming and drift together
+With only one channel clear, the aids meet just once in as many spans as there are channels. Drift can then keep them apart for days, or forever, even within the default 20 ppm. So if the winner's span × `--channels` × `--drift` is over 400,000, the report warns of it. The CSV never does.
+
+```
+$ tmp/main --budget 0.1 --beacon 80 --channels 3
+...
+  both, with only one channel clear  3,209,233,249 ticks  3209.234 s
+  With only one channel clear, drift may keep the aids apart.
+...
+```
+
+If a report has no warning, then with any one channel clear, no loss, and each clock steadily off by any amount within `--drift`, the aids hear each other within three times the one-channel wait. The rule is cautious, and warns of some pairs that would have met.
+
+**To stand jamming, plan with the real drift times the channel count,** such as `--drift 60` for 20 ppm on three channels. That gives a pair that stands jamming at the real drift, or a refusal. (A product over 100,000 is refused as a bad option, and no design would stand it.) The report may still have the warning, which is then about the larger drift.
 
 ## How it works
 - **Coprime periods** (src/coprime.stet). The aids send at coprime intervals, so each one's beacons step through the other's period until they land in its window.
@@ -113,6 +128,7 @@ These hold for every recommendation, with any wake, hop and margin. A beacon cou
 - The worst wait doesn't rely on the margin. It would hold even if every window closed that much early.
 - With just one channel clear and no drift, they hear each other within the report's one-channel wait, whichever channel it is. On some channel, some dropout takes that long.
 - With all channels clear, and each clock steadily off by any amount within `--drift`, they hear each other within three times the worst wait, as timed by a true clock. That holds whatever the clocks read at the dropout, down to any fraction of a tick. src/drift.stet says why.
+- If the report's text has no jamming warning, then with those clocks and any one channel clear, they hear each other within three times the one-channel wait. With or without a warning, they do so if each clock is within `--drift` divided by the channel count, rounded down. src/jamming.stet says why.
 
 **The schedules:**
 - Over its whole cycle, neither aid exceeds the budget, with every wake, hop and margin counted. A shorter stretch can use more.
@@ -129,11 +145,11 @@ These hold for every recommendation, with any wake, hop and margin. A beacon cou
 **The replay** draws no clock with more error than the drift that it's given. That it's given `--drift` is only tested.
 
 ### Where the proofs stop
-- **With jamming and drift together, the aids can miss forever,** even within the default 20 ppm. REVIEWS.md has an example.
+- **If the report warns of jamming, the aids may miss forever** with one channel clear and clocks that are within `--drift`.
 - **Nothing is proved about a window that opens early or late.** Choose a margin that covers both ways together, such as 64 for a timer that may be 32 ticks early or late. The promise under drift is proved only for windows that keep their whole margin.
 - **Some rules are checked on every run.** Before a design can be recommended, the program checks that its aids meet, that it fits the budget, and that it has room for its wakes, hops and margins. That check is proved to let no bad design through. The program also checks that the worst wait is shorter than the span, a beacon and a burst together. The proofs that no design is quicker, and that drift at most triples the wait, rest on that. If a design failed a check, or a number overflowed, the program would panic and recommend nothing.
 - **A better schedule may exist outside the designs that are considered.** Those come from a difference set for each odd prime, and from any coprime periods that visit every channel. Each gets the shortest slot that fits the budget, leaves room, and is at least 2 ticks longer than the margin. Both aids have the same slot, and the same number of bursts for each window. `is_eligible` in each family's file has the exact terms.
-- **The proofs are about the planner's numbers,** and not how the options are read or the text that's printed. The plan that's handed to the report or the CSV is proved to be for the budget, beacon, channels, wake, hop, margin and drift that were read.
+- **The proofs are about the planner's numbers,** and not how the options are read or the text that's printed, apart from that warning. The plan that's handed to the report or the CSV is proved to be for the budget, beacon, channels, wake, hop, margin and drift that were read.
 
 ## What's only tested
 - That every input gets a recommendation with `--drift 0`, and that at 20 ppm every budget from 0.1% to 2% with 1 to 40 channels does, for any wake, hop and margin. Generated radios cover the whole range for coprime periods. With the longest beacon, wake, hop and margin, tests find a design for each of those budgets and channel counts, and one in each family for every channel count at 0.01% with no drift. test/hearing_aids.sh runs each of those budgets at 0 and 20 ppm, with samples of the channel counts, of wakes and hops, and of beacons from 100 to 999 ticks, and forces a difference set at each with no drift. test/margins.sh runs each of those budgets with samples of margins too. slow/every_hearing_aid.sh, which you run by hand, tries all 40 channel counts at each. slow/lowest_budgets.sh sweeps a difference set at each budget below 0.1%, with two channels, and with 100 at 0.09%.
@@ -142,4 +158,4 @@ These hold for every recommendation, with any wake, hop and margin. A beacon cou
 - That a margin of 0 changes no report, CSV or refusal, and that the one-channel wait doesn't rely on the margin either.
 - That clocks which differ by half a tick wait less than a tick more than the worst wait.
 - The replay's waits, against a model that steps through every tick. Its random draws are counted: each clock's error is spread evenly over both signs, whatever the other's is, and drift and loss make as many dropouts late as they should.
-- Reading the options, printing the report and the CSV, and the message and exit code of a refusal. test/printed.py plays the printed schedules, at budgets from 0.1% to 100%, and checks the report's design, its worst wait, its dropout, each direction's wait, the one-channel wait and the time on, with each of its shares, against them. It also checks each `wake` and `hop` row, and each `listen` row's place and length.
+- Reading the options, printing the report and the CSV, and the message and exit code of a refusal. test/printed.py plays the printed schedules, at budgets from 0.1% to 100%, and checks the report's design, its worst wait, its dropout, each direction's wait, the one-channel wait and the time on, with each of its shares, against them. It also checks when and where the jamming warning is printed, each `wake` and `hop` row, and each `listen` row's place and length.

@@ -8,6 +8,7 @@
 part proofs/coprime
 
 import ./drift
+import ./jamming
 import ./margin
 import ./radio { Pair, Radio, lands_in_slot }
 import ./rules
@@ -59,7 +60,7 @@ pub spec fn Recipe.stands_for(self, other: Recipe, radio: Radio) -> Bool {
   self == other or @between_meetings() + radio.burst_length() <= other.between_meetings()
 }
 
-fn Recipe.span(self) -> Int { @left_slots * @right_slots * @bursts_per_window }
+pub fn Recipe.span(self) -> Int { @left_slots * @right_slots * @bursts_per_window }
 
 pub fn Recipe.least_wait(self, radio: Radio) -> i128 { radio.least_wait(@span(), @slot) }
 
@@ -70,6 +71,7 @@ pub fn Recipe.build(self, radio: Radio) -> Pair {
 
   claim if @is_eligible(radio) {
     drift.at_most_triples_waits(result, radio, @between_meetings())
+      and jamming.at_most_triples_waits(result, radio.channels, @span())
   }
 
   claim rules.has_margins(result, radio, @slot)

@@ -9,6 +9,7 @@
 part proofs/difference
 
 import ./drift
+import ./jamming
 import ./margin
 import ./radio { Pair, Radio, lands_in_slot }
 import ./rules
@@ -64,6 +65,7 @@ pub fn Recipe.build(self, radio: Radio) -> Pair {
 
   claim if @is_eligible(radio) {
     drift.at_most_triples_waits(result, radio, @between_meetings())
+      and jamming.at_most_triples_waits(result, radio.channels, @frame_slots())
   }
 
   claim rules.has_margins(result, radio, @slot)

@@ -298,7 +298,7 @@ proof fn caught_within_three_waits(
   caught_within_two_waits(sending, sender, listening, listener, slot, base, margin, wait)
 }
 
-proof fn meets_within_three_waits(
+pub proof fn meets_within_three_waits(
   pair: Pair,
   slot: Int,
   base: Tick,
@@ -327,7 +327,7 @@ proof fn meets_within_three_waits(
 }
 
 // The ticks that a wait has beyond its span have to fit in the fifth of a slot that's left over.
-proof fn span_slides_within_slot(span: Int, slot: Int, ppm: Int, ticks: Int) {
+pub proof fn span_slides_within_slot(span: Int, slot: Int, ppm: Int, ticks: Int) {
   require span >= 2, slot >= 0, ppm >= 0, rules.stands_drift(span, ppm)
   require 4 * (ticks - span * slot) <= (span - 2) * slot
   claim slides_within_slot(ticks, slot, ppm)

@@ -62,8 +62,7 @@ fn output_for(options: Options) -> Text {
   // A report warns of jamming, unless the aids stand it.
   claim if succeeds {
     every report.plan_text(shown, _) returned _ {
-      result.contains("  With only one channel clear, drift may keep the aids apart.\n")
-        or shown.winner.stands_jamming(options.drift)
+      result.contains(report.jamming_warning) or shown.winner.stands_jamming(options.drift)
     }
   }
 
@@ -88,9 +87,11 @@ fn output_for(options: Options) -> Text {
   }
 
   summary = replay.replay(plan.winner.pair, plan.winner.worst_wait(), conditions)
-  report.plan_text(plan, options.tick_rate)
+  text = report.plan_text(plan, options.tick_rate)
     + "\n"
     + report.replay_text(summary, conditions, options.tick_rate)
+  prove if plan.needs_jamming_warning() { text.contains(report.jamming_warning) }
+  text
 }
 
 fn refuse(family: Family?) -> u8 {

@@ -184,6 +184,7 @@ test "there's no runner-up if nothing in the other family stands the drift" with
       right hears left                    40,660,273 ticks   40.661 s
       left hears right                    40,660,353 ticks   40.661 s
       both, with only one channel clear  121,980,421 ticks  121.981 s
+      With only one channel clear, drift may keep the aids apart.
 
     Replay: 1,000 dropouts, each clock within 20 ppm, 5% of beacons lost
       median            30,162,581 ticks   30.163 s

@@ -5,8 +5,9 @@ part proofs/planner
 import ./coprime
 import ./difference
 import ./drift
+import ./jamming
 import ./margin
-import ./radio { Pair, Radio }
+import ./radio { Drift, Pair, Radio }
 import ./rules
 import ./vetted { Vetted, vet }
 
@@ -28,6 +29,19 @@ pub fn Design.family(self) -> Family {
     :coprime(_) => :coprime
     :difference_set(_) => :difference_set
   }
+}
+
+fn Design.span(self) -> Int {
+  match self {
+    :coprime(recipe) => recipe.span()
+    :difference_set(recipe) => recipe.frame_slots()
+  }
+}
+
+// The meetings visit each channel in turn, so with only one clear they're that many spans apart.
+pub fn Plan.needs_jamming_warning(self) -> Bool {
+  radio = @winner.radio
+  not radio.stands_drift(@design.span() * radio.channels)
 }
 
 spec fn Design.suits(self, radio: Radio) -> Bool {
@@ -65,6 +79,7 @@ fn Design.least_wait(self, radio: Radio) -> i128 {
 fn Design.build(self, radio: Radio) -> Pair {
   claim if @is_eligible(radio) {
     drift.at_most_triples_waits(result, radio, @between_meetings())
+      and jamming.at_most_triples_waits(result, radio.channels, @span())
   }
 
   claim rules.has_margins(result, radio, @slot())
@@ -134,6 +149,14 @@ pub fn plan(radio: Radio, only: Family?) -> Plan {
     rules.meet_despite_drift(result.winner.pair, radio.drift, 3 * result.winner.worst_wait())
   }
 
+  // Nor can it with only one channel clear, unless that's warned of.
+  claim if succeeds {
+    result.needs_jamming_warning() or result.winner.stands_jamming(radio.drift)
+  }
+
+  // So planning with the real drift times the channels is always enough.
+  claim if succeeds { result.winner.stands_jamming(radio.drift / radio.channels) }
+
   // Every window has its whole margin, and the worst wait uses up none of it.
   claim if succeeds {
     rules.has_margins(result.winner.pair, radio, result.design.slot())
@@ -163,6 +186,8 @@ pub fn plan(radio: Radio, only: Family?) -> Plan {
   chosen = choose(designs, radio)
   proof unlisted_are_no_quicker(designs, radio, chosen.winner.worst_wait())
   proof winner_stands_drift(chosen.design, radio, chosen.winner.pair, chosen.winner.worst_wait())
+  proof winner_stands_jamming(chosen.design, chosen.winner, radio.drift)
+  proof winner_stands_jamming(chosen.design, chosen.winner, radio.drift / radio.channels)
   chosen
 }
 

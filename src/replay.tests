@@ -161,6 +161,15 @@ fn most_drift(design: Design) -> Drift {
   }
 }
 
+fn expect_meetings_with_opposite_errors(edit rng: random.Rng, pair: Pair, ppm: Drift, limit: Tick) {
+  for trial in 0..20 {
+    billionths = if trial % 2 == 0 { 1000 * ppm } else { -1000 * ppm }
+    left = Timer { start: rng.below(pair.left.cycle()), rate: true_rate + billionths }
+    right = Timer { start: rng.below(pair.right.cycle()), rate: true_rate - billionths }
+    expect wait_to_meet(pair, left, right, limit, () => false) is not none
+  }
+}
+
 // As the drift grows, each winner gives way to one with a shorter span, until none is left.
 test "a design wins up to the most drift that it stands, and meets in time at that drift" (
   small: SmallRadio,
@@ -174,19 +183,46 @@ test "a design wins up to the most drift that it stands, and meets in time at th
     expect radio.drift <= most
     expect planner.plan(Radio { ..radio, drift: most }, family).design == chosen.design
 
-    pair = chosen.winner.pair
-    for trial in 0..20 {
-      billionths = if trial % 2 == 0 { 1000 * most } else { -1000 * most }
-      left = Timer { start: rng.below(pair.left.cycle()), rate: true_rate + billionths }
-      right = Timer { start: rng.below(pair.right.cycle()), rate: true_rate - billionths }
-      expect wait_to_meet(pair, left, right, 3 * chosen.winner.worst_wait(), () => false)
-        is not none
-    }
+    limit = 3 * chosen.winner.worst_wait()
+    expect_meetings_with_opposite_errors(edit rng, chosen.winner.pair, most, limit)
 
     radio.drift = most + 1
   }
 
   expect radio.drift > 0
+}
+
+fn with_only(take pair: Pair, channel: Channel) -> Pair {
+  pair.left.listening.windows.retain(window => window.channel == channel)
+  pair.right.listening.windows.retain(window => window.channel == channel)
+  pair
+}
+
+test "a pair that's warned of can take 11 days with one channel clear, in place of an hour" {
+  plan = planner.plan(Radio { budget: 0.1, beacon_length: 80, channels: 3, drift: 20 }, none)
+  left = Timer { start: 0, rate: true_rate + 12_000 }
+  right = Timer { start: 0, rate: true_rate - 11_000 }
+  hour = 3600 * 1_000_000
+  expect plan.needs_jamming_warning() and plan.winner.one_channel_wait < hour
+  expect wait_to_meet(with_only(plan.winner.pair, 0), left, right, 11 * 24 * hour, () => false)
+    is none
+}
+
+test "at the most drift that isn't warned of, the aids meet in time on any one channel" (
+  small: SmallRadio,
+  family: Family,
+  seed: Int,
+) {
+  radio = small.radio()
+  most = most_drift(planner.plan(radio, family).design) / radio.channels
+  plan = planner.plan(Radio { ..radio, drift: most }, family)
+  expect not plan.needs_jamming_warning()
+
+  var rng = random.new(seed)
+  for channel in 0..radio.channels {
+    pair = with_only(plan.winner.pair, u8(channel))
+    expect_meetings_with_opposite_errors(edit rng, pair, most, 3 * plan.winner.one_channel_wait)
+  }
 }
 
 // Returns both clocks for each of 4,000 trials, in cycles of 400 and 1,200 ticks.

@@ -9,6 +9,8 @@ import ./vetted { Vetted }
 // Ticks in a second.
 pub type TickRate = Int where it >= 1
 
+pub const jamming_warning = "  With only one channel clear, drift may keep the aids apart.\n"
+
 // Returns the ratio with three decimal places.
 fn ratio_text(numerator: i128, denominator: Int) -> Text {
   thousandths = (numerator * 1000 + denominator - 1) / denominator
@@ -66,7 +68,10 @@ fn runner_up_text(other: Candidate, rate: TickRate) -> Text {
   "Runner-up: {design_text(other.design)}\n  Its worst wait is {qualifier}{wait_text(Int(other.wait), rate)}.\n"
 }
 
-fn waits_text(winner: Vetted, rate: TickRate) -> Text {
+fn waits_text(plan: Plan, rate: TickRate) -> Text {
+  claim if plan.needs_jamming_warning() { result.contains(jamming_warning) }
+
+  winner = plan.winner
   var rows: List<List<Text>> = [
     wait_row("right hears left", winner.left_to_right.wait, rate),
     wait_row("left hears right", winner.right_to_left.wait, rate),
@@ -76,12 +81,15 @@ fn waits_text(winner: Vetted, rate: TickRate) -> Text {
   }
 
   (left, right) = winner.worst_dropout()
-  "Worst wait: {wait_text(winner.worst_wait(), rate)}\n"
+  text = "Worst wait: {wait_text(winner.worst_wait(), rate)}\n"
     + "  It follows a dropout at tick {left.with_commas()} of the left's cycle and {right.with_commas()} of the right's.\n"
     + indented_table(rows, [:left, :right, :right])
+  if plan.needs_jamming_warning() { text + jamming_warning } else { text }
 }
 
 pub fn plan_text(plan: Plan, rate: TickRate) -> Text {
+  claim if plan.needs_jamming_warning() { result.contains(jamming_warning) }
+
   pair = plan.winner.pair
   var sections: List<Text> = [
     "Recommended: {design_text(plan.design)}\n"
@@ -92,7 +100,7 @@ pub fn plan_text(plan: Plan, rate: TickRate) -> Text {
     sections.push("Time on:\n" + indented_table(rows, []))
   }
 
-  sections.push(waits_text(plan.winner, rate))
+  sections.push(waits_text(plan, rate))
   if plan.runner_up is some(other) { sections.push(runner_up_text(other, rate)) }
   sections.join("\n")
 }

@@ -15,6 +15,8 @@ Job = collections.namedtuple("Job", "period start length channel")
 
 TICK_RATE = 32_768
 
+JAMMING_WARNING = "  With only one channel clear, drift may keep the aids apart."
+
 # Each action of the CSV, and what the report calls it.
 ACTIONS = {"send": "sending", "listen": "listening", "wake": "waking", "hop": "hopping"}
 
@@ -162,6 +164,12 @@ def check_windows(family, slot, windows, beacon, channels, wake, hop, margin):
             assert window.length == slots * slot + beacon + margin, "a window has the wrong margin"
 
 
+def span_of(family, slot, sends, listens, channels):
+    """The slots between meetings. The listener spends an equal part of its cycle on each channel."""
+    on_each_channel = listens["right"][0].period // channels // slot
+    return on_each_channel * (sends["left"][0].period // slot if family == "coprime" else 1)
+
+
 def numbers_in(line):
     return [int(number.replace(",", "")) for number in re.findall(r"\d[\d,]*", line)]
 
@@ -189,6 +197,9 @@ def check(play, family, budget, beacon, channels, drift=0, wake=0, hop=0, margin
 
     def expect_line(line):
         assert line.split() in map(str.split, report.splitlines()), f"no '{line}' in:\n{report}"
+
+    def expect_below(label, line):
+        assert re.search(f"\n  {label} .*\n{re.escape(line)}\n", report), f"no '{line}':\n{report}"
 
     headline = report.splitlines()[0]
     slot = numbers_in(headline)[-1]
@@ -226,6 +237,11 @@ def check(play, family, budget, beacon, channels, drift=0, wake=0, hop=0, margin
             for clear in range(channels)
         )
         expect_line(wait_row("both, with only one channel clear", jammed))
+
+    if span_of(family, slot, sends, listens, channels) * channels * drift > 400_000:
+        expect_below("both, with only one channel clear", JAMMING_WARNING)
+    else:
+        assert JAMMING_WARNING not in report, f"a needless warning in:\n{report}"
 
     dropout = re.search(r"at tick ([\d,]+) of the left's cycle and ([\d,]+) of the right's", report)
     left, right = (int(clock.replace(",", "")) for clock in dropout.groups())

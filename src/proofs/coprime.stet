@@ -141,6 +141,7 @@ proof fn stands_bad_timing(recipe: Recipe, radio: Radio, pair: Pair) {
 
   claim if recipe.is_eligible(radio) {
     drift.at_most_triples_waits(pair, radio, recipe.between_meetings())
+      and jamming.at_most_triples_waits(pair, radio.channels, p * q * k)
       and margin.is_spare(pair, radio.margin)
   } by {
     bursts_are_slotted(radio, pair.left.sending, pair.right.listening, p, k * q, slot)
@@ -151,6 +152,7 @@ proof fn stands_bad_timing(recipe: Recipe, radio: Radio, pair: Pair) {
     // Two bursts fit in p - 1 slots, so they add less than a quarter to the span.
     prove 4 * (p - 1) <= p * q * k - 2
     drift.short_span_stands_drift(pair, radio, p * q * k, slot, radio.burst_cost())
+    jamming.short_repeat_stands_drift(pair, radio, p * q * k, slot, radio.burst_cost())
     margin.slots_leave_it_spare(pair, slot, radio.burst_cost(), radio.margin)
   }
 }

@@ -224,11 +224,13 @@ proof fn stands_bad_timing(recipe: Recipe, radio: Radio, set: [Int], mirrored: [
 
   claim if recipe.is_eligible(radio) {
     drift.at_most_triples_waits(pair, radio, recipe.between_meetings())
+      and jamming.at_most_triples_waits(pair, radio.channels, frame_slots)
       and margin.is_spare(pair, radio.margin)
   } by {
     set_is_slotted(radio, pair.left.sending, pair.right.listening, set, frame_slots, slot)
     set_is_slotted(radio, pair.right.sending, pair.left.listening, mirrored, frame_slots, slot)
     drift.short_span_stands_drift(pair, radio, frame_slots, slot, 0)
+    jamming.short_repeat_stands_drift(pair, radio, frame_slots, slot, 0)
     margin.slots_leave_it_spare(pair, slot, 0, radio.margin)
   }
 }

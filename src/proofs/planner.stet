@@ -60,3 +60,24 @@ proof fn winner_stands_drift(design: Design, radio: Radio, pair: Pair, wait: Int
     min(wait + 1, 2),
   )
 }
+
+proof fn winner_stands_jamming(design: Design, winner: Vetted, ppm: Drift) {
+  spec radio = winner.radio
+
+  require design.is_eligible(radio), design.build(radio) returns _
+  require design.build(radio) == winner.pair
+
+  claim if rules.stands_drift(design.span() * radio.channels, ppm) { winner.stands_jamming(ppm) }
+  claim if ppm * radio.channels <= radio.drift { winner.stands_jamming(ppm) } by {
+    prove design.span() > 0 and rules.stands_drift(design.span(), radio.drift)
+    mul_monotonic(ppm * radio.channels, radio.drift, design.span())
+    prove rules.stands_drift(design.span() * radio.channels, ppm)
+  }
+
+  // Jamming can't bring a wait below two ticks either.
+  prove design.between_meetings() >= 2
+  can_take_less(design, radio, design.between_meetings() + radio.beacon_length - 1, 2)
+  prove rules.meet_on_one_channel(winner.pair, 0, winner.one_channel_wait)
+  prove rules.always_meet_within(winner.pair, winner.one_channel_wait)
+  prove winner.one_channel_wait >= 2
+}
