@@ -745,6 +745,14 @@ test "a margin adds no line to the report" with scenarios {
   })
 }
 
+const readme: [u8] = embed "../README.md"
+
+test "--help and README.md give the same advice on the margin" with scenarios {
+  advice = "four times the most that a timer may be off either way"
+  with_tool(() => { expect run_command("--help").stdout.contains(advice) })
+  expect readme.contains(advice)
+}
+
 test "a replay that never ends says so" with scenarios {
   ending = """
     Replay: 3 dropouts, each clock within 0 ppm, 100% of beacons lost
