@@ -1,4 +1,5 @@
-// Why a design's waits never rely on its margin. None of this runs.
+// Why a design's waits never rely on its margin, and which timers the margin covers. None of this
+// runs.
 //
 // A slot is longer than a window's margin and spare tick. So each run of offsets (see drift.stet)
 // has one at which the margin catches nothing. The worst wait covers that offset too, and the
@@ -6,7 +7,7 @@
 import ./drift { both_are_slotted, has_room_for_run, is_slotted }
 import ./radio { Delay, Pair }
 import ./rules
-import ./schedule { Listening, Sending, Tick }
+import ./schedule { Listening, Sending, Tick, max_ticks }
 
 // Any wait that the pair always keep to, they keep to without the margin.
 pub spec fn is_spare(pair: Pair, margin: Delay) -> Bool {
@@ -81,5 +82,60 @@ pub proof fn slots_leave_it_spare(pair: Pair, slot: Int, base: Tick, margin: Del
   } by {
     hears_before_margin(pair.left.sending, pair.right.listening, slot, base, margin, wait)
     hears_before_margin(pair.right.sending, pair.left.listening, slot, base, margin, wait)
+  }
+}
+
+// A beacon and a window can move two errors apart in either direction. So take the beacon that's
+// heard before the margin at an offset two errors lower, which has that much room on both sides.
+proof fn hears_despite_timers(
+  sending: Sending,
+  listening: Listening,
+  margin: Delay,
+  error: Int,
+  offset: Int,
+  dropout: Int,
+  wait: Int,
+) {
+  spec lower = offset - 2 * error
+
+  require 0 <= 4 * error <= margin, rules.windows_are_apart(listening)
+  require rules.hears_before_margin(sending, listening, margin, lower, dropout + error, wait)
+
+  claim rules.hears_despite_timers(sending, listening, error, offset, dropout, wait + 2 * error)
+
+  prove every time in dropout + error..dropout + error + wait - sending.length + 1 {
+    every window in listening.windows {
+      if rules.is_inside(window, listening.period, sending.length + margin, time + lower) {
+        rules.stays_inside(window, listening.period, sending.length, error, time + offset)
+      }
+    }
+  } by {
+    place = (time + lower - window.start).floor_mod(listening.period)
+    prove place + 2 * error < listening.period
+    prove (time + offset - window.start).floor_mod(listening.period) == place + 2 * error
+  }
+}
+
+pub proof fn quarter_covers_timers(pair: Pair, margin: Delay, wait: Int) {
+  spec error = margin / 4
+
+  require rules.meet_before_margin(pair, margin, wait)
+  require rules.windows_are_apart(pair.left.listening),
+    rules.windows_are_apart(pair.right.listening)
+
+  claim rules.meet_despite_timers(pair, error, wait + 2 * error)
+
+  Pair { left, right } = pair
+  longer = wait + 2 * error
+  prove every offset in -max_ticks..=max_ticks {
+    every dropout in 0..=max_ticks {
+      rules.hears_despite_timers(left.sending, right.listening, error, offset, dropout, longer)
+        and rules.hears_despite_timers(
+          right.sending, left.listening, error, offset, dropout, longer,
+        )
+    }
+  } by {
+    hears_despite_timers(left.sending, right.listening, margin, error, offset, dropout, wait)
+    hears_despite_timers(right.sending, left.listening, margin, error, offset, dropout, wait)
   }
 }

@@ -166,6 +166,17 @@ pub fn plan(radio: Radio, only: Family?) -> Plan {
     rules.meet_before_margin(result.winner.pair, radio.margin, result.winner.worst_wait())
   }
 
+  // Timers that are off either way by a quarter of the margin cost no meeting. They add two errors
+  // at most, if one beacon is early and the next is late.
+  spec timer_error = radio.margin / 4
+  claim if succeeds {
+    rules.meet_despite_timers(
+      result.winner.pair,
+      timer_error,
+      result.winner.worst_wait() + 2 * timer_error,
+    )
+  }
+
   // No design is better, whether it was swept, skipped or never found.
   claim every design: Design {
     if succeeds and design.is_considered(radio, only) {
@@ -188,6 +199,7 @@ pub fn plan(radio: Radio, only: Family?) -> Plan {
   proof winner_stands_drift(chosen.design, radio, chosen.winner.pair, chosen.winner.worst_wait())
   proof winner_stands_jamming(chosen.design, chosen.winner, radio.drift)
   proof winner_stands_jamming(chosen.design, chosen.winner, radio.drift / radio.channels)
+  proof margin.quarter_covers_timers(chosen.winner.pair, radio.margin, chosen.winner.worst_wait())
   chosen
 }
 

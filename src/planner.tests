@@ -128,6 +128,20 @@ test "the margin is all spare, so the waits are the same with it cut off" (
   expect cut.one_channel_wait == winner.one_channel_wait
 }
 
+// With both timers 32 ticks off, a beacon is only sure to be heard 64 ticks inside a window's ends.
+test "timers that are 32 ticks off lose meetings with a margin of 64 or 126, and none with 128" {
+  radio = Radio { budget: 5, beacon_length: 80, channels: 1, drift: 20, margin: each(64, 126, 128) }
+  winner = plan(radio, none).winner
+  var pair = copy winner.pair
+  for edit window in pair.right.listening.windows {
+    window.start += 64
+    window.length -= 128
+  }
+
+  sure_wait: Int? = vet(pair, radio).worst_wait() catch :misses_forever { none }
+  expect (sure_wait == winner.worst_wait()) == (radio.margin == 128)
+}
+
 fn in_half_ticks(schedule: Schedule) -> Schedule {
   Schedule {
     sending: samples.stretch_sending(schedule.sending, 2),

@@ -94,6 +94,56 @@ pub spec fn meet_before_margin(pair: Pair, margin: Int, wait: Int) -> Bool {
   }
 }
 
+// A beacon is heard even if it and its window each come up to `error` ticks early or late.
+pub spec fn is_heard_despite_timers(
+  sending: Sending,
+  listening: Listening,
+  error: Int,
+  offset: Int,
+  time: Int,
+) -> Bool {
+  any beacon in sending.beacons {
+    starts_at(beacon, sending.period, time) and any window in listening.windows {
+      window.channel == beacon.channel
+        and stays_inside(window, listening.period, sending.length, error, time + offset)
+    }
+  }
+}
+
+pub spec fn stays_inside(window: Window, period: Int, length: Int, error: Int, clock: Int) -> Bool {
+  place = (clock - window.start).floor_mod(period)
+  every beacon_late in -error..=error {
+    every window_late in -error..=error {
+      window_late <= place + beacon_late <= window_late + window.length - length
+    }
+  }
+}
+
+// Such a beacon starts no earlier than the dropout and ends in time, however early or late it is.
+pub spec fn hears_despite_timers(
+  sending: Sending,
+  listening: Listening,
+  error: Int,
+  offset: Int,
+  dropout: Int,
+  wait: Int,
+) -> Bool {
+  any time in dropout + error..dropout + wait - error - sending.length + 1 {
+    is_heard_despite_timers(sending, listening, error, offset, time)
+  }
+}
+
+pub spec fn meet_despite_timers(pair: Pair, error: Int, wait: Int) -> Bool {
+  opaque
+  Pair { left, right } = pair
+  every offset in -max_ticks..=max_ticks {
+    every dropout in 0..=max_ticks {
+      hears_despite_timers(left.sending, right.listening, error, offset, dropout, wait)
+        and hears_despite_timers(right.sending, left.listening, error, offset, dropout, wait)
+    }
+  }
+}
+
 // Each window lasts for its slot, or a double window's two, and then a beacon and one whole margin.
 pub spec fn has_margins(pair: Pair, radio: Radio, slot: Int) -> Bool {
   opaque
