@@ -1,8 +1,5 @@
 # Notes
 
-## Open questions
-- May a design count on its margin to meet? The ticket asks for "the shortest slot that will do". Today a slot will do only if it's at least 2 ticks longer than the margin, so the margin is always spare. Shorter slots could fit the budget and give a shorter wait, but only by using the margin up. `--budget 5 --beacon 80 --margin 200` gets 212,819 ticks. Slots of 96 ticks would give 189,967, but 544,975 if late timers took the margin. The gap grows with the margin: `--budget 2 --beacon 80 --channels 3 --margin 100000` gets 53 s, where such a design would give 12 s, or 134 s without its margin.
-
 ## Rules that must always hold
 They hold for any `--wake`, `--hop` and `--margin`.
 1. Without loss or drift, the aids never wait longer than the printed worst wait, whatever their clocks read when the link drops.
@@ -18,6 +15,7 @@ They hold for any `--wake`, `--hop` and `--margin`.
 11. Every window of a recommended schedule has its whole margin. A difference set's double window is one window, with one margin.
 12. A margin of 0 changes no report, CSV or refusal.
 13. If a report has no jamming warning, then with any one channel clear, no loss, and each clock steadily off by any amount within `--drift`, the aids hear each other within three times the one-channel wait, whatever their clocks read at the dropout.
+14. A design never counts on its margin to meet, since the margin is for timers that fire early or late.
 
 ## Other rules
 - The budget is each radio's own time on. Sending, listening, waking and hopping all cost the same.

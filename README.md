@@ -69,6 +69,8 @@ In the CSV, each `wake` or `hop` row is directly above the beacon or window that
 ## A margin on each window
 A real timer fires a little early or late. With `--margin`, every window opens at the same place in its slot, and closes that many ticks later. A difference set's double window is one window, with one margin.
 
+**Choose four times the most that a timer may be off either way,** such as 128 for a timer that may be 32 ticks early or late. The sender's timer and the listener's can each be off, so a beacon can land twice that far to either side of its place in a window. With that margin no meeting is lost, though a wait can be up to twice the timer's error longer than the printed one.
+
 The margin is ordinary listening. A beacon can be heard in it, and it counts against the budget, in "on for" and in the "listening" share. In the CSV, it's part of each `listen` row's length. The replay plays the longer windows, with timers that fire on time. The designs are chosen with this cost, so the winner may change:
 
 ```
@@ -81,7 +83,7 @@ Worst wait: 2,753,423 ticks (2.754 s)
 ...
 ```
 
-**A slot is always at least 2 ticks longer than the margin.** That keeps the whole margin spare, since with a shorter slot the worst wait could rely on it. So a very long margin makes for long slots, and a long wait.
+**A slot is always at least 2 ticks longer than the margin.** The margin is for those timers, so a design may not count on it to meet, and with a shorter slot the worst wait could. So a very long margin makes for long slots, and a long wait.
 
 ## Drift
 The printed waits are exact for clocks that don't drift. With all channels clear and no loss, and each clock steadily off by any amount within `--drift`, the aids hear each other within three times the worst wait. Jammed channels need steadier clocks, as the next section says.
@@ -130,6 +132,8 @@ These hold for every recommendation, with any wake, hop and margin. A beacon cou
 - With all channels clear, and each clock steadily off by any amount within `--drift`, they hear each other within three times the worst wait, as timed by a true clock. That holds whatever the clocks read at the dropout, down to any fraction of a tick. src/drift.stet says why.
 - If the report's text has no jamming warning, then with those clocks and any one channel clear, they hear each other within three times the one-channel wait. With or without a warning, they do so if each clock is within `--drift` divided by the channel count, rounded down. src/jamming.stet says why.
 
+**Early and late timers,** with all channels clear and no loss or drift: if each beacon and each window is moved either way by a whole number of ticks, up to a quarter of the margin, each aid hears the other within the worst wait plus half the margin. src/margin.stet says why.
+
 **The schedules:**
 - Over its whole cycle, neither aid exceeds the budget, with every wake, hop and margin counted. A shorter stretch can use more.
 - Neither aid is asked to use a channel that it doesn't have, or to do two things at once. No beacon, window, wake or hop overlaps another, even across the end of a cycle.
@@ -146,7 +150,7 @@ These hold for every recommendation, with any wake, hop and margin. A beacon cou
 
 ### Where the proofs stop
 - **If the report warns of jamming, the aids may miss forever** with one channel clear and clocks that are within `--drift`.
-- **Nothing is proved about a window that opens early or late.** Choose a margin that covers both ways together, such as 64 for a timer that may be 32 ticks early or late. The promise under drift is proved only for windows that keep their whole margin.
+- **Nothing is proved about early or late timers together with drift or jamming.** The proof about timers also takes each beacon and window to keep its whole length. A schedule leaves no gap for a timer's error between one radio's own jobs, so a late burst can run into the window that follows it.
 - **Some rules are checked on every run.** Before a design can be recommended, the program checks that its aids meet, that it fits the budget, and that it has room for its wakes, hops and margins. That check is proved to let no bad design through. The program also checks that the worst wait is shorter than the span, a beacon and a burst together. The proofs that no design is quicker, and that drift at most triples the wait, rest on that. If a design failed a check, or a number overflowed, the program would panic and recommend nothing.
 - **A better schedule may exist outside the designs that are considered.** Those come from a difference set for each odd prime, and from any coprime periods that visit every channel. Each gets the shortest slot that fits the budget, leaves room, and is at least 2 ticks longer than the margin. Both aids have the same slot, and the same number of bursts for each window. `is_eligible` in each family's file has the exact terms.
 - **The proofs are about the planner's numbers,** and not how the options are read or the text that's printed, apart from that warning. The plan that's handed to the report or the CSV is proved to be for the budget, beacon, channels, wake, hop, margin and drift that were read.

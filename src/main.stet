@@ -12,7 +12,7 @@ import ./schedule { Budget }
 // and loss. Only designs that stand the clocks' drift are considered. A burst is one beacon on each
 // channel. While a radio wakes or hops, it's on, but it sends and hears nothing. A margin keeps
 // each window open longer, for timers that fire early or late. It's ordinary listening, and counts
-// against the budget.
+// against the budget. Choose four times the most that a timer may be off either way.
 data Options {
   budget: Budget,  // how much of the time each radio may be on
   beacon: BeaconLength,  // how long a beacon lasts
