@@ -8,6 +8,13 @@ fn expect_refusal(arguments: Str, message: Str) {
     == CommandResult { exit_code: 2, stderr: "rendezvous: {message} (see --help)\n" }
 }
 
+fn no_design(remedies: Str) -> CommandResult {
+  CommandResult {
+    exit_code: 3,
+    stderr: "rendezvous: no design stands this drift. {remedies} would help.\n",
+  }
+}
+
 test "the report for three channels" with scenarios {
   expected = """
     Recommended: coprime periods of 22 and 23 slots of 1,067 ticks
@@ -307,6 +314,18 @@ test "if no design stands the drift, it says what would help" with scenarios {
         stderr: "rendezvous: no design stands this drift. A higher budget, steadier clocks or dropping --family would help.\n",
       }
   })
+}
+
+test "a refusal names only the remedies that can help" with scenarios {
+  (arguments, remedies) = each(
+    ("--budget 100 --beacon 80 --drift 66667", "Steadier clocks"),
+    ("--budget 0.01 --beacon 80 --family difference-set", "A higher budget or steadier clocks"),
+    (
+      "--budget 50 --beacon 80 --channels 2 --drift 30000 --family coprime",
+      "Steadier clocks or dropping --family",
+    ),
+  )
+  with_tool(() => { expect run_command(arguments) == no_design(remedies) })
 }
 
 test "the CSV has a row for each wake and hop" with scenarios {
