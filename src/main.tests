@@ -1,5 +1,6 @@
 // These tests run the real main on a simulated machine.
 import server/scenarios { CommandResult, run_command }
+import ./samples { SmallRadio }
 
 fn with_tool(scene: fn()) { scenarios.run(main, autostart: false, scene) }
 
@@ -326,6 +327,32 @@ test "a refusal names only the remedies that can help" with scenarios {
     ),
   )
   with_tool(() => { expect run_command(arguments) == no_design(remedies) })
+}
+
+// A small radio is often refused if the drift allows no more than this.
+type ShortSpan = Int where 4 <= it <= 60
+
+test "a refusal names a remedy if following it gets a plan, and only then" (
+  small: SmallRadio,
+  longest_span: ShortSpan,
+  family: Family?,
+) with scenarios {
+  radio = "--beacon {small.beacon_length} --channels {small.channels} --wake {small.wake} --hop {small.hop} --margin {small.margin} --csv"
+  budget = "--budget {small.budget}"
+  drift = "--drift {400_000 / longest_span}"
+  only = family.map(asked => " --family {asked.name.replace("_", "-")}") else ""
+  with_tool(() => {
+    refusal = run_command("{radio} {budget} {drift}{only}")
+    if refusal.exit_code == 0 { return }
+    expect refusal.exit_code == 3
+    for (remedy, followed) in [
+      ("a higher budget", "{radio} --budget 100 {drift}{only}"),
+      ("steadier clocks", "{radio} {budget} --drift 0{only}"),
+      ("dropping --family", "{radio} {budget} {drift}"),
+    ] {
+      expect refusal.stderr.lower_ascii().contains(remedy) == (run_command(followed).exit_code == 0)
+    }
+  })
 }
 
 test "the CSV has a row for each wake and hop" with scenarios {
