@@ -16,6 +16,7 @@ They hold for any `--wake`, `--hop` and `--margin`.
 12. A margin of 0 changes no report, CSV or refusal.
 13. If a report has no jamming warning, then with any one channel clear, no loss, and each clock steadily off by any amount within `--drift`, the aids hear each other within three times the one-channel wait, whatever their clocks read at the dropout.
 14. A design never counts on its margin to meet, since the margin is for timers that fire early or late.
+15. Each remedy that a refusal names can lift that refusal by itself.
 
 ## Other rules
 - The budget is each radio's own time on. Sending, listening, waking and hopping all cost the same.

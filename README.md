@@ -97,7 +97,12 @@ $ tmp/main --budget 0.01 --beacon 80
 rendezvous: no design stands this drift. A higher budget or steadier clocks would help.
 ```
 
-At 20 ppm, that refuses a budget of 0.01%, some channel counts at budgets up to 0.05%, and `--family difference-set` below 0.72%. No design stands more than 66,666 ppm.
+A refusal names only remedies that can lift it by themselves:
+- *a higher budget*, if the same options with `--budget 100` have a design to consider
+- *steadier clocks*, always, since `--drift 0` always has one
+- *dropping `--family`*, if the same options without it have one
+
+At 20 ppm, the program refuses a budget of 0.01%, some channel counts at budgets up to 0.05%, and `--family difference-set` below 0.72%. No design stands more than 66,666 ppm.
 
 ## Jamming and drift together
 With only one channel clear, the aids meet just once in as many spans as there are channels. Drift can then keep them apart for days, or forever, even within the default 20 ppm. So if the winner's span × `--channels` × `--drift` is over 400,000, the report warns of it. The CSV never does.
@@ -144,7 +149,8 @@ These hold for every recommendation, with any wake, hop and margin. A beacon cou
 - The winner is of the family that was asked for, it stands the drift, and its span lasts at most 10^16 ticks.
 - No design that's considered has a shorter worst wait. That includes those that are skipped without a sweep, and those that the search never reaches.
 - If there's a runner-up, it's a design that's considered in the other family, and its wait is no shorter than the winner's. That wait is exact, or a true lower bound where the report says "at least".
-- The planner refuses when there's no design to consider, and only then.
+- The planner refuses when there's no design to consider, and only then. With no drift, there's always a design in each family.
+- A refusal has each of the three remedies if that one alone leaves a design to consider, and only then. The budget may have to go as high as 100, or the drift as low as 0.
 
 **The replay** draws no clock with more error than the drift that it's given. That it's given `--drift` is only tested.
 
@@ -156,7 +162,7 @@ These hold for every recommendation, with any wake, hop and margin. A beacon cou
 - **The proofs are about the planner's numbers,** and not how the options are read or the text that's printed, apart from that warning. The plan that's handed to the report or the CSV is proved to be for the budget, beacon, channels, wake, hop, margin and drift that were read.
 
 ## What's only tested
-- That every input gets a recommendation with `--drift 0`, and that at 20 ppm every budget from 0.1% to 2% with 1 to 40 channels does, for any wake, hop and margin. Generated radios cover the whole range for coprime periods. With the longest beacon, wake, hop and margin, tests find a design for each of those budgets and channel counts, and one in each family for every channel count at 0.01% with no drift. test/hearing_aids.sh runs each of those budgets at 0 and 20 ppm, with samples of the channel counts, of wakes and hops, and of beacons from 100 to 999 ticks, and forces a difference set at each with no drift. test/margins.sh runs each of those budgets with samples of margins too. slow/every_hearing_aid.sh, which you run by hand, tries all 40 channel counts at each. slow/lowest_budgets.sh sweeps a difference set at each budget below 0.1%, with two channels, and with 100 at 0.09%.
+- That the designs pass the checks above, so that every input gets a recommendation with `--drift 0`. At 20 ppm, so does every budget from 0.1% to 2% with 1 to 40 channels, for any wake, hop and margin. Generated radios cover the whole range for coprime periods. With the longest beacon, wake, hop and margin, tests find a design for each of those budgets and channel counts, and one in each family for every channel count at 0.01% with no drift. test/hearing_aids.sh runs each of those budgets at 0 and 20 ppm, with samples of the channel counts, of wakes and hops, and of beacons from 100 to 999 ticks, and forces a difference set at each with no drift. test/margins.sh runs each of those budgets with samples of margins too. slow/every_hearing_aid.sh, which you run by hand, tries all 40 channel counts at each. slow/lowest_budgets.sh sweeps a difference set at each budget below 0.1%, with two channels, and with 100 at 0.09%.
 - That the schedules are those of the design that's named, with each window opening at its place in its slot, and that its set is a perfect difference set.
 - That the runner-up is reported and can be built, and that nothing in its family beats the wait that's given for it.
 - That a margin of 0 changes no report, CSV or refusal, and that the one-channel wait doesn't rely on the margin either.

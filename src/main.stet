@@ -1,6 +1,7 @@
 // rendezvous --budget PERCENT --beacon TICKS [options]
 import cli
 import io
+import system
 import ./planner { Family }
 import ./radio { BeaconLength, ChannelCount, Delay, Drift, Radio }
 import ./replay { Conditions, Loss, TrialCount }
@@ -94,16 +95,6 @@ fn output_for(options: Options) -> Text {
   text
 }
 
-fn refuse(family: Family?) -> u8 {
-  remedies: LogLine = if family is none {
-    "A higher budget or steadier clocks"
-  } else {
-    "A higher budget, steadier clocks or dropping --family"
-  }
-
-  io.report(3, "rendezvous: no design stands this drift. {remedies} would help.")
-}
-
 // If a number doesn't even fit in an Int, cli says that it's out of range without giving the range.
 fn with_delay_range(take error: cli.Error) -> cli.Error {
   if error.reason is :invalid and "{error.name}" is "--wake" | "--hop" | "--margin" {
@@ -115,7 +106,10 @@ fn with_delay_range(take error: cli.Error) -> cli.Error {
 
 fn main() -> u8 {
   options = cli.read<Options>("rendezvous") catch e { return cli.report(with_delay_range(e)) }
-  output = output_for(options) catch planner.NoDesign(_) { return refuse(options.family) }
+  output = output_for(options) catch planner.NoDesign(refusal) {
+    return io.report(3, "rendezvous: {system.unquoted_line(report.refusal_text(refusal))}")
+  }
+
   io.with_stdout(add => add(output)) catch e {
     return io.report(1, "rendezvous: output was lost: {e}")
   }

@@ -301,25 +301,20 @@ test "if no design stands the drift, it says what would help" with scenarios {
       "--budget 0.01 --beacon 80 --csv",
       "--budget 0.01 --beacon 80 --channels 1 --margin 32",
       "--budget 0.01 --beacon 100000 --channels 97 --drift 13",
-      "--budget 100 --beacon 1 --drift 66667",
     ] {
-      expect run_command(arguments) == CommandResult {
-        exit_code: 3,
-        stderr: "rendezvous: no design stands this drift. A higher budget or steadier clocks would help.\n",
-      }
+      expect run_command(arguments) == no_design("A higher budget or steadier clocks")
     }
 
     expect run_command("--budget 0.1 --beacon 80 --channels 3 --family difference-set --csv")
-      == CommandResult {
-        exit_code: 3,
-        stderr: "rendezvous: no design stands this drift. A higher budget, steadier clocks or dropping --family would help.\n",
-      }
+      == no_design("A higher budget, steadier clocks or dropping --family")
   })
 }
 
 test "a refusal names only the remedies that can help" with scenarios {
   (arguments, remedies) = each(
     ("--budget 100 --beacon 80 --drift 66667", "Steadier clocks"),
+    ("--budget 100 --beacon 1 --drift 66667", "Steadier clocks"),
+    ("--budget 50 --beacon 80 --drift 66667 --family coprime", "Steadier clocks"),
     ("--budget 0.01 --beacon 80 --family difference-set", "A higher budget or steadier clocks"),
     (
       "--budget 50 --beacon 80 --channels 2 --drift 30000 --family coprime",

@@ -21,8 +21,10 @@ pub data Candidate { design: Design, wait: i128, was_swept: Bool }
 // The runner-up is the candidate with the lowest wait outside the winner's family, if there is one.
 pub data Plan { design: Design, winner: Vetted, runner_up: Candidate? }
 
-// Every design that fits the budget has too long a span.
-pub data NoDesign {}
+pub type Remedy = higher_budget | steadier_clocks | any_family
+
+// Every design that fits the budget has too long a span. Any one of the remedies would be enough.
+pub data NoDesign { remedies: List<Remedy> }
 
 pub fn Design.family(self) -> Family {
   match self {
@@ -133,9 +135,42 @@ fn shortlist(radio: Radio, only: Family?) -> List<Design> {
     .sorted_by(design => design.least_wait(radio))
 }
 
+spec fn has_design(radio: Radio, only: Family?) -> Bool {
+  any design: Design { design.is_considered(radio, only) }
+}
+
+spec fn Remedy.lifts_refusal(self, radio: Radio, only: Family?) -> Bool {
+  match self {
+    :higher_budget => has_design(Radio { ..radio, budget: 100 }, only)
+    :steadier_clocks => has_design(Radio { ..radio, drift: 0 }, only)
+    :any_family => has_design(radio, none)
+  }
+}
+
+// Nothing is built or swept, so that a refusal comes at once.
+fn remedies(radio: Radio, only: Family?) -> List<Remedy> {
+  claim result.has(:steadier_clocks)
+  claim every remedy: Remedy { result.has(remedy) == remedy.lifts_refusal(radio, only) }
+
+  var found = List<Remedy>()
+  if not shortlist(Radio { ..radio, budget: 100 }, only).is_empty() { found.push(:higher_budget) }
+  proof steady_clocks_have_a_design(Radio { ..radio, drift: 0 }, only)
+  found.push(:steadier_clocks)
+  if not shortlist(radio, none).is_empty() { found.push(:any_family) }
+  found
+}
+
 // Returns the design with the shortest worst wait, from one family or else from all of them.
 pub fn plan(radio: Radio, only: Family?) -> Plan {
-  claim fails == not any design: Design { design.is_considered(radio, only) }
+  claim fails == not has_design(radio, only)
+
+  // A refusal has each remedy that would lift it, and no other.
+  claim if fails NoDesign(refusal) {
+    refusal.remedies.has(:steadier_clocks) and every remedy: Remedy {
+      refusal.remedies.has(remedy) == remedy.lifts_refusal(radio, only)
+    }
+  }
+
   claim if succeeds {
     result.winner.radio == radio and result.design.build(radio) == result.winner.pair
   }
@@ -193,7 +228,7 @@ pub fn plan(radio: Radio, only: Family?) -> Plan {
   }
 
   designs = shortlist(radio, only)
-  if designs.is_empty() { fail NoDesign {} }
+  if designs.is_empty() { fail NoDesign { remedies: remedies(radio, only) } }
   chosen = choose(designs, radio)
   proof unlisted_are_no_quicker(designs, radio, chosen.winner.worst_wait())
   proof winner_stands_drift(chosen.design, radio, chosen.winner.pair, chosen.winner.worst_wait())

@@ -1,7 +1,7 @@
 // Words a plan for a person. Waits and energy are rounded up, so that neither looks better than it
 // is.
 import unicode
-import ./planner { Candidate, Design, Plan }
+import ./planner { Candidate, Design, NoDesign, Plan, Remedy }
 import ./replay { Conditions, Summary }
 import ./schedule { Beacon, Listening, Schedule, Window }
 import ./vetted { Vetted }
@@ -125,6 +125,25 @@ pub fn replay_text(summary: Summary, conditions: Conditions, rate: TickRate) -> 
   }
 
   text
+}
+
+table remedy_text(remedy: Remedy) -> Str {
+  :higher_budget   => "a higher budget"
+  :steadier_clocks => "steadier clocks"
+  :any_family      => "dropping --family"
+}
+
+pub fn refusal_text(refusal: NoDesign) -> Text {
+  var choices = ""
+  for at, remedy in refusal.remedies {
+    if at > 0 {
+      choices.add(if at == refusal.remedies.size - 1 { " or " } else { ", " })
+    }
+
+    choices.add(remedy_text(remedy))
+  }
+
+  "no design stands this drift. {choices[..1].upper_ascii()}{choices[1..]} would help."
 }
 
 // Lists every beacon and window of both aids, each below its wake or hop unless that takes no time.

@@ -53,6 +53,13 @@ expect_line '  0 took longer than the worst wait'
 "$PROGRAM" --budget 0.1 --beacon 80 --channels 3 --family difference-set --drift 0 > out
 expect_line 'Worst wait: 1,280,792,406 ticks'
 
+# A refusal comes at once, though the plan for steady clocks would take half an hour.
+code=0
+timeout 20 "$PROGRAM" --budget 0.01 --beacon 100000 --channels 100 --family difference-set \
+  --drift 1 2> out || code=$?
+[ $code -eq 3 ] || { echo "a refusal exited with $code: $(cat out)"; exit 1; }
+expect_line 'A higher budget, steadier clocks or dropping --family would help.'
+
 # Lost output isn't a success.
 if [ -w /dev/full ]; then
   code=0

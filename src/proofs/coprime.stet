@@ -243,3 +243,26 @@ proof fn longer_right_is_slower(recipe: Recipe, radio: Radio) {
     prove recipe.left_slots * recipe.bursts_per_window * recipe.slot >= radio.burst_length()
   }
 }
+
+// With no drift, these periods suit any radio. They're primes above any number of channels, and
+// they have a window about every 20,000 slots, which is best for the lowest budget.
+pub spec fn steady_recipe(radio: Radio) -> Recipe {
+  opaque
+
+  claim if radio.drift == 0 { result.is_eligible(radio) }
+
+  fixed_ticks = 10 * radio.burst_cost() + radio.window_overhead()
+  affordable = (10_000 * fixed_ticks).ceil_div(20_030 * radio.budget.units - 10_000)
+  roomy = (2 * radio.burst_cost() + radio.margin).ceil_div(2002)
+  slot = max(max(affordable, roomy), radio.min_slot())
+  made = Recipe { left_slots: 2003, right_slots: 2011, bursts_per_window: 10, slot }
+  prove slot <= 210_000_000
+  prove every other: Int { made.allows_slot(radio, other) == (other >= slot) }
+  prove every divisor in 2..=100 { 2003 % divisor != 0 and 2011 % divisor != 0 } by {
+    cases divisor
+  }
+
+  prove 2003.gcd(radio.channels) <= radio.channels and 2011.gcd(radio.channels) <= radio.channels
+  prove 2003.gcd(radio.channels) == 1 == 2011.gcd(radio.channels)
+  made
+}

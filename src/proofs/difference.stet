@@ -269,3 +269,21 @@ proof fn one_slot_is_eligible(recipe: Recipe, radio: Radio) {
     prove recipe.allows_slot(radio, other.slot)
   }
 }
+
+// With no drift, this set suits any radio. Its windows take half of the lowest budget.
+pub spec fn steady_recipe(radio: Radio) -> Recipe {
+  opaque
+
+  claim if radio.drift == 0 { result.is_eligible(radio) }
+
+  order = 20_011
+  fixed_ticks = (order + 1) * radio.burst_cost() + order * radio.window_overhead()
+  spare = singer.modulus(order) * radio.budget.units - 10_000 * (order + 1)
+  slot = max(max((10_000 * fixed_ticks).ceil_div(spare), roomy_slot(radio)), radio.min_slot())
+  made = Recipe { order, slot }
+  prove order.isqrt() == 141
+  prove every divisor in 2..=141 { order % divisor != 0 } by { cases divisor }
+  prove slot <= 21_000_000
+  prove every other: Int { made.allows_slot(radio, other) == (other >= slot) }
+  made
+}

@@ -81,3 +81,14 @@ proof fn winner_stands_jamming(design: Design, winner: Vetted, ppm: Drift) {
   prove rules.always_meet_within(winner.pair, winner.one_channel_wait)
   prove winner.one_channel_wait >= 2
 }
+
+proof fn steady_clocks_have_a_design(radio: Radio, only: Family?) {
+  require radio.drift == 0
+  claim has_design(radio, only)
+
+  if only == :difference_set {
+    prove Design.difference_set(difference.steady_recipe(radio)).is_considered(radio, only)
+  } else {
+    prove Design.coprime(coprime.steady_recipe(radio)).is_considered(radio, only)
+  }
+}
