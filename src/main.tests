@@ -786,6 +786,68 @@ test "a margin adds no line to the report" with scenarios {
   })
 }
 
+test "the report shows that a window lasts for seconds" with scenarios {
+  arguments = "--budget 0.1 --beacon 80 --channels 40 --wake 400 --hop 140"
+  expected = """
+    Recommended: coprime periods of 9 and 11 slots of 2,237,898 ticks
+      left   on for 0.100%  40 beacons every 20,141,082 ticks  40 windows every 162,739,942,560 ticks
+      right  on for 0.082%  40 beacons every 24,616,878 ticks  40 windows every 198,904,374,240 ticks
+      The longest window lasts 2,237,978 ticks (2.238 s).
+
+    Time on:
+      left   sending 0.016%  listening 0.056%  waking 0.002%  hopping 0.028%
+      right  sending 0.013%  listening 0.046%  waking 0.002%  hopping 0.023%
+
+    Worst wait: 44,753,486,703 ticks (44753.487 s)
+      It follows a dropout at tick 28,481,729,787 of the left's cycle and 28,481,729,787 of the right's.
+      right hears left                      44,753,486,263 ticks    44753.487 s
+      left hears right                      44,753,486,703 ticks    44753.487 s
+      both, with only one channel clear  1,790,139,368,239 ticks  1790139.369 s
+      With only one channel clear, drift may keep the aids apart.
+
+    Replay: 1,000 dropouts, each clock within 20 ppm, 5% of beacons lost
+      median            34,354,802,071 ticks   34354.803 s
+      99th percentile   97,560,932,670 ticks   97560.933 s
+      longest          188,228,135,922 ticks  188228.136 s
+      159 took longer than the worst wait.
+
+    """
+  with_tool(() => {
+    expect run_command(arguments) == CommandResult { stdout: expected }
+  })
+}
+
+test "the longest window is a double one, with its margin and without its wake" with scenarios {
+  arguments = "--budget 60 --beacon 10 --channels 2 --wake 25 --margin 8 --family difference-set --drift 15385 --tick-rate 32768"
+  expected = """
+    Recommended: a difference set of 4 in 13 slots of 82 ticks
+      left   on for 59.757%  8 beacons every 1,066 ticks  6 windows every 2,132 ticks
+      right  on for 59.757%  8 beacons every 1,066 ticks  6 windows every 2,132 ticks
+      The longest window lasts 182 ticks (0.006 s).
+
+    Time on:
+      left   sending 7.505%  listening 35.835%  waking 16.417%  hopping 0.000%
+      right  sending 7.505%  listening 35.835%  waking 16.417%  hopping 0.000%
+
+    Worst wait: 1,085 ticks (0.034 s)
+      It follows a dropout at tick 272 of the left's cycle and 281 of the right's.
+      right hears left                   1,085 ticks  0.034 s
+      left hears right                   1,085 ticks  0.034 s
+      both, with only one channel clear  2,141 ticks  0.066 s
+      With only one channel clear, drift may keep the aids apart.
+
+    Replay: 1,000 dropouts, each clock within 15,385 ppm, 5% of beacons lost
+      median             748 ticks  0.023 s
+      99th percentile  2,034 ticks  0.063 s
+      longest          4,019 ticks  0.123 s
+      79 took longer than the worst wait.
+
+    """
+  with_tool(() => {
+    expect run_command(arguments) == CommandResult { stdout: expected }
+  })
+}
+
 const readme: [u8] = embed "../README.md"
 
 test "--help and README.md give the same advice on the margin" with scenarios {
