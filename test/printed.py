@@ -223,6 +223,10 @@ def check(play, family, budget, beacon, channels, drift=0, wake=0, hop=0, margin
             )
             expect_line(" ".join([aid, *shares]))
 
+    longest = max(job.length for job in listens["left"] + listens["right"])
+    seconds = rounded_up(Fraction(longest, TICK_RATE))
+    expect_below("right  on for", f"  The longest window lasts {longest:,} ticks ({seconds} s).")
+
     directions = [(sends["left"], listens["right"]), (sends["right"], listens["left"])]
     to_right, to_left = (worst_wait(play, *direction) for direction in directions)
     worst = max(to_right, to_left)
