@@ -9,6 +9,7 @@ $ tmp/main --budget 2 --beacon 80 --channels 3
 Recommended: coprime periods of 22 and 23 slots of 1,067 ticks
   left   on for 2.000%  3 beacons every 23,474 ticks  3 windows every 352,110 ticks
   right  on for 1.913%  3 beacons every 24,541 ticks  3 windows every 368,115 ticks
+  The longest window lasts 1,147 ticks (0.002 s).
 
 Worst wait: 2,699,749 ticks (2.700 s)
   It follows a dropout at tick 1,068 of the left's cycle and 49,083 of the right's.
@@ -27,6 +28,8 @@ Replay: 1,000 dropouts, each clock within 20 ppm, 5% of beacons lost
 ```
 
 A wait lasts until each aid has heard the other. Add `--csv` to get the schedules themselves, with a row for each beacon, window, wake and hop. Each row starts `start` ticks into its `period`, and repeats.
+
+The budget is an average over a whole cycle, so check that the battery can supply the *longest window*. That's the longest `listen` row in the CSV, for either aid. It includes the margin but not the wake, and a difference set's double window counts as one. There's no limit on its length: `--budget 0.1 --beacon 80 --channels 40 --wake 400 --hop 140` listens for over two seconds at a time.
 
 | Option | Meaning | Range | Default |
 |-|-|-|-|
@@ -55,6 +58,7 @@ $ tmp/main --budget 2 --beacon 80 --channels 3 --wake 400 --hop 140
 Recommended: coprime periods of 16 and 17 slots of 5,581 ticks
   left   on for 2.000%  3 beacons every 89,296 ticks  3 windows every 1,875,216 ticks
   right  on for 1.883%  3 beacons every 94,877 ticks  3 windows every 1,992,417 ticks
+  The longest window lasts 5,661 ticks (0.006 s).
 
 Time on:
   left   sending 0.269%  listening 0.906%  waking 0.512%  hopping 0.314%
@@ -78,6 +82,7 @@ $ tmp/main --budget 2 --beacon 80 --channels 3 --margin 32
 Recommended: coprime periods of 16 and 17 slots of 1,446 ticks
   left   on for 2.000%  3 beacons every 23,136 ticks  3 windows every 485,856 ticks
   right  on for 1.882%  3 beacons every 24,582 ticks  3 windows every 516,222 ticks
+  The longest window lasts 1,558 ticks (0.002 s).
 
 Worst wait: 2,753,423 ticks (2.754 s)
 ...
@@ -168,4 +173,4 @@ These hold for every recommendation, with any wake, hop and margin. A beacon cou
 - That a margin of 0 changes no report, CSV or refusal, and that the one-channel wait doesn't rely on the margin either.
 - That clocks which differ by half a tick wait less than a tick more than the worst wait.
 - The replay's waits, against a model that steps through every tick. Its random draws are counted: each clock's error is spread evenly over both signs, whatever the other's is, and drift and loss make as many dropouts late as they should.
-- Reading the options, printing the report and the CSV, and the message and exit code of a refusal. test/printed.py plays the printed schedules, at budgets from 0.1% to 100%, and checks the report's design, its worst wait, its dropout, each direction's wait, the one-channel wait and the time on, with each of its shares, against them. It also checks when and where the jamming warning is printed, each `wake` and `hop` row, and each `listen` row's place and length.
+- Reading the options, printing the report and the CSV, and the message and exit code of a refusal. test/printed.py plays the printed schedules, at budgets from 0.1% to 100%, and checks the report's design, its worst wait, its dropout, each direction's wait, the one-channel wait, the longest window and the time on, with each of its shares, against them. It also checks when and where the jamming warning is printed, each `wake` and `hop` row, and each `listen` row's place and length.

@@ -21,6 +21,7 @@ test "the report for three channels" with scenarios {
     Recommended: coprime periods of 22 and 23 slots of 1,067 ticks
       left   on for 2.000%  3 beacons every 23,474 ticks  3 windows every 352,110 ticks
       right  on for 1.913%  3 beacons every 24,541 ticks  3 windows every 368,115 ticks
+      The longest window lasts 1,147 ticks (0.002 s).
 
     Worst wait: 2,699,749 ticks (2.700 s)
       It follows a dropout at tick 1,068 of the left's cycle and 49,083 of the right's.
@@ -159,6 +160,7 @@ test "the runner-up has to stand the drift too" with scenarios {
     Recommended: coprime periods of 22 and 23 slots of 2,286 ticks
       left   on for 1.000%  3 beacons every 50,292 ticks  3 windows every 1,357,884 ticks
       right  on for 0.957%  3 beacons every 52,578 ticks  3 windows every 1,419,606 ticks
+      The longest window lasts 2,366 ticks (0.003 s).
 
     Worst wait: 10,410,683 ticks (10.411 s)
       It follows a dropout at tick 2,287 of the left's cycle and 1,051,561 of the right's.
@@ -186,6 +188,7 @@ test "there's no runner-up if nothing in the other family stands the drift" with
     Recommended: coprime periods of 37 and 38 slots of 2,629 ticks
       left   on for 0.500%  3 beacons every 97,273 ticks  3 windows every 3,210,009 ticks
       right  on for 0.487%  3 beacons every 99,902 ticks  3 windows every 3,296,766 ticks
+      The longest window lasts 2,709 ticks (0.003 s).
 
     Worst wait: 40,660,353 ticks (40.661 s)
       It follows a dropout at tick 2,630 of the left's cycle and 1,998,041 of the right's.
@@ -213,6 +216,7 @@ test "the report warns that drift and jamming together may keep the aids apart" 
     Recommended: coprime periods of 10 and 11 slots of 53,729 ticks
       left   on for 0.100%  3 beacons every 537,290 ticks  3 windows every 291,748,470 ticks
       right  on for 0.091%  3 beacons every 591,019 ticks  3 windows every 320,923,317 ticks
+      The longest window lasts 53,809 ticks (0.054 s).
 
     Worst wait: 1,069,744,629 ticks (1069.745 s)
       It follows a dropout at tick 53,730 of the left's cycle and 233,452,506 of the right's.
@@ -240,6 +244,7 @@ test "a span of 2,530 slots on three channels is warned of at 53 ppm, and not at
     Recommended: coprime periods of 22 and 23 slots of 1,067 ticks
       left   on for 2.000%  3 beacons every 23,474 ticks  3 windows every 352,110 ticks
       right  on for 1.913%  3 beacons every 24,541 ticks  3 windows every 368,115 ticks
+      The longest window lasts 1,147 ticks (0.002 s).
 
     Worst wait: 2,699,749 ticks (2.700 s)
       It follows a dropout at tick 1,068 of the left's cycle and 49,083 of the right's.
@@ -261,6 +266,7 @@ test "a span of 2,530 slots on three channels is warned of at 53 ppm, and not at
     Recommended: coprime periods of 22 and 23 slots of 1,067 ticks
       left   on for 2.000%  3 beacons every 23,474 ticks  3 windows every 352,110 ticks
       right  on for 1.913%  3 beacons every 24,541 ticks  3 windows every 368,115 ticks
+      The longest window lasts 1,147 ticks (0.002 s).
 
     Worst wait: 2,699,749 ticks (2.700 s)
       It follows a dropout at tick 1,068 of the left's cycle and 49,083 of the right's.
@@ -591,6 +597,7 @@ test "with a wake and a hop, the report shows where the energy goes" with scenar
     Recommended: coprime periods of 16 and 17 slots of 5,581 ticks
       left   on for 2.000%  3 beacons every 89,296 ticks  3 windows every 1,875,216 ticks
       right  on for 1.883%  3 beacons every 94,877 ticks  3 windows every 1,992,417 ticks
+      The longest window lasts 5,661 ticks (0.006 s).
 
     Time on:
       left   sending 0.269%  listening 0.906%  waking 0.512%  hopping 0.314%
@@ -751,6 +758,7 @@ test "a margin of 0 changes nothing in the report" with scenarios {
     Recommended: coprime periods of 16 and 17 slots of 5,581 ticks
       left   on for 2.000%  3 beacons every 89,296 ticks  3 windows every 1,875,216 ticks
       right  on for 1.883%  3 beacons every 94,877 ticks  3 windows every 1,992,417 ticks
+      The longest window lasts 5,661 ticks (0.006 s).
 
     Time on:
       left   sending 0.269%  listening 0.906%  waking 0.512%  hopping 0.314%

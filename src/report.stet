@@ -21,7 +21,7 @@ fn ticks_text(ticks: Int) -> Text {
   "{ticks.with_commas()} {if ticks == 1 { "tick" } else { "ticks" }}"
 }
 
-fn wait_text(ticks: Int, rate: TickRate) -> Text {
+fn duration_text(ticks: Int, rate: TickRate) -> Text {
   "{ticks_text(ticks)} ({ratio_text(ticks, rate)} s)"
 }
 
@@ -52,6 +52,12 @@ fn schedule_row(side: Str, schedule: Schedule) -> List<Text> {
   ]
 }
 
+fn longest_window(schedule: Schedule) -> Int {
+  longest = schedule.listening.windows.max_by(window => window.length)
+    else panic("an aid that hears the other has a window")
+  longest.length
+}
+
 fn time_on_row(side: Str, schedule: Schedule) -> List<Text> {
   ticks = schedule.time_on()
   [
@@ -65,7 +71,7 @@ fn time_on_row(side: Str, schedule: Schedule) -> List<Text> {
 
 fn runner_up_text(other: Candidate, rate: TickRate) -> Text {
   qualifier = if other.was_swept { "" } else { "at least " }
-  "Runner-up: {design_text(other.design)}\n  Its worst wait is {qualifier}{wait_text(Int(other.wait), rate)}.\n"
+  "Runner-up: {design_text(other.design)}\n  Its worst wait is {qualifier}{duration_text(Int(other.wait), rate)}.\n"
 }
 
 fn waits_text(plan: Plan, rate: TickRate) -> Text {
@@ -81,7 +87,7 @@ fn waits_text(plan: Plan, rate: TickRate) -> Text {
   }
 
   (left, right) = winner.worst_dropout()
-  text = "Worst wait: {wait_text(winner.worst_wait(), rate)}\n"
+  text = "Worst wait: {duration_text(winner.worst_wait(), rate)}\n"
     + "  It follows a dropout at tick {left.with_commas()} of the left's cycle and {right.with_commas()} of the right's.\n"
     + indented_table(rows, [:left, :right, :right])
   if plan.needs_jamming_warning() { text + jamming_warning } else { text }
@@ -91,9 +97,11 @@ pub fn plan_text(plan: Plan, rate: TickRate) -> Text {
   claim if plan.needs_jamming_warning() { result.contains(jamming_warning) }
 
   pair = plan.winner.pair
+  longest = max(longest_window(pair.left), longest_window(pair.right))
   var sections: List<Text> = [
     "Recommended: {design_text(plan.design)}\n"
-      + indented_table([schedule_row("left", pair.left), schedule_row("right", pair.right)], []),
+      + indented_table([schedule_row("left", pair.left), schedule_row("right", pair.right)], [])
+      + "  The longest window lasts {duration_text(longest, rate)}.\n",
   ]
   if plan.winner.radio.wake > 0 or plan.winner.radio.hop > 0 {
     rows = [time_on_row("left", pair.left), time_on_row("right", pair.right)]
