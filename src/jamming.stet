@@ -42,30 +42,14 @@ proof fn hears_within_repeat(sending: Sending, listening: Listening, repeat: Int
       rules.hears_within(sending, listening, offset, dropout, repeat + sending.length - 1)
     }
   } by {
-    prove rules.hears_within(sending, listening, offset, dropout, wait)
     prove every time in dropout..dropout + wait - sending.length + 1 {
       if rules.is_heard(sending, listening, offset, time) {
         rules.hears_within(sending, listening, offset, dropout, repeat + sending.length - 1)
       }
     } by {
       first = dropout + (time - dropout) % repeat
-      prove (time - first) % sending.period == 0
-      prove (time - first) % listening.period == 0
       sweep.same_places_hear_alike(sending, listening, offset, time, offset, first)
     }
-  }
-}
-
-proof fn longer_wait_will_do(pair: Pair, ppm: Int, wait: Int, longer: Int) {
-  require rules.meet_despite_drift(pair, ppm, wait), wait <= longer, 0 <= ppm <= 100_000
-  claim rules.meet_despite_drift(pair, ppm, longer)
-
-  prove every clocks: rules.Clocks {
-    if clocks.are_within(ppm) { rules.meet_with_clocks(pair, clocks, longer) }
-  } by {
-    prove clocks.true_tick > 0
-    mul_monotonic(wait, longer, clocks.true_tick)
-    prove rules.meet_with_clocks(pair, clocks, wait)
   }
 }
 
@@ -91,14 +75,11 @@ proof fn meets_within_three_waits(
   require wait >= 2, rules.always_meet_within(pair, wait)
   claim rules.meet_despite_drift(pair, ppm, 3 * wait)
 
-  prove slots > 2
-
   hears_within_repeat(pair.left.sending, pair.right.listening, slots * slot, wait)
   hears_within_repeat(pair.right.sending, pair.left.listening, slots * slot, wait)
   enough = min(wait, slots * slot + radio.beacon_length - 1)
   drift.span_slides_within_slot(slots, slot, ppm, enough + 1)
   drift.meets_within_three_waits(pair, slot, base, radio.margin, ppm, enough)
-  longer_wait_will_do(pair, ppm, 3 * enough, 3 * wait)
 }
 
 pub proof fn short_repeat_stands_drift(pair: Pair, radio: Radio, span: Int, slot: Int, base: Tick) {

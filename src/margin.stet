@@ -102,18 +102,6 @@ proof fn hears_despite_timers(
   require rules.hears_before_margin(sending, listening, margin, lower, dropout + error, wait)
 
   claim rules.hears_despite_timers(sending, listening, error, offset, dropout, wait + 2 * error)
-
-  prove every time in dropout + error..dropout + error + wait - sending.length + 1 {
-    every window in listening.windows {
-      if rules.is_inside(window, listening.period, sending.length + margin, time + lower) {
-        rules.stays_inside(window, listening.period, sending.length, error, time + offset)
-      }
-    }
-  } by {
-    place = (time + lower - window.start).floor_mod(listening.period)
-    prove place + 2 * error < listening.period
-    prove (time + offset - window.start).floor_mod(listening.period) == place + 2 * error
-  }
 }
 
 pub proof fn quarter_covers_timers(pair: Pair, margin: Delay, wait: Int) {

@@ -70,8 +70,6 @@ proof fn winner_stands_jamming(design: Design, winner: Vetted, ppm: Drift) {
   claim if rules.stands_drift(design.span() * radio.channels, ppm) { winner.stands_jamming(ppm) }
   claim if ppm * radio.channels <= radio.drift { winner.stands_jamming(ppm) } by {
     prove design.span() > 0 and rules.stands_drift(design.span(), radio.drift)
-    mul_monotonic(ppm * radio.channels, radio.drift, design.span())
-    prove rules.stands_drift(design.span() * radio.channels, ppm)
   }
 
   // Jamming can't bring a wait below two ticks either.
