@@ -110,7 +110,7 @@ A refusal names only remedies that can lift it by themselves:
 At 20 ppm, the program refuses a budget of 0.01%, some channel counts at budgets up to 0.05%, and `--family difference-set` below 0.72%. No design stands more than 66,666 ppm.
 
 ## Jamming and drift together
-With only one channel clear, the aids meet just once in as many spans as there are channels. Drift can then keep them apart for days, or forever, even within the default 20 ppm. So if the winner's span × `--channels` × `--drift` is over 400,000, the report warns of it. The CSV never does.
+With only one channel clear, the aids may meet just once in as many spans as there are channels. Drift can then keep them apart for days, or forever, even within the default 20 ppm. So if the winner's span × `--channels` × `--drift` is over 400,000, the report warns of it. The CSV never does.
 
 ```
 $ tmp/main --budget 0.1 --beacon 80 --channels 3
@@ -155,7 +155,7 @@ These hold for every recommendation, with any wake, hop and margin. A beacon cou
 - No design that's considered has a shorter worst wait. That includes those that are skipped without a sweep, and those that the search never reaches.
 - If there's a runner-up, it's a design that's considered in the other family, and its wait is no shorter than the winner's. That wait is exact, or a true lower bound where the report says "at least".
 - The planner refuses when there's no design to consider, and only then. With no drift, there's always a design in each family.
-- A refusal has each of the three remedies if that one alone leaves a design to consider, and only then. The budget may have to go as high as 100, or the drift as low as 0.
+- When it refuses, it offers each of the three remedies if that one alone leaves a design to consider, and only then. The budget may have to go as high as 100, or the drift as low as 0.
 
 **The replay** draws no clock with more error than the drift that it's given. That it's given `--drift` is only tested.
 
