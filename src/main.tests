@@ -2,21 +2,32 @@
 import server/scenarios { CommandResult, run_command }
 import ./samples { SmallRadio }
 
-fn with_tool(scene: fn()) { scenarios.run(main, autostart: false, scene) }
+with scenarios
 
-fn expect_refusal(arguments: Str, message: Str) {
-  expect run_command(arguments)
+// Each command gets a new machine, since the program keeps nothing between runs.
+fn run(arguments: Str) -> CommandResult {
+  var ended: CommandResult? = none
+  scenarios.run(main, autostart: false, () => { ended = run_command(arguments) })
+  ended else panic("the scene runs the command")
+}
+
+fn expect_output(arguments: Str, expected: Str) {
+  expect run(arguments) == CommandResult { stdout: expected }
+}
+
+fn expect_bad_option(arguments: Str, message: Str) {
+  expect run(arguments)
     == CommandResult { exit_code: 2, stderr: "rendezvous: {message} (see --help)\n" }
 }
 
-fn no_design(remedies: Str) -> CommandResult {
-  CommandResult {
+fn expect_no_design(arguments: Str, remedies: Str) {
+  expect run(arguments) == CommandResult {
     exit_code: 3,
     stderr: "rendezvous: no design stands this drift. {remedies} would help.\n",
   }
 }
 
-test "the report for three channels" with scenarios {
+test "the report for three channels" {
   expected = """
     Recommended: coprime periods of 22 and 23 slots of 1,067 ticks
       left   on for 2.000%  3 beacons every 23,474 ticks  3 windows every 352,110 ticks
@@ -39,34 +50,27 @@ test "the report for three channels" with scenarios {
       105 took longer than the worst wait.
 
     """
-  with_tool(() => {
-    expect run_command("--budget 2 --beacon 80 --channels 3") == CommandResult { stdout: expected }
-    expect run_command("--budget 2 --beacon 80 --channels 3 --wake 0 --hop 0")
-      == CommandResult { stdout: expected }
-  })
+  expect_output("--budget 2 --beacon 80 --channels 3", expected)
+  expect_output("--budget 2 --beacon 80 --channels 3 --wake 0 --hop 0", expected)
 }
 
-test "one family, one channel and a slow clock" with scenarios {
-  with_tool(() => {
-    report = run_command("--budget 20 --beacon 3 --family difference-set --tick-rate 32768").stdout
-    expect report.starts_with("Recommended: a difference set of 12 in 133 slots of 5 ticks\n")
-    expect report.contains("Worst wait: 667 ticks (0.021 s)\n")
-    expect not report.contains("Runner-up") and not report.contains("one channel")
-  })
+test "one family, one channel and a slow clock" {
+  report = run("--budget 20 --beacon 3 --family difference-set --tick-rate 32768").stdout
+  expect report.starts_with("Recommended: a difference set of 12 in 133 slots of 5 ticks\n")
+  expect report.contains("Worst wait: 667 ticks (0.021 s)\n")
+  expect not report.contains("Runner-up") and not report.contains("one channel")
 }
 
 // The coprime design is swept first, since it has 72,576 ticks between meetings to the set's
 // 72,757.
-test "the most promising design can lose, and then its wait is given exactly" with scenarios {
-  with_tool(() => {
-    report = run_command("--budget 32.15 --beacon 198 --channels 7").stdout
-    expect report.starts_with("Recommended: a difference set of 6 in 31 slots of 2,347 ticks\n")
-    expect report.contains("Worst wait: 73,152 ticks")
-    expect report.contains("8 and 9 slots of 1,008 ticks\n  Its worst wait is 73,169 ticks")
-  })
+test "the most promising design can lose, and then its wait is given exactly" {
+  report = run("--budget 32.15 --beacon 198 --channels 7").stdout
+  expect report.starts_with("Recommended: a difference set of 6 in 31 slots of 2,347 ticks\n")
+  expect report.contains("Worst wait: 73,152 ticks")
+  expect report.contains("8 and 9 slots of 1,008 ticks\n  Its worst wait is 73,169 ticks")
 }
 
-test "the schedules as CSV" with scenarios {
+test "the schedules as CSV" {
   expected = """
     aid,action,period,start,length,channel
     left,send,23474,0,80,0
@@ -83,13 +87,10 @@ test "the schedules as CSV" with scenarios {
     right,listen,368115,245810,1147,2
 
     """
-  with_tool(() => {
-    expect run_command("--budget 2 --beacon 80 --channels 3 --csv")
-      == CommandResult { stdout: expected }
-  })
+  expect_output("--budget 2 --beacon 80 --channels 3 --csv", expected)
 }
 
-test "clocks that drift get shorter periods than true ones" with scenarios {
+test "clocks that drift get shorter periods than true ones" {
   drifting = """
     aid,action,period,start,length,channel
     left,send,537290,0,80,0
@@ -122,15 +123,11 @@ test "clocks that drift get shorter periods than true ones" with scenarios {
     right,listen,42219795,28146930,6915,2
 
     """
-  with_tool(() => {
-    expect run_command("--budget 0.1 --beacon 80 --channels 3 --csv")
-      == CommandResult { stdout: drifting }
-    expect run_command("--budget 0.1 --beacon 80 --channels 3 --drift 0 --csv")
-      == CommandResult { stdout: steady }
-  })
+  expect_output("--budget 0.1 --beacon 80 --channels 3 --csv", drifting)
+  expect_output("--budget 0.1 --beacon 80 --channels 3 --drift 0 --csv", steady)
 }
 
-test "a span of 20 slots stands 20,000 ppm, and no more" with scenarios {
+test "a span of 20 slots stands 20,000 ppm, and no more" {
   at_limit = """
     aid,action,period,start,length,channel
     left,send,1068,0,80,0
@@ -147,15 +144,17 @@ test "a span of 20 slots stands 20,000 ppm, and no more" with scenarios {
     right,listen,3200,80,880,0
 
     """
-  with_tool(() => {
-    expect run_command("--budget 40 --beacon 80 --channels 1 --family coprime --drift 20000 --csv")
-      == CommandResult { stdout: at_limit }
-    expect run_command("--budget 40 --beacon 80 --channels 1 --family coprime --drift 20001 --csv")
-      == CommandResult { stdout: past_limit }
-  })
+  expect_output(
+    "--budget 40 --beacon 80 --channels 1 --family coprime --drift 20000 --csv",
+    at_limit,
+  )
+  expect_output(
+    "--budget 40 --beacon 80 --channels 1 --family coprime --drift 20001 --csv",
+    past_limit,
+  )
 }
 
-test "the runner-up has to stand the drift too" with scenarios {
+test "the runner-up has to stand the drift too" {
   expected = """
     Recommended: coprime periods of 22 and 23 slots of 2,286 ticks
       left   on for 1.000%  3 beacons every 50,292 ticks  3 windows every 1,357,884 ticks
@@ -178,12 +177,10 @@ test "the runner-up has to stand the drift too" with scenarios {
       102 took longer than the worst wait.
 
     """
-  with_tool(() => {
-    expect run_command("--budget 1 --beacon 80 --channels 3") == CommandResult { stdout: expected }
-  })
+  expect_output("--budget 1 --beacon 80 --channels 3", expected)
 }
 
-test "there's no runner-up if nothing in the other family stands the drift" with scenarios {
+test "there's no runner-up if nothing in the other family stands the drift" {
   expected = """
     Recommended: coprime periods of 37 and 38 slots of 2,629 ticks
       left   on for 0.500%  3 beacons every 97,273 ticks  3 windows every 3,210,009 ticks
@@ -204,13 +201,10 @@ test "there's no runner-up if nothing in the other family stands the drift" with
       149 took longer than the worst wait.
 
     """
-  with_tool(() => {
-    expect run_command("--budget 0.5 --beacon 80 --channels 3")
-      == CommandResult { stdout: expected }
-  })
+  expect_output("--budget 0.5 --beacon 80 --channels 3", expected)
 }
 
-test "the report warns that drift and jamming together may keep the aids apart" with scenarios {
+test "the report warns that drift and jamming together may keep the aids apart" {
   arguments = "--budget 0.1 --beacon 80 --channels 3"
   expected = """
     Recommended: coprime periods of 10 and 11 slots of 53,729 ticks
@@ -232,13 +226,10 @@ test "the report warns that drift and jamming together may keep the aids apart" 
       132 took longer than the worst wait.
 
     """
-  with_tool(() => {
-    expect run_command(arguments) == CommandResult { stdout: expected }
-  })
+  expect_output(arguments, expected)
 }
 
-test "a span of 2,530 slots on three channels is warned of at 53 ppm, and not at 52"
-    with scenarios {
+test "a span of 2,530 slots on three channels is warned of at 53 ppm, and not at 52" {
   arguments = "--budget 2 --beacon 80 --channels 3"
   at_limit = """
     Recommended: coprime periods of 22 and 23 slots of 1,067 ticks
@@ -285,38 +276,33 @@ test "a span of 2,530 slots on three channels is warned of at 53 ppm, and not at
       135 took longer than the worst wait.
 
     """
-  with_tool(() => {
-    expect run_command("{arguments} --drift 52") == CommandResult { stdout: at_limit }
-    expect run_command("{arguments} --drift 53") == CommandResult { stdout: past_limit }
-  })
+  expect_output("{arguments} --drift 52", at_limit)
+  expect_output("{arguments} --drift 53", past_limit)
 }
 
-test "there's no warning if the span, the channels and the drift make exactly 400,000"
-    with scenarios {
-  with_tool(() => {
-    report = run_command("--budget 40 --beacon 80 --family coprime --drift 20000").stdout
-    expect report.starts_with("Recommended: coprime periods of 4 and 5 slots of 267 ticks\n")
-    expect not report.contains("one channel")
-  })
+test "there's no warning if the span, the channels and the drift make exactly 400,000" {
+  report = run("--budget 40 --beacon 80 --family coprime --drift 20000").stdout
+  expect report.starts_with("Recommended: coprime periods of 4 and 5 slots of 267 ticks\n")
+  expect not report.contains("one channel")
 }
 
-test "if no design stands the drift, it says what would help" with scenarios {
-  with_tool(() => {
-    for arguments in [
-      "--budget 0.01 --beacon 80",
-      "--budget 0.01 --beacon 80 --csv",
-      "--budget 0.01 --beacon 80 --channels 1 --margin 32",
-      "--budget 0.01 --beacon 100000 --channels 97 --drift 13",
-    ] {
-      expect run_command(arguments) == no_design("A higher budget or steadier clocks")
-    }
+test "if no design stands the drift, it says what would help" {
+  for arguments in [
+    "--budget 0.01 --beacon 80",
+    "--budget 0.01 --beacon 80 --csv",
+    "--budget 0.01 --beacon 80 --channels 1 --margin 32",
+    "--budget 0.01 --beacon 100000 --channels 97 --drift 13",
+  ] {
+    expect_no_design(arguments, "A higher budget or steadier clocks")
+  }
 
-    expect run_command("--budget 0.1 --beacon 80 --channels 3 --family difference-set --csv")
-      == no_design("A higher budget, steadier clocks or dropping --family")
-  })
+  expect_no_design(
+    "--budget 0.1 --beacon 80 --channels 3 --family difference-set --csv",
+    "A higher budget, steadier clocks or dropping --family",
+  )
 }
 
-test "a refusal names only the remedies that can help" with scenarios {
+test "a refusal names only the remedies that can help" {
   (arguments, remedies) = each(
     ("--budget 100 --beacon 80 --drift 66667", "Steadier clocks"),
     ("--budget 100 --beacon 1 --drift 66667", "Steadier clocks"),
@@ -327,7 +313,7 @@ test "a refusal names only the remedies that can help" with scenarios {
       "Steadier clocks or dropping --family",
     ),
   )
-  with_tool(() => { expect run_command(arguments) == no_design(remedies) })
+  expect_no_design(arguments, remedies)
 }
 
 // A small radio is often refused if the drift allows no more than this.
@@ -337,26 +323,24 @@ test "a refusal names a remedy if following it gets a plan, and only then" (
   small: SmallRadio,
   longest_span: ShortSpan,
   family: Family?,
-) with scenarios {
+) {
   radio = "--beacon {small.beacon_length} --channels {small.channels} --wake {small.wake} --hop {small.hop} --margin {small.margin} --csv"
   budget = "--budget {small.budget}"
   drift = "--drift {400_000 / longest_span}"
   only = family.map(asked => " --family {asked.name.replace("_", "-")}") else ""
-  with_tool(() => {
-    refusal = run_command("{radio} {budget} {drift}{only}")
-    if refusal.exit_code == 0 { return }
-    expect refusal.exit_code == 3
-    for (remedy, followed) in [
-      ("a higher budget", "{radio} --budget 100 {drift}{only}"),
-      ("steadier clocks", "{radio} {budget} --drift 0{only}"),
-      ("dropping --family", "{radio} {budget} {drift}"),
-    ] {
-      expect refusal.stderr.lower_ascii().contains(remedy) == (run_command(followed).exit_code == 0)
-    }
-  })
+  refusal = run("{radio} {budget} {drift}{only}")
+  if refusal.exit_code == 0 { return }
+  expect refusal.exit_code == 3
+  for (remedy, followed) in [
+    ("a higher budget", "{radio} --budget 100 {drift}{only}"),
+    ("steadier clocks", "{radio} {budget} --drift 0{only}"),
+    ("dropping --family", "{radio} {budget} {drift}"),
+  ] {
+    expect refusal.stderr.lower_ascii().contains(remedy) == (run(followed).exit_code == 0)
+  }
 }
 
-test "the CSV has a row for each wake and hop" with scenarios {
+test "the CSV has a row for each wake and hop" {
   arguments = "--budget 2 --beacon 80 --channels 3 --wake 400 --hop 140 --csv"
   expected = """
     aid,action,period,start,length,channel
@@ -386,12 +370,10 @@ test "the CSV has a row for each wake and hop" with scenarios {
     right,listen,1992417,1330038,5661,2
 
     """
-  with_tool(() => {
-    expect run_command(arguments) == CommandResult { stdout: expected }
-  })
+  expect_output(arguments, expected)
 }
 
-test "with one channel, there are no hops" with scenarios {
+test "with one channel, there are no hops" {
   arguments = "--budget 0.1 --beacon 80 --channels 1 --wake 400 --hop 140 --csv"
   expected = """
     aid,action,period,start,length,channel
@@ -405,12 +387,10 @@ test "with one channel, there are no hops" with scenarios {
     right,listen,238118660,880,107826,0
 
     """
-  with_tool(() => {
-    expect run_command(arguments) == CommandResult { stdout: expected }
-  })
+  expect_output(arguments, expected)
 }
 
-test "wakes that take no time have no rows" with scenarios {
+test "wakes that take no time have no rows" {
   arguments = "--budget 1 --beacon 80 --channels 2 --hop 40 --csv"
   expected = """
     aid,action,period,start,length,channel
@@ -426,12 +406,10 @@ test "wakes that take no time have no rows" with scenarios {
     right,listen,623658,312149,1517,1
 
     """
-  with_tool(() => {
-    expect run_command(arguments) == CommandResult { stdout: expected }
-  })
+  expect_output(arguments, expected)
 }
 
-test "at a high budget, the room for two wakes and two bursts sets a coprime slot" with scenarios {
+test "at a high budget, the room for two wakes and two bursts sets a coprime slot" {
   arguments = "--budget 100 --beacon 80 --channels 3 --wake 400 --hop 140 --family coprime --csv"
   expected = """
     aid,action,period,start,length,channel
@@ -461,12 +439,10 @@ test "at a high budget, the room for two wakes and two bursts sets a coprime slo
     right,listen,9210,7900,694,2
 
     """
-  with_tool(() => {
-    expect run_command(arguments) == CommandResult { stdout: expected }
-  })
+  expect_output(arguments, expected)
 }
 
-test "a difference set's double window has one wake" with scenarios {
+test "a difference set's double window has one wake" {
   arguments = "--budget 60 --beacon 10 --channels 2 --wake 25 --hop 5 --family difference-set --csv"
   expected = """
     aid,action,period,start,length,channel
@@ -528,12 +504,10 @@ test "a difference set's double window has one wake" with scenarios {
     right,listen,2106,1822,91,1
 
     """
-  with_tool(() => {
-    expect run_command(arguments) == CommandResult { stdout: expected }
-  })
+  expect_output(arguments, expected)
 }
 
-test "at a high budget, a difference set's slot is a wake and a burst" with scenarios {
+test "at a high budget, a difference set's slot is a wake and a burst" {
   arguments = "--budget 100 --beacon 80 --channels 2 --wake 400 --family difference-set --csv"
   expected = """
     aid,action,period,start,length,channel
@@ -587,12 +561,10 @@ test "at a high budget, a difference set's slot is a wake and a burst" with scen
     right,listen,14560,12800,640,1
 
     """
-  with_tool(() => {
-    expect run_command(arguments) == CommandResult { stdout: expected }
-  })
+  expect_output(arguments, expected)
 }
 
-test "with a wake and a hop, the report shows where the energy goes" with scenarios {
+test "with a wake and a hop, the report shows where the energy goes" {
   beginning = """
     Recommended: coprime periods of 16 and 17 slots of 5,581 ticks
       left   on for 2.000%  3 beacons every 89,296 ticks  3 windows every 1,875,216 ticks
@@ -606,13 +578,11 @@ test "with a wake and a hop, the report shows where the energy goes" with scenar
     Worst wait: 10,626,743 ticks (10.627 s)
 
     """
-  with_tool(() => {
-    expect run_command("--budget 2 --beacon 80 --channels 3 --wake 400 --hop 140").stdout
-      .starts_with(beginning)
-  })
+  expect run("--budget 2 --beacon 80 --channels 3 --wake 400 --hop 140").stdout
+    .starts_with(beginning)
 }
 
-test "either option alone shows the time on, in columns that line up" with scenarios {
+test "either option alone shows the time on, in columns that line up" {
   only_wake = """
     Time on:
       left   sending 6.061%  listening 11.213%  waking 12.728%  hopping 0.000%
@@ -625,13 +595,11 @@ test "either option alone shows the time on, in columns that line up" with scena
       right  sending 9.357%   listening 9.786%   waking 0.000%  hopping 0.000%
 
     """
-  with_tool(() => {
-    expect run_command("--budget 30 --beacon 80 --wake 140").stdout.contains(only_wake)
-    expect run_command("--budget 24 --beacon 80 --hop 140").stdout.contains(unused_hop)
-  })
+  expect run("--budget 30 --beacon 80 --wake 140").stdout.contains(only_wake)
+  expect run("--budget 24 --beacon 80 --hop 140").stdout.contains(unused_hop)
 }
 
-test "a margin is part of each window, and the design is chosen with it" with scenarios {
+test "a margin is part of each window, and the design is chosen with it" {
   arguments = "--budget 2 --beacon 80 --channels 3 --margin 32 --csv"
   expected = """
     aid,action,period,start,length,channel
@@ -649,12 +617,10 @@ test "a margin is part of each window, and the design is chosen with it" with sc
     right,listen,516222,344548,1558,2
 
     """
-  with_tool(() => {
-    expect run_command(arguments) == CommandResult { stdout: expected }
-  })
+  expect_output(arguments, expected)
 }
 
-test "a margin goes with wakes and hops" with scenarios {
+test "a margin goes with wakes and hops" {
   arguments = "--budget 2 --beacon 80 --channels 3 --wake 400 --hop 140 --margin 200 --csv"
   expected = """
     aid,action,period,start,length,channel
@@ -684,12 +650,10 @@ test "a margin goes with wakes and hops" with scenarios {
     right,listen,2049894,1368356,6022,2
 
     """
-  with_tool(() => {
-    expect run_command(arguments) == CommandResult { stdout: expected }
-  })
+  expect_output(arguments, expected)
 }
 
-test "a margin at a budget where drift limits the span" with scenarios {
+test "a margin at a budget where drift limits the span" {
   arguments = "--budget 0.1 --beacon 80 --channels 1 --margin 16 --csv"
   expected = """
     aid,action,period,start,length,channel
@@ -699,12 +663,10 @@ test "a margin at a budget where drift limits the span" with scenarios {
     right,listen,39722540,80,18070,0
 
     """
-  with_tool(() => {
-    expect run_command(arguments) == CommandResult { stdout: expected }
-  })
+  expect_output(arguments, expected)
 }
 
-test "a difference set's double window has one margin" with scenarios {
+test "a difference set's double window has one margin" {
   arguments = "--budget 60 --beacon 80 --channels 1 --margin 8 --family difference-set --csv"
   expected = """
     aid,action,period,start,length,channel
@@ -724,12 +686,10 @@ test "a difference set's double window has one margin" with scenarios {
     right,listen,2002,1386,242,0
 
     """
-  with_tool(() => {
-    expect run_command(arguments) == CommandResult { stdout: expected }
-  })
+  expect_output(arguments, expected)
 }
 
-test "a margin at a high budget" with scenarios {
+test "a margin at a high budget" {
   arguments = "--budget 20 --beacon 80 --channels 3 --margin 16 --csv"
   expected = """
     aid,action,period,start,length,channel
@@ -747,12 +707,10 @@ test "a margin at a high budget" with scenarios {
     right,listen,26235,17890,679,2
 
     """
-  with_tool(() => {
-    expect run_command(arguments) == CommandResult { stdout: expected }
-  })
+  expect_output(arguments, expected)
 }
 
-test "a margin of 0 changes nothing in the report" with scenarios {
+test "a margin of 0 changes nothing in the report" {
   arguments = "--budget 2 --beacon 80 --channels 3 --wake 400 --hop 140 --margin 0"
   expected = """
     Recommended: coprime periods of 16 and 17 slots of 5,581 ticks
@@ -780,21 +738,17 @@ test "a margin of 0 changes nothing in the report" with scenarios {
       100 took longer than the worst wait.
 
     """
-  with_tool(() => {
-    expect run_command(arguments) == CommandResult { stdout: expected }
-  })
+  expect_output(arguments, expected)
 }
 
-test "a margin adds no line to the report" with scenarios {
+test "a margin adds no line to the report" {
   arguments = "--budget 2 --beacon 80 --channels 3"
-  with_tool(() => {
-    report = run_command("{arguments} --margin 32").stdout
-    expect report.starts_with("Recommended: coprime periods of 16 and 17 slots of 1,446 ticks\n")
-    expect report.lines().size == run_command(arguments).stdout.lines().size
-  })
+  report = run("{arguments} --margin 32").stdout
+  expect report.starts_with("Recommended: coprime periods of 16 and 17 slots of 1,446 ticks\n")
+  expect report.lines().size == run(arguments).stdout.lines().size
 }
 
-test "the report shows that a window lasts for seconds" with scenarios {
+test "the report shows that a window lasts for seconds" {
   arguments = "--budget 0.1 --beacon 80 --channels 40 --wake 400 --hop 140"
   expected = """
     Recommended: coprime periods of 9 and 11 slots of 2,237,898 ticks
@@ -820,12 +774,10 @@ test "the report shows that a window lasts for seconds" with scenarios {
       159 took longer than the worst wait.
 
     """
-  with_tool(() => {
-    expect run_command(arguments) == CommandResult { stdout: expected }
-  })
+  expect_output(arguments, expected)
 }
 
-test "the longest window is a double one, with its margin and without its wake" with scenarios {
+test "the longest window is a double one, with its margin and without its wake" {
   arguments = "--budget 60 --beacon 10 --channels 2 --wake 25 --margin 8 --family difference-set --drift 15385 --tick-rate 32768"
   expected = """
     Recommended: a difference set of 4 in 13 slots of 82 ticks
@@ -851,20 +803,18 @@ test "the longest window is a double one, with its margin and without its wake" 
       79 took longer than the worst wait.
 
     """
-  with_tool(() => {
-    expect run_command(arguments) == CommandResult { stdout: expected }
-  })
+  expect_output(arguments, expected)
 }
 
 const readme: [u8] = embed "../README.md"
 
-test "--help and README.md give the same advice on the margin" with scenarios {
+test "--help and README.md give the same advice on the margin" {
   advice = "four times the most that a timer may be off either way"
-  with_tool(() => { expect run_command("--help").stdout.contains(advice) })
+  expect run("--help").stdout.contains(advice)
   expect readme.contains(advice)
 }
 
-test "a replay that never ends says so" with scenarios {
+test "a replay that never ends says so" {
   ending = """
     Replay: 3 dropouts, each clock within 0 ppm, 100% of beacons lost
       median           gave up
@@ -874,65 +824,55 @@ test "a replay that never ends says so" with scenarios {
       3 gave up after 100 times the worst wait.
 
     """
-  with_tool(() => {
-    expect run_command("--budget 50 --beacon 3 --drift 0 --loss 100 --trials 3").stdout
-      .ends_with(ending)
-  })
+  expect run("--budget 50 --beacon 3 --drift 0 --loss 100 --trials 3").stdout.ends_with(ending)
 }
 
-test "the seed chooses the dropouts" with scenarios {
-  with_tool(() => {
-    reports =
-      [7, 7, 8].map(seed => run_command("--budget 20 --beacon 50 --trials 20 --seed {seed}").stdout)
-    expect reports[0] == reports[1] and reports[0] != reports[2]
-  })
+test "the seed chooses the dropouts" {
+  reports = [7, 7, 8].map(seed => run("--budget 20 --beacon 50 --trials 20 --seed {seed}").stdout)
+  expect reports[0] == reports[1] and reports[0] != reports[2]
 }
 
-test "numbers out of range are refused" with scenarios {
-  with_tool(() => {
-    for budget in ["0", "-1", "100.01"] {
-      expect_refusal(
-        "--budget {budget} --beacon 8",
-        "--budget: has to be a percentage from 0.01 to 100",
-      )
-    }
-
-    for beacon in [0, 100_001] {
-      expect_refusal("--budget 5 --beacon {beacon}", "--beacon: has to be from 1 to 100,000 ticks")
-    }
-
-    for channels in [0, 101] {
-      expect_refusal(
-        "--budget 5 --beacon 8 --channels {channels}",
-        "--channels: has to be from 1 to 100",
-      )
-    }
-
-    expect_refusal("--budget 5 --beacon 8 --tick-rate 0", "--tick-rate must be at least 1")
-    expect_refusal(
-      "--budget 5 --beacon 8 --drift -1",
-      "--drift: has to be from 0 to 100,000 parts per million",
+test "numbers out of range are refused" {
+  for budget in ["0", "-1", "100.01"] {
+    expect_bad_option(
+      "--budget {budget} --beacon 8",
+      "--budget: has to be a percentage from 0.01 to 100",
     )
-    expect_refusal(
-      "--budget 5 --beacon 8 --loss 101",
-      "--loss: has to be a percentage from 0 to 100",
+  }
+
+  for beacon in [0, 100_001] {
+    expect_bad_option("--budget 5 --beacon {beacon}", "--beacon: has to be from 1 to 100,000 ticks")
+  }
+
+  for channels in [0, 101] {
+    expect_bad_option(
+      "--budget 5 --beacon 8 --channels {channels}",
+      "--channels: has to be from 1 to 100",
     )
-    expect_refusal("--budget 5 --beacon 8 --trials 0", "--trials: has to be from 1 to 10,000,000")
-    expect_refusal("--beacon 8", "--budget is needed")
-  })
+  }
+
+  expect_bad_option("--budget 5 --beacon 8 --tick-rate 0", "--tick-rate must be at least 1")
+  expect_bad_option(
+    "--budget 5 --beacon 8 --drift -1",
+    "--drift: has to be from 0 to 100,000 parts per million",
+  )
+  expect_bad_option(
+    "--budget 5 --beacon 8 --loss 101",
+    "--loss: has to be a percentage from 0 to 100",
+  )
+  expect_bad_option("--budget 5 --beacon 8 --trials 0", "--trials: has to be from 1 to 10,000,000")
+  expect_bad_option("--beacon 8", "--budget is needed")
 }
 
-test "a wake, a hop or a margin is a whole number from 0 to 100,000" with scenarios {
+test "a wake, a hop or a margin is a whole number from 0 to 100,000" {
   option = each("--wake", "--hop", "--margin")
   arguments = "--budget 2 --beacon 80 --channels 3 {option}"
-  with_tool(() => {
-    expect run_command("{arguments} 100000").exit_code == 0
-    for ticks in ["-1", "100001", "99999999999999999999", "-99999999999999999999"] {
-      expect_refusal("{arguments} {ticks}", "{option}: has to be from 0 to 100,000 ticks")
-    }
+  expect run("{arguments} 100000").exit_code == 0
+  for ticks in ["-1", "100001", "99999999999999999999", "-99999999999999999999"] {
+    expect_bad_option("{arguments} {ticks}", "{option}: has to be from 0 to 100,000 ticks")
+  }
 
-    for ticks in ["1.5", "soon"] {
-      expect_refusal("{arguments} {ticks}", "{option} has to be an integer")
-    }
-  })
+  for ticks in ["1.5", "soon"] {
+    expect_bad_option("{arguments} {ticks}", "{option} has to be an integer")
+  }
 }
