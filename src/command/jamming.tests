@@ -1,6 +1,7 @@
 // When the report warns of jamming.
 import server/scenarios
 import ../main { expect_output, run }
+import ./report { three_channel_winner }
 
 with scenarios
 
@@ -31,20 +32,14 @@ test "the report warns that drift and jamming together may keep the aids apart" 
 
 test "a span of 2,530 slots on three channels is warned of at 53 ppm, and not at 52" {
   arguments = "--budget 2 --beacon 80 --channels 3"
-  at_limit = """
-    Recommended: coprime periods of 22 and 23 slots of 1,067 ticks
-      left   on for 2.000%  3 beacons every 23,474 ticks  3 windows every 352,110 ticks
-      right  on for 1.913%  3 beacons every 24,541 ticks  3 windows every 368,115 ticks
-      The longest window lasts 1,147 ticks (0.002 s).
-
-    Worst wait: 2,699,749 ticks (2.700 s)
-      It follows a dropout at tick 1,068 of the left's cycle and 49,083 of the right's.
-      right hears left                   2,699,669 ticks  2.700 s
-      left hears right                   2,699,749 ticks  2.700 s
-      both, with only one channel clear  8,098,609 ticks  8.099 s
-
+  runner_up = """
     Runner-up: a difference set of 84 in 6,973 slots of 484 ticks
       Its worst wait is at least 3,375,011 ticks (3.376 s).
+    """
+  at_limit = """
+    {three_channel_winner}
+
+    {runner_up}
 
     Replay: 1,000 dropouts, each clock within 52 ppm, 5% of beacons lost
       median           2,001,041 ticks  2.002 s
@@ -54,20 +49,10 @@ test "a span of 2,530 slots on three channels is warned of at 53 ppm, and not at
 
     """
   past_limit = """
-    Recommended: coprime periods of 22 and 23 slots of 1,067 ticks
-      left   on for 2.000%  3 beacons every 23,474 ticks  3 windows every 352,110 ticks
-      right  on for 1.913%  3 beacons every 24,541 ticks  3 windows every 368,115 ticks
-      The longest window lasts 1,147 ticks (0.002 s).
-
-    Worst wait: 2,699,749 ticks (2.700 s)
-      It follows a dropout at tick 1,068 of the left's cycle and 49,083 of the right's.
-      right hears left                   2,699,669 ticks  2.700 s
-      left hears right                   2,699,749 ticks  2.700 s
-      both, with only one channel clear  8,098,609 ticks  8.099 s
+    {three_channel_winner}
       With only one channel clear, drift may keep the aids apart.
 
-    Runner-up: a difference set of 84 in 6,973 slots of 484 ticks
-      Its worst wait is at least 3,375,011 ticks (3.376 s).
+    {runner_up}
 
     Replay: 1,000 dropouts, each clock within 53 ppm, 5% of beacons lost
       median           2,003,586 ticks  2.004 s

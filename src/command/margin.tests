@@ -1,6 +1,7 @@
 // What --margin does to the CSV and the report.
 import server/scenarios
 import ../main { expect_output, run }
+import ./wakes_and_hops { wake_and_hop_winner }
 
 with scenarios
 
@@ -118,16 +119,7 @@ test "a difference set's double window has one margin" {
 test "a margin of 0 changes nothing in the report" {
   arguments = "--budget 2 --beacon 80 --channels 3 --wake 400 --hop 140 --margin 0"
   expected = """
-    Recommended: coprime periods of 16 and 17 slots of 5,581 ticks
-      left   on for 2.000%  3 beacons every 89,296 ticks  3 windows every 1,875,216 ticks
-      right  on for 1.883%  3 beacons every 94,877 ticks  3 windows every 1,992,417 ticks
-      The longest window lasts 5,661 ticks (0.006 s).
-
-    Time on:
-      left   sending 0.269%  listening 0.906%  waking 0.512%  hopping 0.314%
-      right  sending 0.253%  listening 0.853%  waking 0.482%  hopping 0.296%
-
-    Worst wait: 10,626,743 ticks (10.627 s)
+    {wake_and_hop_winner}
       It follows a dropout at tick 5,982 of the left's cycle and 474,786 of the right's.
       right hears left                   10,626,523 ticks  10.627 s
       left hears right                   10,626,743 ticks  10.627 s

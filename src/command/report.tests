@@ -4,18 +4,23 @@ import ../main { expect_output, run }
 
 with scenarios
 
+// The report for `--budget 2 --beacon 80 --channels 3`, as far as its last wait.
+pub const three_channel_winner = """
+  Recommended: coprime periods of 22 and 23 slots of 1,067 ticks
+    left   on for 2.000%  3 beacons every 23,474 ticks  3 windows every 352,110 ticks
+    right  on for 1.913%  3 beacons every 24,541 ticks  3 windows every 368,115 ticks
+    The longest window lasts 1,147 ticks (0.002 s).
+
+  Worst wait: 2,699,749 ticks (2.700 s)
+    It follows a dropout at tick 1,068 of the left's cycle and 49,083 of the right's.
+    right hears left                   2,699,669 ticks  2.700 s
+    left hears right                   2,699,749 ticks  2.700 s
+    both, with only one channel clear  8,098,609 ticks  8.099 s
+  """
+
 test "the report for three channels" {
   expected = """
-    Recommended: coprime periods of 22 and 23 slots of 1,067 ticks
-      left   on for 2.000%  3 beacons every 23,474 ticks  3 windows every 352,110 ticks
-      right  on for 1.913%  3 beacons every 24,541 ticks  3 windows every 368,115 ticks
-      The longest window lasts 1,147 ticks (0.002 s).
-
-    Worst wait: 2,699,749 ticks (2.700 s)
-      It follows a dropout at tick 1,068 of the left's cycle and 49,083 of the right's.
-      right hears left                   2,699,669 ticks  2.700 s
-      left hears right                   2,699,749 ticks  2.700 s
-      both, with only one channel clear  8,098,609 ticks  8.099 s
+    {three_channel_winner}
 
     Runner-up: a difference set of 102 in 10,303 slots of 313 ticks
       Its worst wait is at least 3,224,918 ticks (3.225 s).

@@ -4,22 +4,24 @@ import ../main { expect_output, run }
 
 with scenarios
 
+// The report for `--budget 2 --beacon 80 --channels 3 --wake 400 --hop 140`, as far as its worst
+// wait.
+pub const wake_and_hop_winner = """
+  Recommended: coprime periods of 16 and 17 slots of 5,581 ticks
+    left   on for 2.000%  3 beacons every 89,296 ticks  3 windows every 1,875,216 ticks
+    right  on for 1.883%  3 beacons every 94,877 ticks  3 windows every 1,992,417 ticks
+    The longest window lasts 5,661 ticks (0.006 s).
+
+  Time on:
+    left   sending 0.269%  listening 0.906%  waking 0.512%  hopping 0.314%
+    right  sending 0.253%  listening 0.853%  waking 0.482%  hopping 0.296%
+
+  Worst wait: 10,626,743 ticks (10.627 s)
+  """
+
 test "with a wake and a hop, the report shows where the energy goes" {
-  beginning = """
-    Recommended: coprime periods of 16 and 17 slots of 5,581 ticks
-      left   on for 2.000%  3 beacons every 89,296 ticks  3 windows every 1,875,216 ticks
-      right  on for 1.883%  3 beacons every 94,877 ticks  3 windows every 1,992,417 ticks
-      The longest window lasts 5,661 ticks (0.006 s).
-
-    Time on:
-      left   sending 0.269%  listening 0.906%  waking 0.512%  hopping 0.314%
-      right  sending 0.253%  listening 0.853%  waking 0.482%  hopping 0.296%
-
-    Worst wait: 10,626,743 ticks (10.627 s)
-
-    """
-  expect run("--budget 2 --beacon 80 --channels 3 --wake 400 --hop 140").stdout
-    .starts_with(beginning)
+  report = run("--budget 2 --beacon 80 --channels 3 --wake 400 --hop 140").stdout
+  expect report.starts_with("{wake_and_hop_winner}\n")
 }
 
 test "either option alone shows the time on, in columns that line up" {
