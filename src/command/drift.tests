@@ -67,3 +67,26 @@ test "a span of 20 slots stands 20,000 ppm, and no more" {
     past_limit,
   )
 }
+
+test "the shortest span stands 66,666 ppm" {
+  arguments = "--budget 100 --beacon 80 --channels 1 --drift 66666 --loss 0"
+  expected = """
+    Recommended: coprime periods of 2 and 3 slots of 160 ticks
+      left   on for 100.000%  1 beacon every 320 ticks  1 window every 320 ticks
+      right  on for 66.667%   1 beacon every 480 ticks  1 window every 480 ticks
+      The longest window lasts 240 ticks (0.001 s).
+
+    Worst wait: 1,039 ticks (0.002 s)
+      It follows a dropout at tick 1 of the left's cycle and 161 of the right's.
+      right hears left  1,039 ticks  0.002 s
+      left hears right  1,039 ticks  0.002 s
+
+    Replay: 1,000 dropouts, each clock within 66,666 ppm, 0% of beacons lost
+      median             736 ticks  0.001 s
+      99th percentile  1,433 ticks  0.002 s
+      longest          1,603 ticks  0.002 s
+      110 took longer than the worst wait.
+
+    """
+  expect_output(arguments, expected)
+}

@@ -93,6 +93,27 @@ test "a margin at a high budget" {
   expect_output(arguments, expected)
 }
 
+test "a slot is at least 2 ticks longer than the margin" {
+  arguments = "--budget 6 --beacon 80 --channels 3 --margin 5000 --csv"
+  expected = """
+    aid,action,period,start,length,channel
+    left,send,20008,0,80,0
+    left,send,20008,80,80,1
+    left,send,20008,160,80,2
+    left,listen,660264,240,10082,0
+    left,listen,660264,220408,10082,1
+    left,listen,660264,440576,10082,2
+    right,send,25010,0,80,0
+    right,send,25010,80,80,1
+    right,send,25010,160,80,2
+    right,listen,825330,240,10082,0
+    right,listen,825330,275430,10082,1
+    right,listen,825330,550620,10082,2
+
+    """
+  expect_output(arguments, expected)
+}
+
 test "a difference set's double window has one margin" {
   arguments = "--budget 60 --beacon 80 --channels 1 --margin 8 --family difference-set --csv"
   expected = """

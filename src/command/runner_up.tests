@@ -7,10 +7,30 @@ with scenarios
 // The coprime design is swept first, since it has 72,576 ticks between meetings to the set's
 // 72,757.
 test "the most promising design can lose, and then its wait is given exactly" {
-  report = run("--budget 32.15 --beacon 198 --channels 7").stdout
-  expect report.starts_with("Recommended: a difference set of 6 in 31 slots of 2,347 ticks\n")
-  expect report.contains("Worst wait: 73,152 ticks")
-  expect report.contains("8 and 9 slots of 1,008 ticks\n  Its worst wait is 73,169 ticks")
+  arguments = "--budget 32.15 --beacon 198 --channels 7"
+  expected = """
+    Recommended: a difference set of 6 in 31 slots of 2,347 ticks
+      left   on for 32.146%  42 beacons every 72,757 ticks  35 windows every 509,299 ticks
+      right  on for 32.146%  42 beacons every 72,757 ticks  35 windows every 509,299 ticks
+      The longest window lasts 4,892 ticks (0.005 s).
+
+    Worst wait: 73,152 ticks (0.074 s)
+      It follows a dropout at tick 28,165 of the left's cycle and 28,166 of the right's.
+      right hears left                    73,152 ticks  0.074 s
+      left hears right                    73,152 ticks  0.074 s
+      both, with only one channel clear  509,496 ticks  0.510 s
+
+    Runner-up: coprime periods of 8 and 9 slots of 1,008 ticks
+      Its worst wait is 73,169 ticks (0.074 s).
+
+    Replay: 1,000 dropouts, each clock within 20 ppm, 5% of beacons lost
+      median            54,088 ticks  0.055 s
+      99th percentile  138,377 ticks  0.139 s
+      longest          289,787 ticks  0.290 s
+      88 took longer than the worst wait.
+
+    """
+  expect_output(arguments, expected)
 }
 
 test "the runner-up has to stand the drift too" {
