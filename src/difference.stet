@@ -21,7 +21,8 @@ const lowest_order = 3
 
 pub data Recipe { order: Order, slot: Int }
 
-pub fn Recipe.frame_slots(self) -> Int { singer.modulus(@order) }
+// The aids meet once in every frame, so the span is the number of slots in a frame.
+pub fn Recipe.span(self) -> Int { singer.modulus(@order) }
 
 // What `least_wait` takes for granted.
 pub spec fn Recipe.suits(self, radio: Radio) -> Bool {
@@ -36,27 +37,27 @@ spec fn Recipe.allows_slot(self, radio: Radio, slot: Int) -> Bool {
   overrun = radio.beacon_length + radio.margin
   slot >= max(2, radio.wake + burst) + radio.margin
     and 10_000 * ((@order + 1) * (slot + burst) + @order * overrun + wakes * radio.wake)
-      <= radio.budget.units * @frame_slots() * slot
+      <= radio.budget.units * @span() * slot
 }
 
-// All of the family that's considered: the set for any odd prime whose frame is short enough, with
+// All of the family that's considered: the set for any odd prime whose span is short enough, with
 // the shortest slot that it allows.
 pub spec fn Recipe.is_eligible(self, radio: Radio) -> Bool {
   @order > 2
     and (every divisor in 2..=@order.isqrt() { @order % divisor != 0 })
-    and rules.is_allowed_span(@frame_slots(), @slot, radio.drift)
+    and rules.is_allowed_span(@span(), @slot, radio.drift)
     and @allows_slot(radio, @slot)
     and every shorter in 0..@slot { not @allows_slot(radio, shorter) }
 }
 
-pub spec fn Recipe.between_meetings(self) -> Int { @frame_slots() * @slot }
+pub spec fn Recipe.between_meetings(self) -> Int { @span() * @slot }
 
 // The other is this recipe, or its meetings are further apart by a whole burst or more.
 pub spec fn Recipe.stands_for(self, other: Recipe, radio: Radio) -> Bool {
   self == other or @between_meetings() + radio.burst_length() <= other.between_meetings()
 }
 
-pub fn Recipe.least_wait(self, radio: Radio) -> i128 { radio.least_wait(@frame_slots(), @slot) }
+pub fn Recipe.least_wait(self, radio: Radio) -> i128 { radio.least_wait(@span(), @slot) }
 
 pub fn Recipe.build(self, radio: Radio) -> Pair {
   claim if @suits(radio) {
@@ -65,7 +66,7 @@ pub fn Recipe.build(self, radio: Radio) -> Pair {
 
   claim if @is_eligible(radio) {
     drift.at_most_triples_waits(result, radio, @between_meetings())
-      and jamming.at_most_triples_waits(result, radio.channels, @frame_slots())
+      and jamming.at_most_triples_waits(result, radio.channels, @span())
   }
 
   claim rules.has_margins(result, radio, @slot)
@@ -74,7 +75,7 @@ pub fn Recipe.build(self, radio: Radio) -> Pair {
   // Both have slots 0 and 1. No other two are neighbors, so neither has a frame's last slot, and a
   // window that runs over its slot still ends within its frame.
   set = singer.difference_set(@order)
-  mirrored = set.map(slot => (1 - slot).floor_mod(@frame_slots())).sorted()
+  mirrored = set.map(slot => (1 - slot).floor_mod(@span())).sorted()
   left = @schedule(radio, set, mirrored)
   right = @schedule(radio, mirrored, set)
   proof one_wait_is_long(self, radio, set, left.sending, right.listening)
@@ -83,23 +84,21 @@ pub fn Recipe.build(self, radio: Radio) -> Pair {
 }
 
 fn Recipe.schedule(self, radio: Radio, burst_slots: [Int], window_slots: [Int]) -> Schedule {
-  claim sends_in(result.sending, radio, burst_slots, @frame_slots(), @slot)
-  claim listens_in(result.listening, radio, window_slots, @frame_slots(), @slot)
+  claim sends_in(result.sending, radio, burst_slots, @span(), @slot)
+  claim listens_in(result.listening, radio, window_slots, @span(), @slot)
 
-  frame = @frame_slots() * @slot
+  frame = @span() * @slot
   var beacons = List<Beacon>(), windows = List<Window>()
-  shift = shift_clear_of(burst_slots, window_slots, @frame_slots())
+  shift = shift_clear_of(burst_slots, window_slots, @span())
     else panic("every set from the lowest order up has room for the bursts")
-  for slot in shifted(burst_slots, shift, @frame_slots()).sorted() {
-    invariant are_shifted_bursts(beacons, radio, burst_slots, shift, @frame_slots(), @slot)
+  for slot in shifted(burst_slots, shift, @span()).sorted() {
+    invariant are_shifted_bursts(beacons, radio, burst_slots, shift, @span(), @slot)
 
     beacons.append(radio.burst(slot * @slot))
   }
 
   for channel in 0..radio.channels {
-    invariant every window in windows {
-      is_in_set(window, radio, window_slots, @frame_slots(), @slot)
-    }
+    invariant every window in windows { is_in_set(window, radio, window_slots, @span(), @slot) }
 
     // Windows for slots 0 and 1 would overlap, so they're one window.
     windows.push(radio.window(channel * frame, 2 * @slot, u8(channel)))
@@ -114,16 +113,16 @@ fn Recipe.schedule(self, radio: Radio, burst_slots: [Int], window_slots: [Int]) 
   }
 }
 
-fn shifted(slots: [Int], shift: Int, frame_slots: Int) -> List<Int> {
-  slots.map(slot => (slot + shift) % frame_slots)
+fn shifted(slots: [Int], shift: Int, span: Int) -> List<Int> {
+  slots.map(slot => (slot + shift) % span)
 }
 
 // Returns how far to shift the bursts' slots around the frame so that none is a window's slot or
 // the one after it, which the window runs into.
-fn shift_clear_of(burst_slots: [Int], window_slots: [Int], frame_slots: Int) -> Int? {
+fn shift_clear_of(burst_slots: [Int], window_slots: [Int], span: Int) -> Int? {
   taken = Set.of(window_slots + window_slots.map(slot => slot + 1))
-  for shift in 0..frame_slots {
-    if not shifted(burst_slots, shift, frame_slots).any(slot => taken.has(slot)) { return shift }
+  for shift in 0..span {
+    if not shifted(burst_slots, shift, span).any(slot => taken.has(slot)) { return shift }
   }
 
   none
@@ -132,8 +131,8 @@ fn shift_clear_of(burst_slots: [Int], window_slots: [Int], frame_slots: Int) -> 
 // The last channel's window runs this far into the next slot, and has to close within it.
 fn roomy_slot(radio: Radio) -> Int { radio.burst_cost() + radio.margin }
 
-// Returns none if the order isn't prime, its windows alone would use up the budget, or its frame is
-// too long a span.
+// Returns none if the order isn't prime, its windows alone would use up the budget, or its span is
+// too long.
 fn recipe_for(radio: Radio, order: Order) -> Recipe? {
   require order >= lowest_order
   claim if result is some(made) { made.is_eligible(radio) }
@@ -149,7 +148,7 @@ fn recipe_for(radio: Radio, order: Order) -> Recipe? {
   recipe = Recipe { order, slot: max(affordable, roomy_slot(radio)) }
   prove every slot: Int { recipe.allows_slot(radio, slot) == (slot >= recipe.slot) }
   proof one_slot_is_eligible(recipe, radio)
-  if radio.allows_span(recipe.frame_slots(), recipe.slot) { recipe } else { none }
+  if radio.allows_span(recipe.span(), recipe.slot) { recipe } else { none }
 }
 
 // Returns every recipe that could be the quickest, among others, lowest `least_wait` first.

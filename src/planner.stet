@@ -36,7 +36,7 @@ pub fn Design.family(self) -> Family {
 fn Design.span(self) -> Int {
   match self {
     :coprime(recipe) => recipe.span()
-    :difference_set(recipe) => recipe.frame_slots()
+    :difference_set(recipe) => recipe.span()
   }
 }
 

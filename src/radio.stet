@@ -65,13 +65,13 @@ pub fn Radio.burst(self, start: Tick) -> List<Beacon> {
   })
 }
 
-// Returns the window for bursts whose wakes begin in the `span` ticks from `start`. Apart from its
+// Returns the window for bursts whose wakes begin in the `width` ticks from `start`. Apart from its
 // margin, it's one tick longer than whole-tick offsets need. Real clocks differ by fractions of a
 // tick, and without that tick a beacon could straddle the edge of every window.
-pub fn Radio.window(self, start: Tick, span: Length, channel: u8) -> Window {
+pub fn Radio.window(self, start: Tick, width: Length, channel: u8) -> Window {
   Window {
     start: start + @wake + @place_in_burst(channel),
-    length: span + @beacon_length + @margin,
+    length: width + @beacon_length + @margin,
     channel,
   }
 }

@@ -157,7 +157,7 @@ test "at 20 ppm, every hearing aid meets within three times its worst wait" (
 fn most_drift(design: Design) -> Drift {
   400_000 / match design {
     :coprime(recipe) => recipe.left_slots * recipe.right_slots * recipe.bursts_per_window
-    :difference_set(recipe) => recipe.frame_slots()
+    :difference_set(recipe) => recipe.span()
   }
 }
 

@@ -36,7 +36,7 @@ fn indented_table(rows: [List<Text>], alignments: [unicode.Align]) -> Text {
 fn design_text(design: Design) -> Text {
   match design {
     :coprime(recipe) => "coprime periods of {recipe.left_slots} and {recipe.right_slots} slots of {ticks_text(recipe.slot)}"
-    :difference_set(recipe) => "a difference set of {(recipe.order + 1).with_commas()} in {recipe.frame_slots().with_commas()} slots of {ticks_text(recipe.slot)}"
+    :difference_set(recipe) => "a difference set of {(recipe.order + 1).with_commas()} in {recipe.span().with_commas()} slots of {ticks_text(recipe.slot)}"
   }
 }
 

@@ -60,13 +60,13 @@ def heard_by_edge(beacons, windows):
     divisor = math.gcd(sender_period, listener_period)
     laps = listener_period // divisor
     inverse = pow(sender_period // divisor, -1, laps)
-    spans = [
+    intervals = [
         (beacon.start, window.start - beacon.start, window.length - beacon.length + 1)
         for beacon, window in on_same_channel(beacons, windows)
     ]
-    edges = sorted({edge % divisor for _, first, room in spans for edge in (first, first + room)})
+    edges = sorted({edge % divisor for _, first, room in intervals for edge in (first, first + room)})
     heard = [[] for _ in edges]
-    for start, first, room in spans:
+    for start, first, room in intervals:
         # After this many of the sender's periods, the listener is `lap` divisors further on.
         for lap in range(first // divisor, (first + room) // divisor + 1):
             periods = lap * inverse % laps

@@ -14,22 +14,18 @@ spec fn are_shifted_bursts(
   radio: Radio,
   set: [Int],
   shift: Int,
-  frame_slots: Int,
+  span: Int,
   slot: Int,
 ) -> Bool {
-  frame_slots > 0 and every beacon in beacons {
-    any place in set {
-      is_in_burst(beacon, radio, (place + shift) % frame_slots * slot)
-    }
+  span > 0 and every beacon in beacons {
+    any place in set { is_in_burst(beacon, radio, (place + shift) % span * slot) }
   }
 }
 
-spec fn sends_in(sending: Sending, radio: Radio, set: [Int], frame_slots: Int, slot: Int) -> Bool {
-  sending.period == frame_slots * slot
-    and sending.length == radio.beacon_length
-    and any shift in 0..frame_slots {
-      are_shifted_bursts(sending.beacons, radio, set, shift, frame_slots, slot)
-    }
+spec fn sends_in(sending: Sending, radio: Radio, set: [Int], span: Int, slot: Int) -> Bool {
+  sending.period == span * slot and sending.length == radio.beacon_length and any shift in 0..span {
+    are_shifted_bursts(sending.beacons, radio, set, shift, span, slot)
+  }
 }
 
 // The window is open for `open_slots` slots from `place`, in its own channel's frame.
@@ -38,30 +34,22 @@ spec fn opens_at(
   radio: Radio,
   place: Int,
   open_slots: Int,
-  frame_slots: Int,
+  span: Int,
   slot: Int,
 ) -> Bool {
   window.start
-      == (window.channel * frame_slots + place) * slot
-        + radio.wake
-        + radio.place_in_burst(window.channel)
+      == (window.channel * span + place) * slot + radio.wake + radio.place_in_burst(window.channel)
     and window.length == open_slots * slot + radio.beacon_length + radio.margin
 }
 
-spec fn is_in_set(window: Window, radio: Radio, set: [Int], frame_slots: Int, slot: Int) -> Bool {
-  opens_at(window, radio, 0, 2, frame_slots, slot)
-    or any place in set { opens_at(window, radio, place, 1, frame_slots, slot) }
+spec fn is_in_set(window: Window, radio: Radio, set: [Int], span: Int, slot: Int) -> Bool {
+  opens_at(window, radio, 0, 2, span, slot)
+    or any place in set { opens_at(window, radio, place, 1, span, slot) }
 }
 
-spec fn listens_in(
-  listening: Listening,
-  radio: Radio,
-  set: [Int],
-  frame_slots: Int,
-  slot: Int,
-) -> Bool {
-  listening.period == radio.channels * frame_slots * slot
-    and every window in listening.windows { is_in_set(window, radio, set, frame_slots, slot) }
+spec fn listens_in(listening: Listening, radio: Radio, set: [Int], span: Int, slot: Int) -> Bool {
+  listening.period == radio.channels * span * slot
+    and every window in listening.windows { is_in_set(window, radio, set, span, slot) }
 }
 
 // At this offset, the burst from each place of the set starts a margin and a tick into the next
@@ -75,17 +63,17 @@ spec fn is_meeting(
   window: Window,
   radio: Radio,
   shift: Int,
-  frame_slots: Int,
+  span: Int,
   slot: Int,
   time: Int,
 ) -> Bool {
-  frame_slots > 0
+  span > 0
     and slot > 0
     and window.channel == beacon.channel
-    and rules.starts_at(beacon, frame_slots * slot, time)
+    and rules.starts_at(beacon, span * slot, time)
     and rules.is_inside(
       window,
-      radio.channels * frame_slots * slot,
+      radio.channels * span * slot,
       radio.beacon_length,
       time + offset_for(radio, shift, slot),
     )
@@ -97,30 +85,26 @@ proof fn meets_next_place(
   window: Window,
   radio: Radio,
   shift: Int,
-  frame_slots: Int,
+  span: Int,
   slot: Int,
   time: Int,
   sent: Int,
   opened: Int,
   open_slots: Int,
 ) {
-  require slot >= radio.min_slot(), slot >= radio.burst_length(), 0 <= shift < frame_slots
-  require 0 <= sent < frame_slots - 1, 0 <= opened < frame_slots - 1, 1 <= open_slots <= 2
-  require is_in_burst(beacon, radio, (sent + shift) % frame_slots * slot)
-  require opens_at(window, radio, opened, open_slots, frame_slots, slot)
-  require is_meeting(beacon, window, radio, shift, frame_slots, slot, time)
+  require slot >= radio.min_slot(), slot >= radio.burst_length(), 0 <= shift < span
+  require 0 <= sent < span - 1, 0 <= opened < span - 1, 1 <= open_slots <= 2
+  require is_in_burst(beacon, radio, (sent + shift) % span * slot)
+  require opens_at(window, radio, opened, open_slots, span, slot)
+  require is_meeting(beacon, window, radio, shift, span, slot, time)
   claim opened <= sent + 1 < opened + open_slots
-  claim if sent == 0 {
-    not 0 < time - radio.wake - shift * slot < frame_slots * slot
-  }
+  claim if sent == 0 { not 0 < time - radio.wake - shift * slot < span * slot }
 
-  frames = (time - beacon.start) / (frame_slots * slot) - (sent + shift) / frame_slots
+  frames = (time - beacon.start) / (span * slot) - (sent + shift) / span
   prove time
-    == (frames * frame_slots + sent + shift) * slot
-      + radio.wake
-      + radio.place_in_burst(beacon.channel)
-  at = (frames - beacon.channel) * frame_slots + sent + 1 - opened
-  lands_in_slot(at, slot, radio.channels * frame_slots, open_slots, radio.margin)
+    == (frames * span + sent + shift) * slot + radio.wake + radio.place_in_burst(beacon.channel)
+  at = (frames - beacon.channel) * span + sent + 1 - opened
+  lands_in_slot(at, slot, radio.channels * span, open_slots, radio.margin)
   prove if frames == 0 { beacon.channel == 0 }
 }
 
@@ -129,28 +113,25 @@ proof fn meeting_is_late(
   window: Window,
   radio: Radio,
   shift: Int,
-  frame_slots: Int,
+  span: Int,
   slot: Int,
   time: Int,
   set: [Int],
 ) {
-  require slot >= radio.min_slot(), slot >= radio.burst_length(), 0 <= shift < frame_slots
-  require singer.has_one_pair_of_neighbors(set, frame_slots)
-  require any place in set {
-    is_in_burst(beacon, radio, (place + shift) % frame_slots * slot)
-  }
+  require slot >= radio.min_slot(), slot >= radio.burst_length(), 0 <= shift < span
+  require singer.has_one_pair_of_neighbors(set, span)
+  require any place in set { is_in_burst(beacon, radio, (place + shift) % span * slot) }
 
-  require is_in_set(window, radio, set, frame_slots, slot)
-  require is_meeting(beacon, window, radio, shift, frame_slots, slot, time)
-  claim not 0 < time - radio.wake - shift * slot < frame_slots * slot
+  require is_in_set(window, radio, set, span, slot)
+  require is_meeting(beacon, window, radio, shift, span, slot, time)
+  claim not 0 < time - radio.wake - shift * slot < span * slot
 
-  if set.first_where(place => is_in_burst(beacon, radio, (place + shift) % frame_slots * slot))
+  if set.first_where(place => is_in_burst(beacon, radio, (place + shift) % span * slot))
       is some(sent) {
-    if set.first_where(place => opens_at(window, radio, place, 1, frame_slots, slot))
-        is some(opened) {
-      meets_next_place(beacon, window, radio, shift, frame_slots, slot, time, sent, opened, 1)
+    if set.first_where(place => opens_at(window, radio, place, 1, span, slot)) is some(opened) {
+      meets_next_place(beacon, window, radio, shift, span, slot, time, sent, opened, 1)
     } else {
-      meets_next_place(beacon, window, radio, shift, frame_slots, slot, time, sent, 0, 2)
+      meets_next_place(beacon, window, radio, shift, span, slot, time, sent, 0, 2)
     }
   }
 }
@@ -162,31 +143,29 @@ proof fn one_wait_is_long(
   sending: Sending,
   listening: Listening,
 ) {
-  spec frame_slots = recipe.frame_slots()
+  spec span = recipe.span()
   spec slot = recipe.slot
-  spec too_short = frame_slots * slot + radio.beacon_length - 2
+  spec too_short = span * slot + radio.beacon_length - 2
 
-  require singer.has_one_pair_of_neighbors(set, frame_slots)
-  require sends_in(sending, radio, set, frame_slots, slot),
-    listens_in(listening, radio, set, frame_slots, slot)
+  require singer.has_one_pair_of_neighbors(set, span)
+  require sends_in(sending, radio, set, span, slot), listens_in(listening, radio, set, span, slot)
 
   claim if recipe.suits(radio) { not rules.always_hears_within(sending, listening, too_short) }
 
-  prove every shift in 0..frame_slots {
-    if recipe.suits(radio)
-        and are_shifted_bursts(sending.beacons, radio, set, shift, frame_slots, slot) {
+  prove every shift in 0..span {
+    if recipe.suits(radio) and are_shifted_bursts(sending.beacons, radio, set, shift, span, slot) {
       not rules.always_hears_within(sending, listening, too_short)
     }
   } by {
     heard = shift * slot + radio.wake
-    prove every time in heard + 1..heard + frame_slots * slot {
+    prove every time in heard + 1..heard + span * slot {
       every beacon in sending.beacons {
         every window in listening.windows {
-          if is_meeting(beacon, window, radio, shift, frame_slots, slot, time) { false }
+          if is_meeting(beacon, window, radio, shift, span, slot, time) { false }
         }
       }
     } by {
-      meeting_is_late(beacon, window, radio, shift, frame_slots, slot, time, set)
+      meeting_is_late(beacon, window, radio, shift, span, slot, time, set)
     }
 
     prove not rules.hears_within(
@@ -204,33 +183,33 @@ proof fn set_is_slotted(
   sending: Sending,
   listening: Listening,
   set: [Int],
-  frame_slots: Int,
+  span: Int,
   slot: Int,
 ) {
-  require slot >= radio.min_slot(), sends_in(sending, radio, set, frame_slots, slot)
-  require listens_in(listening, radio, set, frame_slots, slot)
+  require slot >= radio.min_slot(), sends_in(sending, radio, set, span, slot)
+  require listens_in(listening, radio, set, span, slot)
   claim drift.is_slotted(sending, listening, slot, 0, radio.margin)
 }
 
 // It stands the drift and leaves its margin spare, both because it keeps to its slots.
 proof fn stands_bad_timing(recipe: Recipe, radio: Radio, set: [Int], mirrored: [Int], pair: Pair) {
-  spec frame_slots = recipe.frame_slots()
+  spec span = recipe.span()
   spec slot = recipe.slot
 
-  require sends_in(pair.left.sending, radio, set, frame_slots, slot)
-  require sends_in(pair.right.sending, radio, mirrored, frame_slots, slot)
-  require listens_in(pair.left.listening, radio, mirrored, frame_slots, slot)
-  require listens_in(pair.right.listening, radio, set, frame_slots, slot)
+  require sends_in(pair.left.sending, radio, set, span, slot)
+  require sends_in(pair.right.sending, radio, mirrored, span, slot)
+  require listens_in(pair.left.listening, radio, mirrored, span, slot)
+  require listens_in(pair.right.listening, radio, set, span, slot)
 
   claim if recipe.is_eligible(radio) {
     drift.at_most_triples_waits(pair, radio, recipe.between_meetings())
-      and jamming.at_most_triples_waits(pair, radio.channels, frame_slots)
+      and jamming.at_most_triples_waits(pair, radio.channels, span)
       and margin.is_spare(pair, radio.margin)
   } by {
-    set_is_slotted(radio, pair.left.sending, pair.right.listening, set, frame_slots, slot)
-    set_is_slotted(radio, pair.right.sending, pair.left.listening, mirrored, frame_slots, slot)
-    drift.short_span_stands_drift(pair, radio, frame_slots, slot, 0)
-    jamming.short_repeat_stands_drift(pair, radio, frame_slots, slot, 0)
+    set_is_slotted(radio, pair.left.sending, pair.right.listening, set, span, slot)
+    set_is_slotted(radio, pair.right.sending, pair.left.listening, mirrored, span, slot)
+    drift.short_span_stands_drift(pair, radio, span, slot, 0)
+    jamming.short_repeat_stands_drift(pair, radio, span, slot, 0)
     margin.slots_leave_it_spare(pair, slot, 0, radio.margin)
   }
 }
