@@ -10,6 +10,7 @@ part proofs/coprime
 import ./drift
 import ./jamming
 import ./margin
+import ./proofs/search { Spanned, stands_for }
 import ./radio { Pair, Radio, lands_in_slot }
 import ./rules
 import ./schedule { Beacon, Listening, Schedule, Sending, Window, whole_budget }
@@ -51,13 +52,8 @@ pub spec fn Recipe.is_eligible(self, radio: Radio) -> Bool {
     and every shorter in 0..@slot { not @allows_slot(radio, shorter) }
 }
 
-pub spec fn Recipe.between_meetings(self) -> Int {
-  @left_slots * @right_slots * @bursts_per_window * @slot
-}
-
-// The other is this recipe, or its meetings are further apart by a whole burst or more.
-pub spec fn Recipe.stands_for(self, other: Recipe, radio: Radio) -> Bool {
-  self == other or @between_meetings() + radio.burst_length() <= other.between_meetings()
+Recipe is Spanned {
+  spec fn between_meetings(self) -> Int { @left_slots * @right_slots * @bursts_per_window * @slot }
 }
 
 pub fn Recipe.span(self) -> Int { @left_slots * @right_slots * @bursts_per_window }
@@ -70,7 +66,7 @@ pub fn Recipe.build(self, radio: Radio) -> Pair {
   }
 
   claim if @is_eligible(radio) {
-    drift.at_most_triples_waits(result, radio, @between_meetings())
+    drift.at_most_triples_waits(result, radio.drift, search.too_slow(self, radio))
       and jamming.at_most_triples_waits(result, radio.channels, @span())
   }
 
@@ -116,7 +112,7 @@ fn recipe_for(radio: Radio, left_slots: Int, bursts_per_window: Int) -> Recipe? 
     if other.is_eligible(radio)
         and other.left_slots == left_slots
         and other.bursts_per_window == bursts_per_window {
-      result is some(recipe) and recipe.stands_for(other, radio)
+      result is some(recipe) and stands_for(recipe, other, radio)
     }
   }
 
@@ -156,7 +152,7 @@ pub fn recipes(radio: Radio) -> List<Recipe> {
   claim every recipe in result { recipe.is_eligible(radio) }
   claim every other: Recipe {
     if other.is_eligible(radio) {
-      any recipe in result { recipe.stands_for(other, radio) }
+      any recipe in result { stands_for(recipe, other, radio) }
     }
   }
 
@@ -170,7 +166,7 @@ pub fn recipes(radio: Radio) -> List<Recipe> {
       if recipe_for(radio, left_slots, bursts) is some(recipe)
           and recipe.least_wait(radio) < too_slow {
         found.push(recipe)
-        too_slow = min(too_slow, recipe.least_wait(radio) + radio.burst_length())
+        too_slow = min(too_slow, radio.too_slow(recipe.least_wait(radio)))
       }
 
       bursts += 1

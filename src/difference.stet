@@ -11,6 +11,7 @@ part proofs/difference
 import ./drift
 import ./jamming
 import ./margin
+import ./proofs/search { Spanned, stands_for }
 import ./radio { Pair, Radio, lands_in_slot }
 import ./rules
 import ./schedule { Beacon, Listening, Schedule, Sending, Window }
@@ -50,11 +51,8 @@ pub spec fn Recipe.is_eligible(self, radio: Radio) -> Bool {
     and every shorter in 0..@slot { not @allows_slot(radio, shorter) }
 }
 
-pub spec fn Recipe.between_meetings(self) -> Int { @span() * @slot }
-
-// The other is this recipe, or its meetings are further apart by a whole burst or more.
-pub spec fn Recipe.stands_for(self, other: Recipe, radio: Radio) -> Bool {
-  self == other or @between_meetings() + radio.burst_length() <= other.between_meetings()
+Recipe is Spanned {
+  spec fn between_meetings(self) -> Int { @span() * @slot }
 }
 
 pub fn Recipe.least_wait(self, radio: Radio) -> i128 { radio.least_wait(@span(), @slot) }
@@ -65,7 +63,7 @@ pub fn Recipe.build(self, radio: Radio) -> Pair {
   }
 
   claim if @is_eligible(radio) {
-    drift.at_most_triples_waits(result, radio, @between_meetings())
+    drift.at_most_triples_waits(result, radio.drift, search.too_slow(self, radio))
       and jamming.at_most_triples_waits(result, radio.channels, @span())
   }
 
@@ -156,7 +154,7 @@ pub fn recipes(radio: Radio) -> List<Recipe> {
   claim every recipe in result { recipe.is_eligible(radio) }
   claim every other: Recipe {
     if other.is_eligible(radio) {
-      any recipe in result { recipe.stands_for(other, radio) }
+      any recipe in result { stands_for(recipe, other, radio) }
     }
   }
 
@@ -168,7 +166,7 @@ pub fn recipes(radio: Radio) -> List<Recipe> {
 
     if recipe_for(radio, order) is some(recipe) {
       found.push(recipe)
-      too_slow = min(too_slow, recipe.least_wait(radio) + radio.burst_length())
+      too_slow = min(too_slow, radio.too_slow(recipe.least_wait(radio)))
     }
 
     order += 1

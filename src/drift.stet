@@ -48,14 +48,12 @@ pub spec fn both_are_slotted(pair: Pair, slot: Int, base: Tick, margin: Delay) -
     and is_slotted(pair.right.sending, pair.left.listening, slot, base, margin)
 }
 
-// If true clocks always meet within a wait that's less than a burst above the design's least, then
-// drifting ones do in three times that.
-pub spec fn at_most_triples_waits(pair: Pair, radio: Radio, between_meetings: Int) -> Bool {
+// If true clocks always meet within a wait that's below `too_slow`, then clocks that are off by
+// `ppm` do in three times that.
+pub spec fn at_most_triples_waits(pair: Pair, ppm: Int, too_slow: Int) -> Bool {
   opaque
-  every wait in 2..between_meetings + radio.beacon_length - 1 + radio.burst_length() {
-    if rules.always_meet_within(pair, wait) {
-      rules.meet_despite_drift(pair, radio.drift, 3 * wait)
-    }
+  every wait in 2..too_slow {
+    if rules.always_meet_within(pair, wait) { rules.meet_despite_drift(pair, ppm, 3 * wait) }
   }
 }
 
@@ -333,16 +331,21 @@ pub proof fn span_slides_within_slot(span: Int, slot: Int, ppm: Int, ticks: Int)
   claim slides_within_slot(ticks, slot, ppm)
 }
 
-pub proof fn short_span_stands_drift(pair: Pair, radio: Radio, span: Int, slot: Int, base: Tick) {
-  spec extra = radio.beacon_length - 1 + radio.burst_length()
-
+pub proof fn short_span_stands_drift(
+  pair: Pair,
+  radio: Radio,
+  span: Int,
+  slot: Int,
+  base: Tick,
+  too_slow: Int,
+) {
   require both_are_slotted(pair, slot, base, radio.margin),
     rules.is_allowed_span(span, slot, radio.drift)
-  require span >= 2, 4 * extra <= (span - 2) * slot
+  require span >= 2, 4 * (too_slow - span * slot) <= (span - 2) * slot
 
-  claim at_most_triples_waits(pair, radio, span * slot)
+  claim at_most_triples_waits(pair, radio.drift, too_slow)
 
-  prove every wait in 2..span * slot + extra {
+  prove every wait in 2..too_slow {
     if rules.always_meet_within(pair, wait) {
       rules.meet_despite_drift(pair, radio.drift, 3 * wait)
     }

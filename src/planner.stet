@@ -7,6 +7,7 @@ import ./difference
 import ./drift
 import ./jamming
 import ./margin
+import ./proofs/search { Spanned, stands_for }
 import ./radio { Drift, Pair, Radio }
 import ./rules
 import ./vetted { Vetted, vet }
@@ -80,7 +81,7 @@ fn Design.least_wait(self, radio: Radio) -> i128 {
 
 fn Design.build(self, radio: Radio) -> Pair {
   claim if @is_eligible(radio) {
-    drift.at_most_triples_waits(result, radio, @between_meetings())
+    drift.at_most_triples_waits(result, radio.drift, search.too_slow(self, radio))
       and jamming.at_most_triples_waits(result, radio.channels, @span())
   }
 
@@ -110,7 +111,7 @@ fn Family.designs(self, radio: Radio) -> List<Design> {
   claim every design in result { design.family() == self and design.is_eligible(radio) }
   claim every other: Design {
     if other.is_eligible(radio) and other.family() == self {
-      any design in result { design.stands_for(other, radio) }
+      any design in result { stands_for(design, other, radio) }
     }
   }
 
@@ -125,7 +126,7 @@ fn shortlist(radio: Radio, only: Family?) -> List<Design> {
   claim every design in result { design.is_considered(radio, only) }
   claim every other: Design {
     if other.is_considered(radio, only) {
-      any design in result { design.stands_for(other, radio) }
+      any design in result { stands_for(design, other, radio) }
     }
   }
 
@@ -248,7 +249,7 @@ fn choose(designs: [Design], radio: Radio) -> Plan {
   proved require every design in designs { design.suits(radio) }
   claim result.winner.radio == radio and result.design.build(radio) == result.winner.pair
   claim designs.has(result.design) and result.design.build(radio) returns _
-  claim every design in designs { result.winner.worst_wait() < design.too_slow(radio) }
+  claim every design in designs { result.winner.worst_wait() < search.too_slow(design, radio) }
   claim every design in designs { design.can_take(radio, result.winner.worst_wait()) }
   claim if result.runner_up is some(other) {
     designs.has(other.design)
@@ -268,7 +269,7 @@ fn choose(designs: [Design], radio: Radio) -> Plan {
     }
 
     invariant every other in candidates {
-      wait_to_beat(best) <= other.wait < other.design.too_slow(radio)
+      wait_to_beat(best) <= other.wait < search.too_slow(other.design, radio)
     }
 
     invariant every done in designs[..at] {
@@ -284,8 +285,8 @@ fn choose(designs: [Design], radio: Radio) -> Plan {
     pair = design.build(radio)
     vetted = vet(pair, radio) catch rejection { panic("a design failed its vetting: {rejection}") }
 
-    // The searches rely on this when they leave out designs that are a burst or more behind.
-    if vetted.worst_wait() >= design.least_wait(radio) + radio.burst_length() {
+    // The searches rely on this when they leave out designs that are too slow.
+    if vetted.worst_wait() >= radio.too_slow(design.least_wait(radio)) {
       panic("the order of the channels adds less than a burst to a design's least wait")
     }
 

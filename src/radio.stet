@@ -106,6 +106,12 @@ pub fn Radio.least_wait(self, slots: Int, slot: Int) -> i128 {
   i128(slots) * slot + @beacon_length - 1
 }
 
+// A design's worst wait is always below this, so one whose `least_wait` reaches it can't beat that
+// design. The bound is a burst because the bursts that are heard start at most a span apart. Only
+// the channel can add to that, by putting the next beacon that's heard later in its burst than the
+// last one was.
+pub fn Radio.too_slow(self, least_wait: i128) -> i128 { least_wait + @burst_length() }
+
 // The lowest `least_wait` of a design whose span lasts too long.
 pub fn Radio.too_long_wait(self) -> i128 { @least_wait(1, max_span_ticks + 1) }
 

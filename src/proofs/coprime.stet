@@ -133,6 +133,7 @@ proof fn stands_bad_timing(recipe: Recipe, radio: Radio, pair: Pair) {
   spec q = recipe.right_slots
   spec k = recipe.bursts_per_window
   spec slot = recipe.slot
+  spec too_slow = search.too_slow(recipe, radio)
 
   require sends_bursts(pair.left.sending, radio, p * slot)
   require sends_bursts(pair.right.sending, radio, q * slot)
@@ -140,7 +141,7 @@ proof fn stands_bad_timing(recipe: Recipe, radio: Radio, pair: Pair) {
   require listens_in_turn(pair.right.listening, radio, k * q, slot)
 
   claim if recipe.is_eligible(radio) {
-    drift.at_most_triples_waits(pair, radio, recipe.between_meetings())
+    drift.at_most_triples_waits(pair, radio.drift, too_slow)
       and jamming.at_most_triples_waits(pair, radio.channels, p * q * k)
       and margin.is_spare(pair, radio.margin)
   } by {
@@ -151,7 +152,7 @@ proof fn stands_bad_timing(recipe: Recipe, radio: Radio, pair: Pair) {
 
     // Two bursts fit in p - 1 slots, so they add less than a quarter to the span.
     prove 4 * (p - 1) <= p * q * k - 2
-    drift.short_span_stands_drift(pair, radio, p * q * k, slot, radio.burst_cost())
+    drift.short_span_stands_drift(pair, radio, p * q * k, slot, radio.burst_cost(), too_slow)
     jamming.short_repeat_stands_drift(pair, radio, p * q * k, slot, radio.burst_cost())
     margin.slots_leave_it_spare(pair, slot, radio.burst_cost(), radio.margin)
   }
@@ -166,14 +167,13 @@ spec fn is_searched(
   bursts: Int,
 ) -> Bool {
   (every recipe in found { recipe.is_eligible(radio) })
-    and (too_slow == radio.too_long_wait() or any recipe in found {
-      recipe.between_meetings() + radio.beacon_length - 1 + radio.burst_length() <= too_slow
-    })
+    and (too_slow == radio.too_long_wait()
+      or any recipe in found { search.too_slow(recipe, radio) <= too_slow })
     and every other: Recipe {
       if other.is_eligible(radio)
           and (other.left_slots < left_slots
             or (other.left_slots == left_slots and other.bursts_per_window < bursts)) {
-        any recipe in found { recipe.stands_for(other, radio) }
+        any recipe in found { stands_for(recipe, other, radio) }
       }
     }
 }
@@ -234,7 +234,7 @@ proof fn longer_right_is_slower(recipe: Recipe, radio: Radio) {
         and other.left_slots == recipe.left_slots
         and other.bursts_per_window == recipe.bursts_per_window
         and other.right_slots >= recipe.right_slots {
-      recipe.stands_for(other, radio)
+      stands_for(recipe, other, radio)
     }
   } by {
     prove recipe.allows_slot(radio, recipe.slot) and other.allows_slot(radio, recipe.slot)

@@ -195,6 +195,7 @@ proof fn set_is_slotted(
 proof fn stands_bad_timing(recipe: Recipe, radio: Radio, set: [Int], mirrored: [Int], pair: Pair) {
   spec span = recipe.span()
   spec slot = recipe.slot
+  spec too_slow = search.too_slow(recipe, radio)
 
   require sends_in(pair.left.sending, radio, set, span, slot)
   require sends_in(pair.right.sending, radio, mirrored, span, slot)
@@ -202,13 +203,13 @@ proof fn stands_bad_timing(recipe: Recipe, radio: Radio, set: [Int], mirrored: [
   require listens_in(pair.right.listening, radio, set, span, slot)
 
   claim if recipe.is_eligible(radio) {
-    drift.at_most_triples_waits(pair, radio, recipe.between_meetings())
+    drift.at_most_triples_waits(pair, radio.drift, too_slow)
       and jamming.at_most_triples_waits(pair, radio.channels, span)
       and margin.is_spare(pair, radio.margin)
   } by {
     set_is_slotted(radio, pair.left.sending, pair.right.listening, set, span, slot)
     set_is_slotted(radio, pair.right.sending, pair.left.listening, mirrored, span, slot)
-    drift.short_span_stands_drift(pair, radio, span, slot, 0)
+    drift.short_span_stands_drift(pair, radio, span, slot, 0, too_slow)
     jamming.short_repeat_stands_drift(pair, radio, span, slot, 0)
     margin.slots_leave_it_spare(pair, slot, 0, radio.margin)
   }
@@ -217,12 +218,11 @@ proof fn stands_bad_timing(recipe: Recipe, radio: Radio, set: [Int], mirrored: [
 // How far the search has got. Each recipe that it has passed was kept, or is too slow.
 spec fn is_searched(found: [Recipe], radio: Radio, too_slow: Int, order: Int) -> Bool {
   (every recipe in found { recipe.is_eligible(radio) })
-    and (too_slow == radio.too_long_wait() or any recipe in found {
-      recipe.between_meetings() + radio.beacon_length - 1 + radio.burst_length() <= too_slow
-    })
+    and (too_slow == radio.too_long_wait()
+      or any recipe in found { search.too_slow(recipe, radio) <= too_slow })
     and every other: Recipe {
       if other.is_eligible(radio) and other.order < order {
-        any recipe in found { recipe.stands_for(other, radio) }
+        any recipe in found { stands_for(recipe, other, radio) }
       }
     }
 }

@@ -8,20 +8,13 @@ spec fn Design.slot(self) -> Int {
   }
 }
 
-spec fn Design.between_meetings(self) -> Int {
-  match self {
-    :coprime(recipe) => recipe.between_meetings()
-    :difference_set(recipe) => recipe.between_meetings()
+Design is Spanned {
+  spec fn between_meetings(self) -> Int {
+    match self {
+      :coprime(recipe) => recipe.between_meetings()
+      :difference_set(recipe) => recipe.between_meetings()
+    }
   }
-}
-
-spec fn Design.stands_for(self, other: Design, radio: Radio) -> Bool {
-  self == other or @between_meetings() + radio.burst_length() <= other.between_meetings()
-}
-
-// A burst more than the design's least wait.
-spec fn Design.too_slow(self, radio: Radio) -> Int {
-  @between_meetings() + radio.beacon_length - 1 + radio.burst_length()
 }
 
 proof fn can_take_less(design: Design, radio: Radio, wait: Int, shorter: Int) {
@@ -31,34 +24,29 @@ proof fn can_take_less(design: Design, radio: Radio, wait: Int, shorter: Int) {
 
 proof fn unlisted_are_no_quicker(designs: [Design], radio: Radio, wait: Int) {
   require every design in designs {
-    design.can_take(radio, wait) and wait < design.too_slow(radio)
+    design.can_take(radio, wait) and wait < search.too_slow(design, radio)
   }
 
   claim every other: Design {
-    if other.is_eligible(radio) and any design in designs { design.stands_for(other, radio) } {
+    if other.is_eligible(radio) and any design in designs { stands_for(design, other, radio) } {
       other.can_take(radio, wait)
     }
   } by {
     if not designs.has(other) {
-      can_take_less(other, radio, other.between_meetings() + radio.beacon_length - 1, wait)
+      can_take_less(other, radio, search.least_wait(other, radio), wait)
     }
   }
 }
 
 proof fn winner_stands_drift(design: Design, radio: Radio, pair: Pair, wait: Int) {
   require design.is_eligible(radio), design.build(radio) returns _, design.build(radio) == pair
-  require rules.always_meet_within(pair, wait), wait < design.too_slow(radio)
+  require rules.always_meet_within(pair, wait), wait < search.too_slow(design, radio)
   claim rules.meet_despite_drift(pair, radio.drift, 3 * wait)
 
   // No design's worst wait is below two ticks.
   prove design.between_meetings() >= 2
 
-  can_take_less(
-    design,
-    radio,
-    design.between_meetings() + radio.beacon_length - 1,
-    min(wait + 1, 2),
-  )
+  can_take_less(design, radio, search.least_wait(design, radio), min(wait + 1, 2))
 }
 
 proof fn winner_stands_jamming(design: Design, winner: Vetted, ppm: Drift) {
@@ -74,7 +62,7 @@ proof fn winner_stands_jamming(design: Design, winner: Vetted, ppm: Drift) {
 
   // Jamming can't bring a wait below two ticks either.
   prove design.between_meetings() >= 2
-  can_take_less(design, radio, design.between_meetings() + radio.beacon_length - 1, 2)
+  can_take_less(design, radio, search.least_wait(design, radio), 2)
   prove rules.meet_on_one_channel(winner.pair, 0, winner.one_channel_wait)
   prove rules.always_meet_within(winner.pair, winner.one_channel_wait)
   prove winner.one_channel_wait >= 2
