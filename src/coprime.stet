@@ -17,8 +17,8 @@ import ./schedule { Beacon, Listening, Schedule, Sending, Window, whole_budget }
 
 pub data Recipe { left_slots: Int, right_slots: Int, bursts_per_window: Int, slot: Int }
 
-// What `least_wait` takes for granted.
-pub spec fn Recipe.suits(self, radio: Radio) -> Bool {
+// All that it takes for `least_wait` to be a lower bound. The budget and the drift play no part.
+pub spec fn Recipe.least_wait_applies(self, radio: Radio) -> Bool {
   @left_slots > 0
     and @right_slots > 0
     and @bursts_per_window > 0
@@ -39,7 +39,7 @@ spec fn Recipe.allows_slot(self, radio: Radio, slot: Int) -> Bool {
       <= radio.budget.units * @left_slots * @bursts_per_window * slot
 }
 
-// All of the family that's considered: any periods that visit every channel and whose span is short
+// The family's recipes for this radio: any periods that visit every channel and whose span is short
 // enough, with the shortest slot that they allow.
 pub spec fn Recipe.is_eligible(self, radio: Radio) -> Bool {
   2 <= @left_slots < @right_slots
@@ -61,7 +61,7 @@ pub fn Recipe.span(self) -> Int { @left_slots * @right_slots * @bursts_per_windo
 pub fn Recipe.least_wait(self, radio: Radio) -> i128 { radio.least_wait(@span(), @slot) }
 
 pub fn Recipe.build(self, radio: Radio) -> Pair {
-  claim if @suits(radio) {
+  claim if @least_wait_applies(radio) {
     not rules.always_meet_within(result, @between_meetings() + radio.beacon_length - 2)
   }
 
@@ -74,7 +74,7 @@ pub fn Recipe.build(self, radio: Radio) -> Pair {
   claim if @is_eligible(radio) { margin.is_spare(result, radio.margin) }
 
   pair = Pair { left: @schedule(radio, @left_slots), right: @schedule(radio, @right_slots) }
-  prove if @suits(radio) {
+  prove if @least_wait_applies(radio) {
     not rules.always_meet_within(
       pair,
       @left_slots * @right_slots * @bursts_per_window * @slot + radio.beacon_length - 2,

@@ -25,8 +25,8 @@ pub data Recipe { order: Order, slot: Int }
 // The aids meet once in every frame, so the span is the number of slots in a frame.
 pub fn Recipe.span(self) -> Int { singer.modulus(@order) }
 
-// What `least_wait` takes for granted.
-pub spec fn Recipe.suits(self, radio: Radio) -> Bool {
+// All that it takes for `least_wait` to be a lower bound. The budget and the drift play no part.
+pub spec fn Recipe.least_wait_applies(self, radio: Radio) -> Bool {
   @slot >= radio.min_slot() and @slot >= radio.burst_length()
 }
 
@@ -41,7 +41,7 @@ spec fn Recipe.allows_slot(self, radio: Radio, slot: Int) -> Bool {
       <= radio.budget.units * @span() * slot
 }
 
-// All of the family that's considered: the set for any odd prime whose span is short enough, with
+// The family's recipes for this radio: the set for any odd prime whose span is short enough, with
 // the shortest slot that it allows.
 pub spec fn Recipe.is_eligible(self, radio: Radio) -> Bool {
   @order > 2
@@ -58,7 +58,7 @@ Recipe is Spanned {
 pub fn Recipe.least_wait(self, radio: Radio) -> i128 { radio.least_wait(@span(), @slot) }
 
 pub fn Recipe.build(self, radio: Radio) -> Pair {
-  claim if @suits(radio) {
+  claim if @least_wait_applies(radio) {
     not rules.always_meet_within(result, @between_meetings() + radio.beacon_length - 2)
   }
 

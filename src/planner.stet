@@ -47,17 +47,21 @@ pub fn Plan.needs_jamming_warning(self) -> Bool {
   not radio.stands_drift(@design.span() * radio.channels)
 }
 
-spec fn Design.suits(self, radio: Radio) -> Bool {
+// Its worst wait is never below `least_wait`. This asks the least of the three conditions here,
+// since the design may still exceed the budget or not stand the drift.
+spec fn Design.least_wait_applies(self, radio: Radio) -> Bool {
   match self {
-    :coprime(recipe) => recipe.suits(radio)
-    :difference_set(recipe) => recipe.suits(radio)
+    :coprime(recipe) => recipe.least_wait_applies(radio)
+    :difference_set(recipe) => recipe.least_wait_applies(radio)
   }
 }
 
+// It could also be recommended for this radio: its span is allowed, and it has the shortest slot
+// that fits the budget and leaves room.
 spec fn Design.is_eligible(self, radio: Radio) -> Bool {
   opaque
 
-  claim if result { @suits(radio) }
+  claim if result { @least_wait_applies(radio) }
 
   match self {
     :coprime(recipe) => recipe.is_eligible(radio)
@@ -65,13 +69,14 @@ spec fn Design.is_eligible(self, radio: Radio) -> Bool {
   }
 }
 
+// It's eligible, and `--family` doesn't rule it out.
 spec fn Design.is_considered(self, radio: Radio, only: Family?) -> Bool {
   @is_eligible(radio) and (only is none or only == @family())
 }
 
 fn Design.least_wait(self, radio: Radio) -> i128 {
   // This is why a design can be skipped without being swept.
-  claim if @suits(radio) { @can_take(radio, result) }
+  claim if @least_wait_applies(radio) { @can_take(radio, result) }
 
   match self {
     :coprime(recipe) => recipe.least_wait(radio)
@@ -246,7 +251,7 @@ fn wait_to_beat(best: (Design, Vetted)?) -> i128 {
 // The designs may come in any order, but fewest are swept if the most promising come first.
 fn choose(designs: [Design], radio: Radio) -> Plan {
   require designs.size > 0
-  proved require every design in designs { design.suits(radio) }
+  proved require every design in designs { design.least_wait_applies(radio) }
   claim result.winner.radio == radio and result.design.build(radio) == result.winner.pair
   claim designs.has(result.design) and result.design.build(radio) returns _
   claim every design in designs { result.winner.worst_wait() < search.too_slow(design, radio) }

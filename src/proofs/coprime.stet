@@ -56,7 +56,7 @@ proof fn meetings_are_apart(p: Int, q: Int, k: Int, laps: Int) {
 proof fn meeting_is_late(recipe: Recipe, radio: Radio, beacon: Beacon, window: Window, time: Int) {
   spec slots = recipe.bursts_per_window * recipe.right_slots
 
-  require recipe.suits(radio), window.channel == beacon.channel < radio.channels
+  require recipe.least_wait_applies(radio), window.channel == beacon.channel < radio.channels
   require beacon.start == radio.wake + radio.place_in_burst(beacon.channel),
     is_in_turn(window, radio, slots, recipe.slot)
   require rules.starts_at(beacon, recipe.left_slots * recipe.slot, time)
@@ -84,7 +84,8 @@ proof fn one_wait_is_long(recipe: Recipe, radio: Radio, sending: Sending, listen
   spec slots = recipe.bursts_per_window * recipe.right_slots
   spec silence = recipe.left_slots * slots * recipe.slot
 
-  require recipe.suits(radio), sends_bursts(sending, radio, recipe.left_slots * recipe.slot)
+  require recipe.least_wait_applies(radio),
+    sends_bursts(sending, radio, recipe.left_slots * recipe.slot)
   require listens_in_turn(listening, radio, slots, recipe.slot)
 
   claim not rules.always_hears_within(sending, listening, silence + radio.beacon_length - 2)

@@ -150,10 +150,13 @@ proof fn one_wait_is_long(
   require singer.has_one_pair_of_neighbors(set, span)
   require sends_in(sending, radio, set, span, slot), listens_in(listening, radio, set, span, slot)
 
-  claim if recipe.suits(radio) { not rules.always_hears_within(sending, listening, too_short) }
+  claim if recipe.least_wait_applies(radio) {
+    not rules.always_hears_within(sending, listening, too_short)
+  }
 
   prove every shift in 0..span {
-    if recipe.suits(radio) and are_shifted_bursts(sending.beacons, radio, set, shift, span, slot) {
+    if recipe.least_wait_applies(radio)
+        and are_shifted_bursts(sending.beacons, radio, set, shift, span, slot) {
       not rules.always_hears_within(sending, listening, too_short)
     }
   } by {
