@@ -7,9 +7,9 @@
 // the meetings visit every channel.
 part proofs/coprime
 
-import ./drift
-import ./jamming
-import ./margin
+import ./proofs/timing/drift
+import ./proofs/timing/jamming
+import ./proofs/timing/margin
 import ./proofs/search { Spanned, stands_for }
 import ./radio { Pair, Radio, lands_in_slot }
 import ./rules

@@ -8,9 +8,9 @@
 // So the other direction uses the set's mirror image, and some shifts of that do stay clear of it.
 part proofs/difference
 
-import ./drift
-import ./jamming
-import ./margin
+import ./proofs/timing/drift
+import ./proofs/timing/jamming
+import ./proofs/timing/margin
 import ./proofs/search { Spanned, stands_for }
 import ./radio { Pair, Radio, lands_in_slot }
 import ./rules

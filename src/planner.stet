@@ -4,9 +4,9 @@ part proofs/planner
 
 import ./coprime
 import ./difference
-import ./drift
-import ./jamming
-import ./margin
+import ./proofs/timing/drift
+import ./proofs/timing/jamming
+import ./proofs/timing/margin
 import ./proofs/search { Spanned, stands_for }
 import ./radio { Drift, Pair, Radio }
 import ./rules

@@ -5,10 +5,10 @@
 // than that. Jamming leaves the other beacons in their slots, and so drift.stet applies to them,
 // with that repeat in place of the span.
 import ./drift { both_are_slotted }
-import ./radio { Drift, Pair, Radio }
-import ./rules
-import ./schedule { Listening, Sending, Tick, max_ticks }
-import ./sweep
+import ../../radio { Drift, Pair, Radio }
+import ../../rules
+import ../../schedule { Listening, Sending, Tick, max_ticks }
+import ../../sweep
 
 pub spec fn repeats_after(sending: Sending, listening: Listening, ticks: Int) -> Bool {
   ticks % sending.period == 0 and ticks % listening.period == 0

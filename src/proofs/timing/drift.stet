@@ -4,9 +4,9 @@
 // and the same beacons are heard throughout a run. If the offset slides by less than a slot in one
 // worst wait, then either it stays in its first run for that long, or it moves to the next run and
 // stays there for that long. So a beacon is heard within about two worst waits.
-import ./radio { Delay, Pair, Radio }
-import ./rules { Clocks, SteadyClock }
-import ./schedule { Beacon, Listening, Sending, Tick, Window, max_ticks }
+import ../../radio { Delay, Pair, Radio }
+import ../../rules { Clocks, SteadyClock }
+import ../../schedule { Beacon, Listening, Sending, Tick, Window, max_ticks }
 
 // The beacon enters the window, and reaches its margin, at offsets that are a whole number of slots
 // from `base`.

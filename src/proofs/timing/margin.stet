@@ -5,9 +5,9 @@
 // has one at which the margin catches nothing. The worst wait covers that offset too, and the
 // beacons that are heard there end before the margin throughout the run.
 import ./drift { both_are_slotted, has_room_for_run, is_slotted }
-import ./radio { Delay, Pair }
-import ./rules
-import ./schedule { Listening, Sending, Tick, max_ticks }
+import ../../radio { Delay, Pair }
+import ../../rules
+import ../../schedule { Listening, Sending, Tick, max_ticks }
 
 // Any wait that the pair always keep to, they keep to without the margin.
 pub spec fn is_spare(pair: Pair, margin: Delay) -> Bool {
