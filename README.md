@@ -139,10 +139,10 @@ These hold for every recommendation, with any wake, hop and margin. A beacon cou
 - The worst wait is exact: the dropout that the report names takes that long. Each direction's wait is exact too.
 - The worst wait doesn't rely on the margin. It would hold even if every window closed that much early.
 - With just one channel clear and no drift, they hear each other within the report's one-channel wait, whichever channel it is. On some channel, some dropout takes that long.
-- With all channels clear, and each clock steadily off by any amount within `--drift`, they hear each other within three times the worst wait, as timed by a true clock. That holds whatever the clocks read at the dropout, down to any fraction of a tick. src/drift.stet says why.
-- If the report's text has no jamming warning, then with those clocks and any one channel clear, they hear each other within three times the one-channel wait. With or without a warning, they do so if each clock is within `--drift` divided by the channel count, rounded down. src/jamming.stet says why.
+- With all channels clear, and each clock steadily off by any amount within `--drift`, they hear each other within three times the worst wait, as timed by a true clock. That holds whatever the clocks read at the dropout, down to any fraction of a tick. src/proofs/timing/drift.stet says why.
+- If the report's text has no jamming warning, then with those clocks and any one channel clear, they hear each other within three times the one-channel wait. With or without a warning, they do so if each clock is within `--drift` divided by the channel count, rounded down. src/proofs/timing/jamming.stet says why.
 
-**Early and late timers,** with all channels clear and no loss or drift: if each beacon and each window is moved either way by a whole number of ticks, up to a quarter of the margin, each aid hears the other within the worst wait plus half the margin. src/margin.stet says why.
+**Early and late timers,** with all channels clear and no loss or drift: if each beacon and each window is moved either way by a whole number of ticks, up to a quarter of the margin, each aid hears the other within the worst wait plus half the margin. src/proofs/timing/margin.stet says why.
 
 **The schedules:**
 - Over its whole cycle, neither aid exceeds the budget, with every wake, hop and margin counted. A shorter stretch can use more.

@@ -7,10 +7,11 @@
 // the meetings visit every channel.
 part proofs/coprime
 
+import ./proofs/search { Spanned, stands_for }
 import ./proofs/timing/drift
 import ./proofs/timing/jamming
 import ./proofs/timing/margin
-import ./proofs/search { Spanned, stands_for }
+import ./proofs/timing/slotted
 import ./radio { Pair, Radio, lands_in_slot }
 import ./rules
 import ./schedule { Beacon, Listening, Schedule, Sending, Window, whole_budget }

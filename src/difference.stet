@@ -8,10 +8,11 @@
 // So the other direction uses the set's mirror image, and some shifts of that do stay clear of it.
 part proofs/difference
 
+import ./proofs/search { Spanned, stands_for }
 import ./proofs/timing/drift
 import ./proofs/timing/jamming
 import ./proofs/timing/margin
-import ./proofs/search { Spanned, stands_for }
+import ./proofs/timing/slotted
 import ./radio { Pair, Radio, lands_in_slot }
 import ./rules
 import ./schedule { Beacon, Listening, Schedule, Sending, Window }

@@ -4,10 +4,10 @@ part proofs/planner
 
 import ./coprime
 import ./difference
+import ./proofs/search { Spanned, stands_for }
 import ./proofs/timing/drift
 import ./proofs/timing/jamming
 import ./proofs/timing/margin
-import ./proofs/search { Spanned, stands_for }
 import ./radio { Drift, Pair, Radio }
 import ./rules
 import ./vetted { Vetted, vet }

@@ -125,7 +125,7 @@ proof fn bursts_are_slotted(
 ) {
   require slot >= radio.min_slot(), sends_bursts(sending, radio, burst_slots * slot)
   require listens_in_turn(listening, radio, window_slots, slot)
-  claim drift.is_slotted(sending, listening, slot, radio.burst_cost(), radio.margin)
+  claim slotted.is_slotted(sending, listening, slot, radio.burst_cost(), radio.margin)
 }
 
 // It stands the drift and leaves its margin spare, both because it keeps to its slots.

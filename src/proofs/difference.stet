@@ -191,7 +191,7 @@ proof fn set_is_slotted(
 ) {
   require slot >= radio.min_slot(), sends_in(sending, radio, set, span, slot)
   require listens_in(listening, radio, set, span, slot)
-  claim drift.is_slotted(sending, listening, slot, 0, radio.margin)
+  claim slotted.is_slotted(sending, listening, slot, 0, radio.margin)
 }
 
 // It stands the drift and leaves its margin spare, both because it keeps to its slots.

@@ -1,52 +1,13 @@
 // Why drift can't keep a design's aids apart. None of this runs.
 //
-// Drift slides the offset between two clocks. A design's offsets come in runs that are a slot wide,
-// and the same beacons are heard throughout a run. If the offset slides by less than a slot in one
-// worst wait, then either it stays in its first run for that long, or it moves to the next run and
-// stays there for that long. So a beacon is heard within about two worst waits.
+// Drift slides the offset between two clocks through its runs (see slotted.stet). If it slides by
+// less than a slot in one worst wait, then either it stays in its first run for that long, or it
+// moves to the next run and stays there for that long. So a beacon is heard within about two worst
+// waits.
 import ../../radio { Delay, Pair, Radio }
 import ../../rules { Clocks, SteadyClock }
-import ../../schedule { Beacon, Listening, Sending, Tick, Window, max_ticks }
-
-// The beacon enters the window, and reaches its margin, at offsets that are a whole number of slots
-// from `base`.
-pub spec fn lines_up(
-  beacon: Beacon,
-  window: Window,
-  length: Int,
-  slot: Int,
-  base: Tick,
-  margin: Delay,
-) -> Bool {
-  slot >= margin + 2
-    and (window.start - beacon.start - base) % slot == 0
-    and (window.length - margin - length) % slot == 0
-}
-
-// A run of offsets starts at `base`, and at each whole number of slots from it.
-pub spec fn is_slotted(
-  sending: Sending,
-  listening: Listening,
-  slot: Int,
-  base: Tick,
-  margin: Delay,
-) -> Bool {
-  slot >= margin + 2
-    and sending.period % slot == 0
-    and listening.period % slot == 0
-    and every beacon in sending.beacons {
-      every window in listening.windows {
-        if window.channel == beacon.channel {
-          lines_up(beacon, window, sending.length, slot, base, margin)
-        }
-      }
-    }
-}
-
-pub spec fn both_are_slotted(pair: Pair, slot: Int, base: Tick, margin: Delay) -> Bool {
-  is_slotted(pair.left.sending, pair.right.listening, slot, base, margin)
-    and is_slotted(pair.right.sending, pair.left.listening, slot, base, margin)
-}
+import ../../schedule { Listening, Sending, Tick, max_ticks }
+import ./slotted { both_are_slotted, has_room_for_run, is_slotted }
 
 // If true clocks always meet within a wait that's below `too_slow`, then clocks that are off by
 // `ppm` do in three times that.
@@ -71,32 +32,6 @@ spec fn is_in_run(
   slot: Int,
 ) -> Bool {
   listener.at(time + run) <= sender.at(time) <= listener.at(time + run + slot)
-}
-
-// A beacon that's inside a window a margin and a tick into a run has room there for the whole run,
-// without using the margin.
-pub proof fn has_room_for_run(
-  beacon: Beacon,
-  window: Window,
-  sending: Sending,
-  period: Int,
-  slot: Int,
-  base: Tick,
-  margin: Delay,
-  run: Int,
-  time: Int,
-) {
-  spec place = (time + run + margin + 1 - window.start).floor_mod(period)
-
-  require period > 0, lines_up(beacon, window, sending.length, slot, base, margin)
-  require sending.period % slot == 0, period % slot == 0, (run - base) % slot == 0
-  require rules.starts_at(beacon, sending.period, time)
-  require rules.is_inside(window, period, sending.length, time + run + margin + 1)
-
-  claim place > margin and place - 1 + slot + sending.length <= window.length
-
-  prove (time + run - window.start) % slot == 0
-  prove (place - margin - 1) % slot == 0
 }
 
 proof fn caught_throughout_run(

@@ -4,11 +4,12 @@
 // Both schedules repeat after a span for each channel, so no channel's meetings are further apart
 // than that. Jamming leaves the other beacons in their slots, and so drift.stet applies to them,
 // with that repeat in place of the span.
-import ./drift { both_are_slotted }
 import ../../radio { Drift, Pair, Radio }
 import ../../rules
 import ../../schedule { Listening, Sending, Tick, max_ticks }
 import ../../sweep
+import ./drift
+import ./slotted { both_are_slotted }
 
 pub spec fn repeats_after(sending: Sending, listening: Listening, ticks: Int) -> Bool {
   ticks % sending.period == 0 and ticks % listening.period == 0

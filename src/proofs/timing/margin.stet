@@ -1,13 +1,13 @@
 // Why a design's waits never rely on its margin, and which timers the margin covers. None of this
 // runs.
 //
-// A slot is longer than a window's margin and spare tick. So each run of offsets (see drift.stet)
+// A slot is longer than a window's margin and spare tick. So each run of offsets (see slotted.stet)
 // has one at which the margin catches nothing. The worst wait covers that offset too, and the
 // beacons that are heard there end before the margin throughout the run.
-import ./drift { both_are_slotted, has_room_for_run, is_slotted }
 import ../../radio { Delay, Pair }
 import ../../rules
 import ../../schedule { Listening, Sending, Tick, max_ticks }
+import ./slotted { both_are_slotted, has_room_for_run, is_slotted }
 
 // Any wait that the pair always keep to, they keep to without the margin.
 pub spec fn is_spare(pair: Pair, margin: Delay) -> Bool {
