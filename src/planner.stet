@@ -86,8 +86,8 @@ fn Design.least_wait(self, radio: Radio) -> i128 {
 
 fn Design.build(self, radio: Radio) -> Pair {
   claim if @is_eligible(radio) {
-    drift.at_most_triples_waits(result, radio.drift, search.too_slow(self, radio))
-      and jamming.at_most_triples_waits(result, radio.channels, @span())
+    drift.at_most_triples_worst_wait(result, radio.drift, search.too_slow(self, radio))
+      and jamming.at_most_triples_one_channel_wait(result, radio.channels, @span())
   }
 
   claim rules.has_margins(result, radio, @slot())

@@ -142,8 +142,8 @@ proof fn stands_bad_timing(recipe: Recipe, radio: Radio, pair: Pair) {
   require listens_in_turn(pair.right.listening, radio, k * q, slot)
 
   claim if recipe.is_eligible(radio) {
-    drift.at_most_triples_waits(pair, radio.drift, too_slow)
-      and jamming.at_most_triples_waits(pair, radio.channels, p * q * k)
+    drift.at_most_triples_worst_wait(pair, radio.drift, too_slow)
+      and jamming.at_most_triples_one_channel_wait(pair, radio.channels, p * q * k)
       and margin.is_spare(pair, radio.margin)
   } by {
     bursts_are_slotted(radio, pair.left.sending, pair.right.listening, p, k * q, slot)

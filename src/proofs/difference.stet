@@ -206,8 +206,8 @@ proof fn stands_bad_timing(recipe: Recipe, radio: Radio, set: [Int], mirrored: [
   require listens_in(pair.right.listening, radio, set, span, slot)
 
   claim if recipe.is_eligible(radio) {
-    drift.at_most_triples_waits(pair, radio.drift, too_slow)
-      and jamming.at_most_triples_waits(pair, radio.channels, span)
+    drift.at_most_triples_worst_wait(pair, radio.drift, too_slow)
+      and jamming.at_most_triples_one_channel_wait(pair, radio.channels, span)
       and margin.is_spare(pair, radio.margin)
   } by {
     set_is_slotted(radio, pair.left.sending, pair.right.listening, set, span, slot)

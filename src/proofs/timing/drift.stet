@@ -11,7 +11,7 @@ import ./slotted { both_are_slotted, has_room_for_run, is_slotted }
 
 // If true clocks always meet within a wait that's below `too_slow`, then clocks that are off by
 // `ppm` do in three times that.
-pub spec fn at_most_triples_waits(pair: Pair, ppm: Int, too_slow: Int) -> Bool {
+pub spec fn at_most_triples_worst_wait(pair: Pair, ppm: Int, too_slow: Int) -> Bool {
   opaque
   every wait in 2..too_slow {
     if rules.always_meet_within(pair, wait) { rules.meet_despite_drift(pair, ppm, 3 * wait) }
@@ -278,7 +278,7 @@ pub proof fn short_span_stands_drift(
     rules.is_allowed_span(span, slot, radio.drift)
   require span >= 2, 4 * (too_slow - span * slot) <= (span - 2) * slot
 
-  claim at_most_triples_waits(pair, radio.drift, too_slow)
+  claim at_most_triples_worst_wait(pair, radio.drift, too_slow)
 
   prove every wait in 2..too_slow {
     if rules.always_meet_within(pair, wait) {

@@ -21,7 +21,7 @@ pub spec fn both_repeat_after(pair: Pair, ticks: Int) -> Bool {
 }
 
 // If true clocks meet within a wait on each channel alone, drifting ones do in three times that.
-pub spec fn at_most_triples_waits(pair: Pair, channels: Int, span: Int) -> Bool {
+pub spec fn at_most_triples_one_channel_wait(pair: Pair, channels: Int, span: Int) -> Bool {
   opaque
   every ppm: Drift {
     every wait: Int {
@@ -63,7 +63,7 @@ pub spec fn repeats_in_slots(pair: Pair, radio: Radio, slots: Int, slot: Int, ba
     and slots * slot + radio.beacon_length <= max_ticks
 }
 
-proof fn meets_within_three_waits(
+proof fn repeating_pair_stands_drift(
   pair: Pair,
   radio: Radio,
   slots: Int,
@@ -88,7 +88,7 @@ pub proof fn short_repeat_stands_drift(pair: Pair, radio: Radio, span: Int, slot
 
   require repeats_in_slots(pair, radio, slots, slot, base)
 
-  claim at_most_triples_waits(pair, radio.channels, span)
+  claim at_most_triples_one_channel_wait(pair, radio.channels, span)
 
   prove every ppm: Drift {
     every wait: Int {
@@ -101,6 +101,6 @@ pub proof fn short_repeat_stands_drift(pair: Pair, radio: Radio, span: Int, slot
       }
     }
   } by {
-    meets_within_three_waits(rules.with_only(pair, channel), radio, slots, slot, base, ppm, wait)
+    repeating_pair_stands_drift(rules.with_only(pair, channel), radio, slots, slot, base, ppm, wait)
   }
 }
