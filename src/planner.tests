@@ -96,21 +96,20 @@ fn expect_every_rule_by_tick(radio: Radio, family: Family) {
 
 test "a recommendation keeps every rule when it's stepped through tick by tick" {
   set_time_limit(120s)
-  radio = Radio { budget: each(60, 100), beacon_length: each(1, 2), channels: each(1, 2), drift: 0 }
-  expect_every_rule_by_tick(radio, each(Family.all))
-}
-
-test "so does one with wakes and hops" {
-  set_time_limit(120s)
-  (wake, hop) = each((1, 0), (0, 1), (2, 1), (1, 2))
-  radio = Radio { budget: 100, beacon_length: 1, channels: each(1, 2), drift: 0, wake, hop }
-  expect_every_rule_by_tick(radio, each(Family.all))
-}
-
-test "so does one with a margin" {
-  set_time_limit(120s)
-  (wake, hop, margin) = each((0, 0, 1), (0, 0, 3), (1, 1, 2))
-  radio = Radio { budget: 100, beacon_length: 1, channels: each(1, 2), drift: 0, wake, hop, margin }
+  plain = Radio { budget: 100, beacon_length: 1, channels: each(1, 2), drift: 0 }
+  radio = each(
+    plain,
+    Radio { ..plain, beacon_length: 2 },
+    Radio { ..plain, budget: 60 },
+    Radio { ..plain, budget: 60, beacon_length: 2 },
+    Radio { ..plain, wake: 1 },
+    Radio { ..plain, hop: 1 },
+    Radio { ..plain, wake: 2, hop: 1 },
+    Radio { ..plain, wake: 1, hop: 2 },
+    Radio { ..plain, margin: 1 },
+    Radio { ..plain, margin: 3 },
+    Radio { ..plain, wake: 1, hop: 1, margin: 2 },
+  )
   expect_every_rule_by_tick(radio, each(Family.all))
 }
 

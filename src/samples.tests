@@ -46,6 +46,19 @@ pub fn listens(period: Int, windows: [(Int, Int)]) -> Listening {
   }
 }
 
+// The two kinds of radio below have their own fields, so that each is drawn from its own range.
+// With a `where` on a whole Radio, most draws are thrown away and much of the range is never tried.
+fn steady_radio(
+  budget: Budget,
+  beacon_length: Int,
+  channels: Int,
+  wake: Delay,
+  hop: Delay,
+  margin: Delay,
+) -> Radio {
+  Radio { budget, beacon_length, channels, drift: 0, wake, hop, margin }
+}
+
 // A radio whose schedules are quick to sweep, and whose lengths are still in range if doubled.
 pub data SmallRadio {
   budget: Budget where it >= 3,
@@ -57,15 +70,7 @@ pub data SmallRadio {
 }
 
 pub fn SmallRadio.radio(self) -> Radio {
-  Radio {
-    budget: @budget,
-    beacon_length: @beacon_length,
-    channels: @channels,
-    drift: 0,
-    wake: @wake,
-    hop: @hop,
-    margin: @margin,
-  }
+  steady_radio(@budget, @beacon_length, @channels, @wake, @hop, @margin)
 }
 
 // A radio such as hearing aids have.
@@ -79,15 +84,7 @@ pub data HearingAid {
 }
 
 pub fn HearingAid.radio(self) -> Radio {
-  Radio {
-    budget: @budget,
-    beacon_length: @beacon_length,
-    channels: @channels,
-    drift: 0,
-    wake: @wake,
-    hop: @hop,
-    margin: @margin,
-  }
+  steady_radio(@budget, @beacon_length, @channels, @wake, @hop, @margin)
 }
 
 // The same beacons, in ticks that are `factor` times as short.

@@ -1,5 +1,5 @@
 import ./model
-import ./samples { Sketch, Small, listens, sends }
+import ./samples { Sketch, listens, sends }
 
 fn playable(sending: Sending, listening: Listening) -> Bool {
   Schedule { sending, listening }.is_playable()
@@ -32,27 +32,6 @@ test "a budget may be used up, but not exceeded" {
   expect schedule.fits(5) and not schedule.fits(4.99)
 }
 
-test "playability and energy agree with a count of every tick" (
-  beacons: Sketch,
-  windows: Sketch,
-  extra: Small,
-  budget: Budget,
-) {
-  sending = beacons.sending(1 + extra / 3)
-  drawn = windows.listening()
-  schedule = Schedule {
-    sending,
-    listening: Listening { ..drawn, period: drawn.period.round_up(sending.period) },
-  }
-
-  jobs = model.jobs_by_tick(schedule)
-  expect schedule.is_playable() == jobs.all(count => count <= 1)
-  if schedule.is_playable() {
-    expect schedule.awake_ticks() == jobs.count(count => count > 0)
-    expect schedule.fits(budget) == (jobs.sum() * 10_000 <= budget.units * jobs.size)
-  }
-}
-
 test "a wake or a hop may touch what comes before it, but not overlap it" {
   burst = Sending {
     period: 20,
@@ -75,13 +54,13 @@ test "a wake can't reach back into the end of the cycle before" {
   expect not playable(sends(10, 2, [8]), Listening { ..listens(10, [(1, 3)]), wake: 2 })
 }
 
-test "with wakes and hops, playability and each job's time agree with a count of every tick" (
+test "playability, energy and each job's time agree with a count of every tick" (
   beacons: Sketch,
   windows: Sketch,
   budget: Budget,
 ) {
   (wake, hop) = (each(0..3), each(0..3))
-  sending = Sending { ..beacons.sending(1), wake, hop }
+  sending = Sending { ..beacons.sending(each(1..=3)), wake, hop }
   drawn = windows.listening()
   listening = Listening { ..drawn, period: drawn.period.round_up(sending.period), wake }
   schedule = Schedule { sending, listening }
@@ -99,6 +78,7 @@ test "with wakes and hops, playability and each job's time agree with a count of
     }
 
     awake = ticks.count(jobs => not jobs.is_empty())
+    expect schedule.awake_ticks() == awake
     expect schedule.fits(budget) == (awake * 10_000 <= budget.units * ticks.size)
   }
 }
