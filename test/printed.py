@@ -3,6 +3,8 @@
 import bisect
 import collections
 import csv
+import dataclasses
+import functools
 import itertools
 import math
 import os
@@ -13,12 +15,29 @@ from fractions import Fraction
 # A row of the CSV, which is a beacon, a window, a wake or a hop.
 Job = collections.namedtuple("Job", "period start length channel")
 
+AIDS = ["left", "right"]
+
 TICK_RATE = 32_768
 
 JAMMING_WARNING = "  With only one channel clear, drift may keep the aids apart."
 
 # Each action of the CSV, and what the report calls it.
 ACTIONS = {"send": "sending", "listen": "listening", "wake": "waking", "hop": "hopping"}
+
+
+@dataclasses.dataclass(kw_only=True)
+class Options:
+    family: str
+    budget: str
+    beacon: int
+    channels: int
+    drift: int = 0
+    wake: int = 0
+    hop: int = 0
+    margin: int = 0
+
+    def arguments(self):
+        return [word for name, value in vars(self).items() for word in [f"--{name}", value]]
 
 
 def run(*arguments):
@@ -30,8 +49,31 @@ def job_of(row):
     return Job(*(int(row[column]) for column in Job._fields))
 
 
-def jobs(rows, aid, *actions):
-    return [job_of(row) for row in rows if row["aid"] == aid and row["action"] in actions]
+class Plan:
+    """The CSV and the report that the program prints for some options."""
+
+    def __init__(self, options):
+        self.options = options
+        self.rows = list(csv.DictReader(run(*options.arguments(), "--csv").splitlines()))
+        self.sends = {aid: self.jobs(aid, "send") for aid in AIDS}
+        self.listens = {aid: self.jobs(aid, "listen") for aid in AIDS}
+        self.report = run(*options.arguments(), "--tick-rate", TICK_RATE, "--trials", 1)
+        self.headline = self.report.splitlines()[0]
+        self.slot = numbers_in(self.headline)[-1]
+
+    def jobs(self, aid, *actions):
+        return [job_of(row) for row in self.rows if row["aid"] == aid and row["action"] in actions]
+
+    def cycle(self, aid):
+        return self.listens[aid][0].period
+
+    def expect_line(self, line):
+        lines = map(str.split, self.report.splitlines())
+        assert line.split() in lines, f"no '{line}' in:\n{self.report}"
+
+    def expect_below(self, label, line):
+        pattern = f"\n  {label} .*\n{re.escape(line)}\n"
+        assert re.search(pattern, self.report), f"no '{line}' in:\n{self.report}"
 
 
 def heard_by_tick(beacons, windows):
@@ -106,9 +148,76 @@ def wait_after(beacons, sender_clock, windows, listener_clock):
             return min(ends)
 
 
-def check_wakes_and_hops(rows, aid, wake, hop):
+def percent_on(all_jobs, cycle):
+    assert all(cycle % job.period == 0 for job in all_jobs), "a job moves from cycle to cycle"
+    awake = sorted(
+        (base + job.start, base + job.start + job.length)
+        for job in all_jobs
+        for base in range(0, cycle, job.period)
+    )
+    for (_, end), (start, _) in zip(awake, awake[1:] + [(cycle, None)]):
+        assert end <= start, "an aid does two things at once"
+    return Fraction(100 * sum(end - start for start, end in awake), cycle)
+
+
+def span_of(plan):
+    """The slots between meetings. The listener spends an equal part of its cycle on each channel."""
+    on_each_channel = plan.cycle("right") // plan.options.channels // plan.slot
+    if plan.options.family == "coprime":
+        return on_each_channel * (plan.sends["left"][0].period // plan.slot)
+    return on_each_channel
+
+
+def numbers_in(line):
+    return [int(number.replace(",", "")) for number in re.findall(r"\d[\d,]*", line)]
+
+
+def rounded_up(fraction):
+    return "{}.{:03}".format(*divmod(math.ceil(1000 * fraction), 1000))
+
+
+def seconds(ticks):
+    return rounded_up(Fraction(ticks, TICK_RATE))
+
+
+def repeating(noun, rows):
+    return f"{len(rows):,} {noun}{'s' * (len(rows) != 1)} every {rows[0].period:,} ticks"
+
+
+def wait_row(label, wait):
+    return f"{label} {wait:,} ticks {seconds(wait)} s"
+
+
+def check_named_design(plan):
+    numbers = numbers_in(plan.headline)
+    sendings = [plan.sends[aid] for aid in AIDS]
+    if plan.options.family == "coprime":
+        assert plan.headline.startswith("Recommended: coprime periods")
+        left, right, slot = numbers
+        assert math.gcd(left, right) == 1
+        assert [beacons[0].period for beacons in sendings] == [left * slot, right * slot]
+        return
+
+    assert plan.headline.startswith("Recommended: a difference set")
+    size, slots, slot = numbers
+    for beacons in sendings:
+        starts = [beacon.start for beacon in beacons if beacon.channel == 0]
+        assert (len(starts), beacons[0].period) == (size, slots * slot)
+        distances = sorted((a - b) % (slots * slot) for a, b in itertools.permutations(starts, 2))
+        assert distances == list(range(slot, slots * slot, slot)), "it isn't a difference set"
+
+
+def check_beacons_and_channels(plan, aid):
+    assert {job.length for job in plan.sends[aid]} == {plan.options.beacon}
+    for kind in [plan.sends[aid], plan.listens[aid]]:
+        assert {job.channel for job in kind} == set(range(plan.options.channels))
+        assert len({job.period for job in kind}) == 1
+
+
+def check_wakes_and_hops(plan, aid):
     """Puts a wake or a hop above each beacon and window, which has to give the rows as printed."""
-    printed = [(row["action"], job_of(row)) for row in rows if row["aid"] == aid]
+    wake, hop = plan.options.wake, plan.options.hop
+    printed = [(row["action"], job_of(row)) for row in plan.rows if row["aid"] == aid]
     expected, last_end = [], None
     for action, job in printed:
         if action in ["wake", "hop"]:
@@ -123,166 +232,143 @@ def check_wakes_and_hops(rows, aid, wake, hop):
     assert printed == expected, "a wake or a hop is missing or misplaced"
 
 
-def percent_on(all_jobs, cycle):
-    assert all(cycle % job.period == 0 for job in all_jobs), "a job moves from cycle to cycle"
-    awake = sorted(
-        (base + job.start, base + job.start + job.length)
-        for job in all_jobs
-        for base in range(0, cycle, job.period)
-    )
-    for (_, end), (start, _) in zip(awake, awake[1:] + [(cycle, None)]):
-        assert end <= start, "an aid does two things at once"
-    return Fraction(100 * sum(end - start for start, end in awake), cycle)
-
-
-def check_named_design(family, headline, sendings):
-    numbers = numbers_in(headline)
-    if family == "coprime":
-        assert headline.startswith("Recommended: coprime periods")
-        left, right, slot = numbers
-        assert math.gcd(left, right) == 1
-        assert [beacons[0].period for beacons in sendings] == [left * slot, right * slot]
-        return
-
-    assert headline.startswith("Recommended: a difference set")
-    size, slots, slot = numbers
-    for beacons in sendings:
-        starts = [beacon.start for beacon in beacons if beacon.channel == 0]
-        assert (len(starts), beacons[0].period) == (size, slots * slot)
-        distances = sorted((a - b) % (slots * slot) for a, b in itertools.permutations(starts, 2))
-        assert distances == list(range(slot, slots * slot, slot)), "it isn't a difference set"
-
-
-def check_windows(family, slot, windows, beacon, channels, wake, hop, margin):
+def check_windows(plan, aid):
     """Each window opens at its channel's place in a slot, and has one whole margin."""
-    burst_end = wake + channels * (beacon + hop) - hop if family == "coprime" else 0
-    for channel in range(channels):
-        for at, window in enumerate(job for job in windows if job.channel == channel):
-            place = burst_end + wake + channel * (beacon + hop)
-            assert (window.start - place) % slot == 0, "a window opens in the wrong place"
-            slots = 2 if family == "difference-set" and at == 0 else 1
-            assert window.length == slots * slot + beacon + margin, "a window has the wrong margin"
+    options = plan.options
+    between_beacons = options.beacon + options.hop
+    burst = options.channels * between_beacons - options.hop
+    burst_end = options.wake + burst if options.family == "coprime" else 0
+    for channel in range(options.channels):
+        for at, window in enumerate(job for job in plan.listens[aid] if job.channel == channel):
+            place = burst_end + options.wake + channel * between_beacons
+            assert (window.start - place) % plan.slot == 0, "a window opens in the wrong place"
+            slots = 2 if options.family == "difference-set" and at == 0 else 1
+            length = slots * plan.slot + options.beacon + options.margin
+            assert window.length == length, "a window has the wrong margin"
 
 
-def span_of(family, slot, sends, listens, channels):
-    """The slots between meetings. The listener spends an equal part of its cycle on each channel."""
-    on_each_channel = listens["right"][0].period // channels // slot
-    return on_each_channel * (sends["left"][0].period // slot if family == "coprime" else 1)
-
-
-def numbers_in(line):
-    return [int(number.replace(",", "")) for number in re.findall(r"\d[\d,]*", line)]
-
-
-def rounded_up(fraction):
-    return "{}.{:03}".format(*divmod(math.ceil(1000 * fraction), 1000))
-
-
-def repeating(noun, rows):
-    return f"{len(rows):,} {noun}{'s' * (len(rows) != 1)} every {rows[0].period:,} ticks"
-
-
-def wait_row(label, wait):
-    return f"{label} {wait:,} ticks {rounded_up(Fraction(wait, TICK_RATE))} s"
-
-
-def check(play, family, budget, beacon, channels, drift=0, wake=0, hop=0, margin=0):
-    options = ["--family", family, "--budget", budget, "--beacon", beacon, "--channels", channels]
-    options += ["--drift", drift, "--wake", wake, "--hop", hop, "--margin", margin]
-    print(*options)
-    rows = list(csv.DictReader(run(*options, "--csv").splitlines()))
-    sends = {aid: jobs(rows, aid, "send") for aid in ["left", "right"]}
-    listens = {aid: jobs(rows, aid, "listen") for aid in ["left", "right"]}
-    report = run(*options, "--tick-rate", TICK_RATE, "--trials", 1)
-
-    def expect_line(line):
-        assert line.split() in map(str.split, report.splitlines()), f"no '{line}' in:\n{report}"
-
-    def expect_below(label, line):
-        assert re.search(f"\n  {label} .*\n{re.escape(line)}\n", report), f"no '{line}':\n{report}"
-
-    headline = report.splitlines()[0]
-    slot = numbers_in(headline)[-1]
-    check_named_design(family, headline, [sends["left"], sends["right"]])
-    for aid in ["left", "right"]:
-        assert {job.length for job in sends[aid]} == {beacon}
-        for kind in [sends[aid], listens[aid]]:
-            assert {job.channel for job in kind} == set(range(channels))
-            assert len({job.period for job in kind}) == 1
-        check_wakes_and_hops(rows, aid, wake, hop)
-        check_windows(family, slot, listens[aid], beacon, channels, wake, hop, margin)
-        cycle = listens[aid][0].period
-        percent = percent_on(jobs(rows, aid, *ACTIONS), cycle)
-        assert percent <= Fraction(budget), f"{aid} is over its budget"
-        counts = f"{repeating('beacon', sends[aid])} {repeating('window', listens[aid])}"
-        expect_line(f"{aid} on for {rounded_up(percent)}% {counts}")
-        if wake or hop:
-            shares = (
-                f"{label} {rounded_up(percent_on(jobs(rows, aid, action), cycle))}%"
-                for action, label in ACTIONS.items()
-            )
-            expect_line(" ".join([aid, *shares]))
-
-    longest = max(job.length for job in listens["left"] + listens["right"])
-    seconds = rounded_up(Fraction(longest, TICK_RATE))
-    expect_below("right  on for", f"  The longest window lasts {longest:,} ticks ({seconds} s).")
-
-    directions = [(sends["left"], listens["right"]), (sends["right"], listens["left"])]
-    to_right, to_left = (worst_wait(play, *direction) for direction in directions)
-    worst = max(to_right, to_left)
-    expect_line(f"Worst wait: {worst:,} ticks ({rounded_up(Fraction(worst, TICK_RATE))} s)")
-    expect_line(wait_row("right hears left", to_right))
-    expect_line(wait_row("left hears right", to_left))
-
-    if channels > 1:
-        jammed = max(
-            worst_wait(play, beacons, [window for window in windows if window.channel == clear])
-            for beacons, windows in directions
-            for clear in range(channels)
+def check_time_on(plan, aid):
+    percent = percent_on(plan.jobs(aid, *ACTIONS), plan.cycle(aid))
+    assert percent <= Fraction(plan.options.budget), f"{aid} is over its budget"
+    counts = f"{repeating('beacon', plan.sends[aid])} {repeating('window', plan.listens[aid])}"
+    plan.expect_line(f"{aid} on for {rounded_up(percent)}% {counts}")
+    if plan.options.wake or plan.options.hop:
+        shares = (
+            f"{label} {rounded_up(percent_on(plan.jobs(aid, action), plan.cycle(aid)))}%"
+            for action, label in ACTIONS.items()
         )
-        expect_line(wait_row("both, with only one channel clear", jammed))
+        plan.expect_line(" ".join([aid, *shares]))
 
-    if span_of(family, slot, sends, listens, channels) * channels * drift > 400_000:
-        expect_below("both, with only one channel clear", JAMMING_WARNING)
-    else:
-        assert JAMMING_WARNING not in report, f"a needless warning in:\n{report}"
 
-    dropout = re.search(r"at tick ([\d,]+) of the left's cycle and ([\d,]+) of the right's", report)
-    left, right = (int(clock.replace(",", "")) for clock in dropout.groups())
-    assert left < listens["left"][0].period and right < listens["right"][0].period
+def check_longest_window(plan):
+    longest = max(job.length for aid in AIDS for job in plan.listens[aid])
+    line = f"  The longest window lasts {longest:,} ticks ({seconds(longest)} s)."
+    plan.expect_below("right  on for", line)
+
+
+def check_waits(plan, play):
+    to_right = worst_wait(play, plan.sends["left"], plan.listens["right"])
+    to_left = worst_wait(play, plan.sends["right"], plan.listens["left"])
+    worst = max(to_right, to_left)
+    plan.expect_line(f"Worst wait: {worst:,} ticks ({seconds(worst)} s)")
+    plan.expect_line(wait_row("right hears left", to_right))
+    plan.expect_line(wait_row("left hears right", to_left))
+    check_dropout(plan, worst)
+
+
+def check_dropout(plan, worst):
+    pattern = r"at tick ([\d,]+) of the left's cycle and ([\d,]+) of the right's"
+    left, right = numbers_in(re.search(pattern, plan.report).group())
+    assert left < plan.cycle("left") and right < plan.cycle("right")
     waited = max(
-        wait_after(sends["left"], left, listens["right"], right),
-        wait_after(sends["right"], right, listens["left"], left),
+        wait_after(plan.sends["left"], left, plan.listens["right"], right),
+        wait_after(plan.sends["right"], right, plan.listens["left"], left),
     )
-    assert waited == worst, f"the printed dropout takes {waited:,} ticks:\n{report}"
+    assert waited == worst, f"the printed dropout takes {waited:,} ticks:\n{plan.report}"
 
 
-for case in itertools.product(["coprime", "difference-set"], [15, 40], [1, 4], [1, 2, 3]):
-    check(heard_by_tick, *case)
-    check(heard_by_edge, *case)
+def check_one_channel_wait(plan, play):
+    jammed = max(
+        worst_wait(play, plan.sends[sender], [job for job in windows if job.channel == clear])
+        for sender, windows in [("left", plan.listens["right"]), ("right", plan.listens["left"])]
+        for clear in range(plan.options.channels)
+    )
+    plan.expect_line(wait_row("both, with only one channel clear", jammed))
 
-for case in itertools.product(["0.1", "0.37", "1", "2"], [128, 625], [1, 3, 37, 40], [0, 20]):
-    check(heard_by_edge, "coprime", *case)
 
-for case in [("0.5", 625, 1), ("1", 376, 3), ("2", 128, 40)]:
-    check(heard_by_edge, "difference-set", *case)
+def check_jamming_warning(plan):
+    if span_of(plan) * plan.options.channels * plan.options.drift > 400_000:
+        plan.expect_below("both, with only one channel clear", JAMMING_WARNING)
+    else:
+        assert JAMMING_WARNING not in plan.report, f"a needless warning in:\n{plan.report}"
 
-for case in itertools.product(["coprime", "difference-set"], [40, 100], [2], [1, 3], [0]):
-    for wake, hop in [(3, 0), (0, 3), (5, 1)]:
-        check(heard_by_tick, *case, wake, hop)
 
-for wake, hop in [(400, 140), (100_000, 1), (1, 100_000)]:
-    for case in itertools.product(["0.1", "2", "100"], [80], [1, 3, 40], [0, 20]):
-        check(heard_by_edge, "coprime", *case, wake, hop)
-    for case in [("1", 376, 3, 20), ("100", 128, 40, 20)]:
-        check(heard_by_edge, "difference-set", *case, wake, hop)
+def check(play, options):
+    print(*options.arguments())
+    plan = Plan(options)
+    check_named_design(plan)
+    for aid in AIDS:
+        check_beacons_and_channels(plan, aid)
+        check_wakes_and_hops(plan, aid)
+        check_windows(plan, aid)
+        check_time_on(plan, aid)
+    check_longest_window(plan)
+    check_waits(plan, play)
+    if options.channels > 1:
+        check_one_channel_wait(plan, play)
+    check_jamming_warning(plan)
 
-for case in itertools.product(["coprime", "difference-set"], [40, 100], [1, 2], [1, 3], [0]):
-    for wake, hop, margin in [(0, 0, 1), (0, 0, 20), (3, 1, 5)]:
-        check(heard_by_tick, *case, wake, hop, margin)
 
-for wake, hop, margin in [(0, 0, 32), (400, 140, 200), (1, 0, 100_000)]:
-    for case in itertools.product(["0.1", "5", "100"], [80], [1, 3, 40], [0, 20]):
-        check(heard_by_edge, "coprime", *case, wake, hop, margin)
-    for case in [("2", 376, 3, 20), ("100", 128, 40, 20)]:
-        check(heard_by_edge, "difference-set", *case, wake, hop, margin)
+def check_each(play, **choices):
+    """Checks every combination of these options, each of which is one value or a list of them."""
+    lists = [values if isinstance(values, list) else [values] for values in choices.values()]
+    for values in itertools.product(*lists):
+        check(play, Options(**dict(zip(choices, values))))
+
+
+def check_short_schedules():
+    """These can be played at every offset. The first are played both ways, which have to agree."""
+    both = ["coprime", "difference-set"]
+    for play in [heard_by_tick, heard_by_edge]:
+        check_each(play, family=both, budget=["15", "40"], beacon=[1, 4], channels=[1, 2, 3])
+
+    for lengths in [
+        dict(beacon=2, wake=3),
+        dict(beacon=2, hop=3),
+        dict(beacon=2, wake=5, hop=1),
+        dict(beacon=[1, 2], margin=[1, 20]),
+        dict(beacon=[1, 2], wake=3, hop=1, margin=5),
+    ]:
+        check_each(heard_by_tick, family=both, budget=["40", "100"], channels=[1, 3], **lengths)
+
+
+# Lengths such as a real radio has, and the longest that are allowed.
+DELAYS = [dict(wake=400, hop=140), dict(wake=100_000, hop=1), dict(wake=1, hop=100_000)]
+MARGINS = [dict(margin=32), dict(wake=400, hop=140, margin=200), dict(wake=1, margin=100_000)]
+
+
+def check_long_coprime_periods():
+    check_periods = functools.partial(check_each, heard_by_edge, family="coprime", drift=[0, 20])
+    check_periods(budget=["0.1", "0.37", "1", "2"], beacon=[128, 625], channels=[1, 3, 37, 40])
+    for lengths in DELAYS:
+        check_periods(budget=["0.1", "2", "100"], beacon=80, channels=[1, 3, 40], **lengths)
+    for lengths in MARGINS:
+        check_periods(budget=["0.1", "5", "100"], beacon=80, channels=[1, 3, 40], **lengths)
+
+
+def check_long_difference_sets():
+    check_sets = functools.partial(check_each, heard_by_edge, family="difference-set")
+    check_sets(budget="0.5", beacon=625, channels=1)
+    check_sets(budget="1", beacon=376, channels=3)
+    check_sets(budget="2", beacon=128, channels=40)
+    for lengths in DELAYS:
+        check_sets(budget="1", beacon=376, channels=3, drift=20, **lengths)
+    for lengths in MARGINS:
+        check_sets(budget="2", beacon=376, channels=3, drift=20, **lengths)
+    for lengths in DELAYS + MARGINS:
+        check_sets(budget="100", beacon=128, channels=40, drift=20, **lengths)
+
+
+check_short_schedules()
+check_long_coprime_periods()
+check_long_difference_sets()
