@@ -3,7 +3,7 @@ import cli
 import io
 import system
 import ./planner { Family }
-import ./radio { BeaconLength, ChannelCount, Delay, Drift, Radio }
+import ./radio { BeaconLength, ChannelCount, Delay, Drift, Margin, Radio }
 import ./replay { Conditions, Loss, TrialCount }
 import ./report { TickRate }
 import ./schedule { Budget }
@@ -20,7 +20,7 @@ data Options {
   channels: ChannelCount = 1,  // how many channels the radios have to meet on
   wake: Delay = 0,  // how long a radio takes to wake before each burst or window
   hop: Delay = 0,  // how long a radio takes to change channel within a burst
-  margin: Delay = 0,  // how much longer each listening window stays open
+  margin: Margin = 0,  // how much longer each listening window stays open
   family: Family?,  // only consider this kind of design
   tick_rate: TickRate = 1_000_000,  // ticks in a second, for showing waits in seconds
   drift: Drift = 20,  // how far each clock may be fast or slow
@@ -96,7 +96,9 @@ fn output_for(options: Options) -> Text {
 }
 
 // If a number doesn't even fit in an Int, cli says that it's out of range without giving the range.
-fn with_delay_range(take error: cli.Error) -> cli.Error {
+// The owner asked that these three options always give theirs. Nobody has asked that of the others,
+// so they keep cli's message.
+fn with_range_spelled_out(take error: cli.Error) -> cli.Error {
   if error.reason is :invalid and "{error.name}" is "--wake" | "--hop" | "--margin" {
     cli.invalid("rendezvous", "{error.name}: has to be from 0 to 100,000 ticks")
   } else {
@@ -105,7 +107,7 @@ fn with_delay_range(take error: cli.Error) -> cli.Error {
 }
 
 fn main() -> u8 {
-  options = cli.read<Options>("rendezvous") catch e { return cli.report(with_delay_range(e)) }
+  options = cli.read<Options>("rendezvous") catch e { return cli.report(with_range_spelled_out(e)) }
   output = output_for(options) catch planner.NoDesign(refusal) {
     return io.report(3, "rendezvous: {system.unquoted_line(report.refusal_text(refusal))}")
   }

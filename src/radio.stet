@@ -11,8 +11,11 @@ import ./schedule { Beacon, Budget, Length, Listening, Schedule, Sending, Tick, 
 pub type BeaconLength = Int where 1 <= it <= 100_000, "has to be from 1 to 100,000 ticks"
 pub type ChannelCount = Int where 1 <= it <= 100, "has to be from 1 to 100"
 
-// How long the radio takes to wake or to change channel, or how much later a window closes.
+// How long the radio takes to wake or to change channel.
 pub type Delay = Int where 0 <= it <= 100_000, "has to be from 0 to 100,000 ticks"
+
+// How much later each window closes.
+pub type Margin = Int where 0 <= it <= 100_000, "has to be from 0 to 100,000 ticks"
 
 // How far each clock may be fast or slow.
 pub type Drift = Int where 0 <= it <= 100_000, "has to be from 0 to 100,000 parts per million"
@@ -32,7 +35,7 @@ pub data Radio {
   drift: Drift,
   wake: Delay = 0,
   hop: Delay = 0,
-  margin: Delay = 0,
+  margin: Margin = 0,
 }
 
 pub data Pair { left: Schedule, right: Schedule }

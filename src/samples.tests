@@ -1,6 +1,6 @@
 // Small schedules for tests to generate. The numbers are small so that beacons and windows often
 // meet, and so that a model can step through every tick.
-import ./radio { Delay, Radio }
+import ./radio { Delay, Margin, Radio }
 import ./schedule { Beacon, Budget, Listening, Sending, Window }
 
 pub type Small = Int where 0 <= it <= 7
@@ -54,7 +54,7 @@ fn steady_radio(
   channels: Int,
   wake: Delay,
   hop: Delay,
-  margin: Delay,
+  margin: Margin,
 ) -> Radio {
   Radio { budget, beacon_length, channels, drift: 0, wake, hop, margin }
 }
@@ -66,7 +66,7 @@ pub data SmallRadio {
   channels: Int where 1 <= it <= 6,
   wake: Delay where it <= 50_000,
   hop: Delay where it <= 50_000,
-  margin: Delay where it <= 50_000,
+  margin: Margin where it <= 50_000,
 }
 
 pub fn SmallRadio.radio(self) -> Radio {
@@ -80,7 +80,7 @@ pub data HearingAid {
   channels: Int where 1 <= it <= 40,
   wake: Delay,
   hop: Delay,
-  margin: Delay,
+  margin: Margin,
 }
 
 pub fn HearingAid.radio(self) -> Radio {

@@ -4,7 +4,7 @@
 // less than a slot in one worst wait, then either it stays in its first run for that long, or it
 // moves to the next run and stays there for that long. So a beacon is heard within about two worst
 // waits.
-import ../../radio { Delay, Pair, Radio }
+import ../../radio { Margin, Pair, Radio }
 import ../../rules { Clocks, SteadyClock }
 import ../../schedule { Listening, Sending, Tick, max_ticks }
 import ./slotted { both_are_slotted, has_room_for_run, is_slotted }
@@ -41,7 +41,7 @@ proof fn caught_throughout_run(
   listener: SteadyClock,
   slot: Int,
   base: Tick,
-  margin: Delay,
+  margin: Margin,
   run: Int,
   time: Int,
 ) {
@@ -81,7 +81,7 @@ proof fn caught_while_in_run(
   listener: SteadyClock,
   slot: Int,
   base: Tick,
-  margin: Delay,
+  margin: Margin,
   run: Int,
   from: Int,
   wait: Int,
@@ -154,7 +154,7 @@ proof fn caught_within_two_waits(
   listener: SteadyClock,
   slot: Int,
   base: Tick,
-  margin: Delay,
+  margin: Margin,
   wait: Int,
 ) {
   spec slide = sender.tick - listener.tick
@@ -216,7 +216,7 @@ proof fn caught_within_three_waits(
   true_tick: Int,
   slot: Int,
   base: Tick,
-  margin: Delay,
+  margin: Margin,
   ppm: Int,
   wait: Int,
 ) {
@@ -235,7 +235,7 @@ pub proof fn meets_within_three_waits(
   pair: Pair,
   slot: Int,
   base: Tick,
-  margin: Delay,
+  margin: Margin,
   ppm: Int,
   wait: Int,
 ) {

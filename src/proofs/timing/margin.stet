@@ -4,13 +4,13 @@
 // A slot is longer than a window's margin and spare tick. So each run of offsets (see slotted.stet)
 // has one at which the margin catches nothing. The worst wait covers that offset too, and the
 // beacons that are heard there end before the margin throughout the run.
-import ../../radio { Delay, Pair }
+import ../../radio { Margin, Pair }
 import ../../rules
 import ../../schedule { Listening, Sending, Tick, max_ticks }
 import ./slotted { both_are_slotted, has_room_for_run, is_slotted }
 
 // Any wait that the pair always keep to, they keep to without the margin.
-pub spec fn is_spare(pair: Pair, margin: Delay) -> Bool {
+pub spec fn is_spare(pair: Pair, margin: Margin) -> Bool {
   opaque
   every wait: Int {
     if rules.always_meet_within(pair, wait) { rules.meet_before_margin(pair, margin, wait) }
@@ -22,7 +22,7 @@ proof fn heard_throughout_run(
   listening: Listening,
   slot: Int,
   base: Tick,
-  margin: Delay,
+  margin: Margin,
   run: Int,
   offset: Int,
   time: Int,
@@ -50,7 +50,7 @@ proof fn hears_before_margin(
   listening: Listening,
   slot: Int,
   base: Tick,
-  margin: Delay,
+  margin: Margin,
   wait: Int,
 ) {
   require is_slotted(sending, listening, slot, base, margin)
@@ -73,7 +73,7 @@ proof fn hears_before_margin(
   }
 }
 
-pub proof fn slots_leave_it_spare(pair: Pair, slot: Int, base: Tick, margin: Delay) {
+pub proof fn slots_leave_it_spare(pair: Pair, slot: Int, base: Tick, margin: Margin) {
   require both_are_slotted(pair, slot, base, margin)
   claim is_spare(pair, margin)
 
@@ -90,7 +90,7 @@ pub proof fn slots_leave_it_spare(pair: Pair, slot: Int, base: Tick, margin: Del
 proof fn hears_despite_timers(
   sending: Sending,
   listening: Listening,
-  margin: Delay,
+  margin: Margin,
   error: Int,
   offset: Int,
   dropout: Int,
@@ -104,7 +104,7 @@ proof fn hears_despite_timers(
   claim rules.hears_despite_timers(sending, listening, error, offset, dropout, wait + 2 * error)
 }
 
-pub proof fn quarter_covers_timers(pair: Pair, margin: Delay, wait: Int) {
+pub proof fn quarter_covers_timers(pair: Pair, margin: Margin, wait: Int) {
   spec error = margin / 4
 
   require rules.meet_before_margin(pair, margin, wait)

@@ -6,7 +6,7 @@
 // - drift.stet shows that drift at most triples the worst wait.
 // - jamming.stet shows the same of the one-channel wait, for less drift.
 // - margin.stet shows that the margin is spare, and so covers timers that fire early or late.
-import ../../radio { Delay, Pair }
+import ../../radio { Margin, Pair }
 import ../../rules
 import ../../schedule { Beacon, Listening, Sending, Tick, Window }
 
@@ -18,7 +18,7 @@ pub spec fn lines_up(
   length: Int,
   slot: Int,
   base: Tick,
-  margin: Delay,
+  margin: Margin,
 ) -> Bool {
   slot >= margin + 2
     and (window.start - beacon.start - base) % slot == 0
@@ -31,7 +31,7 @@ pub spec fn is_slotted(
   listening: Listening,
   slot: Int,
   base: Tick,
-  margin: Delay,
+  margin: Margin,
 ) -> Bool {
   slot >= margin + 2
     and sending.period % slot == 0
@@ -45,7 +45,7 @@ pub spec fn is_slotted(
     }
 }
 
-pub spec fn both_are_slotted(pair: Pair, slot: Int, base: Tick, margin: Delay) -> Bool {
+pub spec fn both_are_slotted(pair: Pair, slot: Int, base: Tick, margin: Margin) -> Bool {
   is_slotted(pair.left.sending, pair.right.listening, slot, base, margin)
     and is_slotted(pair.right.sending, pair.left.listening, slot, base, margin)
 }
@@ -59,7 +59,7 @@ pub proof fn has_room_for_run(
   period: Int,
   slot: Int,
   base: Tick,
-  margin: Delay,
+  margin: Margin,
   run: Int,
   time: Int,
 ) {
