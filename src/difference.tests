@@ -50,7 +50,7 @@ test "no order beyond those that are tried is better" {
     margin: each(0, 5000),
   }
 
-  best = recipes(radio).first_where(recipe => recipe.order > 2) else panic("no recipe")
+  best = recipes(radio)[0]
   for order in 3..10_000 {
     if recipe_for(radio, order) is some(other) {
       expect best.least_wait(radio) <= other.least_wait(radio)

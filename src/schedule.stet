@@ -47,9 +47,6 @@ pub fn Sending.lead_in(self, beacon: Beacon) -> Tick {
 
 // The beacons that get through if every other channel is jammed.
 pub fn Sending.only(self, channel: Channel) -> Sending {
-  claim result.period == @period and result.length == @length
-  claim every beacon in result.beacons { beacon.channel == channel and @beacons.has(beacon) }
-  claim every beacon in @beacons { beacon.channel != channel or result.beacons.has(beacon) }
   claim result == rules.on_channel(self, channel)
 
   Sending {

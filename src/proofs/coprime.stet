@@ -1,4 +1,4 @@
-// Why a recipe's worst wait is never below its `least_wait`, why it stands the drift, and why
+// Why a recipe's worst wait is never below its `least_wait`, why it stands bad timing, and why
 // the search leaves out no recipe that could win.
 part of coprime
 
@@ -128,7 +128,8 @@ proof fn bursts_are_slotted(
   claim slotted.is_slotted(sending, listening, slot, radio.burst_cost(), radio.margin)
 }
 
-// It stands the drift and leaves its margin spare, both because it keeps to its slots.
+// It stands the drift, stands jamming at a drift that's as many times lower as there are channels,
+// and leaves its margin spare, all because it keeps to its slots.
 proof fn stands_bad_timing(recipe: Recipe, radio: Radio, pair: Pair) {
   spec p = recipe.left_slots
   spec q = recipe.right_slots

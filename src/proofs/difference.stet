@@ -1,7 +1,8 @@
 // Why a recipe's worst wait is never below its `least_wait`. If the listener's set is one slot
 // ahead of the sender's, only one burst in each frame lands in a window.
 //
-// After that comes why it stands the drift, and why the search leaves out no recipe that could win.
+// After that comes why it stands bad timing, and why the search leaves out no recipe that could
+// win.
 part of difference
 
 spec fn is_in_burst(beacon: Beacon, radio: Radio, start: Int) -> Bool {
@@ -194,7 +195,8 @@ proof fn set_is_slotted(
   claim slotted.is_slotted(sending, listening, slot, 0, radio.margin)
 }
 
-// It stands the drift and leaves its margin spare, both because it keeps to its slots.
+// It stands the drift, stands jamming at a drift that's as many times lower as there are channels,
+// and leaves its margin spare, all because it keeps to its slots.
 proof fn stands_bad_timing(recipe: Recipe, radio: Radio, set: [Int], mirrored: [Int], pair: Pair) {
   spec span = recipe.span()
   spec slot = recipe.slot

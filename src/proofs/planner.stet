@@ -1,4 +1,5 @@
-// Why a design that isn't swept can't beat the winner.
+// Why a design that isn't swept can't beat the winner, why the winner stands drift, alone or with
+// jamming, and why steady clocks always have a design.
 part of planner
 
 spec fn Design.slot(self) -> Int {
