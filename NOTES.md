@@ -14,18 +14,31 @@ They hold for any `--wake`, `--hop` and `--margin`.
 10. Drift at most triples a wait, if no beacon is lost and each clock is steadily off by any amount within `--drift`. Whatever their clocks read at the dropout, the aids hear each other within three times the printed worst wait with all channels clear. If the report has no jamming warning, they also do so within three times the one-channel wait with any one channel clear.
 
 ## Other rules
+### Designs
+- The designs are a difference set for each odd prime, and any coprime periods that visit every channel. So the set of 3 in 7 slots, which can't be built, is never offered, even as the runner-up.
+- The two aids may have different schedules, but they have the same slot, and the same number of bursts for each window.
+- A design's slot is the shortest that's at least 2 ticks longer than the margin, keeps to the budget and leaves room. A difference set's slot holds a wake, a burst and a margin. For coprime periods, the left's period less one slot holds two wakes, two bursts and a margin.
 - Sending, listening, waking and hopping all cost the same.
-- A window has its wake even if it comes straight after a burst, and needs no hop.
-- The winner is chosen by its wait when all channels are clear.
-- The two aids may have different schedules.
-- A slot has to leave room. A difference set's slot holds a wake, a burst and a margin. For coprime periods, the left's period less one slot holds two wakes, two bursts and a margin.
+- A radio sends and hears nothing during a wake or a hop. A window has its wake even if it comes straight after a burst, and needs no hop.
 - A burst's wake begins at the start of its slot. On channel 0, a window's wake begins as the burst ends for coprime periods, and at the start of its slot for a difference set. On channel c, it's c × (beacon + hop) ticks later.
-- A wait runs from the dropout to the end of the beacon that's heard. A beacon that began before the dropout doesn't count, but a window that opened before it does, and so does a beacon whose wake or hop began before it.
-- Apart from its margin, every window is one tick longer than whole-tick offsets need, so that clocks a fraction of a tick apart can't miss forever.
-- Seconds and the percentage of time that a radio is on are rounded up.
-- A design that can't beat the leader isn't swept, so its wait is shown as "at least".
-- The runner-up is the design in the other family whose wait could be lowest. Nothing in that family beats the wait that's shown, but if it says "at least", another design there may really be the quicker.
-- The runner-up is a design that can be built, so the difference set of 3 in 7 slots is never offered.
-- In each replayed dropout, both clocks start at a random whole tick and get a steady error, drawn evenly from within the drift. Each beacon is lost independently, and all channels are clear. Its waits are in true ticks.
-- A replayed dropout gives up after 100 times the worst wait. It then counts as late and as the longest, and the exit code is still 0.
+- A window lasts for a slot (two, for a double window), a beacon and the margin, and has no limit on its length. Apart from the margin, that's one tick longer than whole-tick offsets need, so that clocks a fraction of a tick apart can't miss forever. A beacon can be heard in the margin.
+
+### Waits and the choice of design
+- A wait runs to the end of the beacon that's heard. A beacon that began before the dropout doesn't count, but a window that opened before it does, and so does a beacon whose wake or hop began before it.
+- The winner is chosen by its wait when all channels are clear.
+- A design that can't beat the leader isn't swept, so its wait is shown as "at least". A long sweep is neither refused nor warned of.
+- The runner-up is the design in the other family whose wait could be lowest. If it says "at least", another design there may really be the quicker. If that family has none to consider, there's no runner-up.
+- A refusal prints nothing on standard output. It always names steadier clocks. It names a higher budget if `--budget 100` would leave a design to consider, and dropping `--family` if that would.
+
+### Output
+- Seconds and each percentage of time that a radio is on are rounded up.
+- The longest window is the CSV's longest `listen` row, for either aid. Such a row includes the margin, and not the wake.
+- If `--wake` or `--hop` is above 0, the report shows the shares of all the time that go to sending, listening, waking and hopping. The margin counts as listening.
+- The report warns of jamming if the winner's span × `--channels` × `--drift` is over 400,000.
+- In the CSV, each `wake` or `hop` row is directly above the beacon or window that it leads to, and has that row's period and channel. Rows of length 0 are left out.
 - The same options always print the same output, on any number of cores.
+- If a pipe is closed, the program exits quietly with 141.
+
+### The replay
+- In each replayed dropout, both clocks start at a random whole tick and get a steady error, drawn evenly from within the drift. Each beacon is lost independently, all channels are clear, and timers fire on time. Its waits are in true ticks.
+- A dropout that gives up counts as late and as the longest, and the exit code is still 0.
