@@ -93,8 +93,8 @@ These hold for every recommendation. src/rules.stet has the exact terms, and src
 **The schedules** keep to the budget over a cycle, and have every wake, hop and margin in full. Neither aid does two things at once, or uses a channel that it doesn't have.
 
 **The choice of design:**
-- The winner is a considered design, of the family that was asked for, and no other such design has a shorter worst wait. A better schedule may exist outside those designs, which NOTES.md describes.
-- Any runner-up is a considered design that's no quicker. Its wait is exact, or a true lower bound where the report says "at least".
+- The recommendation is a considered design, of the family that was asked for, and no other such design has a shorter worst wait. A better schedule may exist outside those designs, which NOTES.md describes.
+- Any runner-up is a considered design of the other family, and is no quicker. Its wait is exact, or a true lower bound where the report says "at least".
 - The planner refuses exactly when there's no design to consider, which is never with `--drift 0`. Of its three remedies, it names just those that can leave a design by themselves.
 
 **The replay** draws no clock with more error than the drift that it's given.
